@@ -1,0 +1,36 @@
+// Short ways for tests to write a building.
+
+import ./building {
+  Amount, Apartment, Building, CubicMeters, Meter, Radiator, Reading, Room, RoomKind, Rules,
+  SquareMeters, Watts,
+}
+
+// A bill of 10,000 kr: 3,000 fixed, 2,000 for hot water and 5,000 for heating.
+pub fn building_of(take apartments: List<Apartment>) -> Building {
+  Building {
+    name: "Lærkevej 12",
+    period: "2026",
+    bill: 10_000,
+    rules: Rules { fixed_percent: 30, hot_water_percent: 20 },
+    apartments,
+  }
+}
+
+pub fn apartment(
+  name: Str,
+  take rooms: List<Room>,
+  floor_area: SquareMeters = 50,
+  hot_water: CubicMeters = 10,
+  advance_payments: Amount = 0,
+) -> Apartment {
+  hot_water_meters: List<Meter> = [Meter { start: 0, end: hot_water }]
+  Apartment { name, floor_area, advance_payments, hot_water_meters, rooms }
+}
+
+pub fn room(kind: RoomKind, outside_walls: u8, take radiators: List<Radiator>) -> Room {
+  Room { name: kind.name, kind, outside_walls, radiators }
+}
+
+pub fn radiator(device: Str, watts: Watts, reading: Reading) -> Radiator {
+  Radiator { device, watts, reading }
+}
