@@ -1,6 +1,10 @@
-import ./samples { radiator, room }
+import ./samples { apartment, building_of, radiator, room }
 
-const rules = Rules { fixed_percent: 30, hot_water_percent: 20 }
+// Returns the usage of the first radiator in the first room, in a building that has these rooms.
+fn first_usage(take rooms: List<Room>) -> Usage {
+  building = building_of([apartment("A", rooms)])
+  Survey(building).room_usage(building.apartments[0].rooms[0], building.rules).radiators[0].usage
+}
 
 test "a count is scaled by the radiator's size" {
   expect corrected_units(100, 1000, 0) == 100
@@ -16,14 +20,51 @@ test "a discount is rounded to the nearest thousandth of a unit" {
 
 test "each outside wall adds to a room's discount" {
   for (walls, units) in [(0, 200), (1, 190), (3, 170)] {
-    usage = room_usage(room(:bedroom, u8(walls), [radiator("1", 2000, :count(100))]), rules)
-    expect usage.radiators[0].usage == :measured(Measurement { count: 100, units: Units(units) })
+    expect first_usage([room(:bedroom, u8(walls), [radiator("1", 2000, :count(100))])])
+      == :measured(Measurement { count: 100, units: Units(units) })
   }
 }
 
-test "a count of zero is a reading, and a failure isn't" {
-  bedroom = room(:bedroom, 0, [radiator("1", 900, :count(0)), radiator("2", 900, :failed)])
-  usage = room_usage(bedroom, rules)
-  expect usage.radiators[0].usage == :measured(Measurement { count: 0, units: 0 })
-  expect usage.radiators[1].usage == :unknown
+test "a count of zero is a reading, however much the neighbors used" {
+  bedroom = room(:bedroom, 0, [radiator("1", 900, :count(0)), radiator("2", 900, :count(700))])
+  expect first_usage([bedroom]) == :measured(Measurement { count: 0, units: 0 })
+}
+
+test "a failed device is estimated from the closest group of rooms that has a working one" {
+  failed = room(:bedroom, 2, [radiator("1", 500, :failed)])
+  corner = room(:bedroom, 2, [radiator("2", 1000, :count(100)), radiator("3", 3000, :count(300))])
+  sheltered = room(:bedroom, 0, [radiator("4", 1000, :count(80))])
+  kitchen = room(:kitchen, 2, [radiator("5", 2000, :count(10))])
+
+  expect first_usage([failed, kitchen, sheltered, corner]) == :estimated(Estimate {
+    units: 112.5,
+    compared_with: :same_kind_and_walls,
+    sample: Sample { devices: 2, watts: 4000, units: 900 },
+  })
+
+  // The corner room's discount isn't taken off what the sheltered room measured.
+  expect first_usage([failed, kitchen, sheltered]) == :estimated(Estimate {
+    units: 40,
+    compared_with: :same_kind,
+    sample: Sample { devices: 1, watts: 1000, units: 80 },
+  })
+
+  expect first_usage([failed, kitchen]) == :estimated(Estimate {
+    units: 4.5,
+    compared_with: :any_room,
+    sample: Sample { devices: 1, watts: 2000, units: 18 },
+  })
+}
+
+test "another failed device doesn't count toward an estimate" {
+  hall = room(:hall, 0, [
+    radiator("1", 1000, :failed),
+    radiator("2", 9000, :failed),
+    radiator("3", 1000, :count(60)),
+  ])
+  expect first_usage([hall]) is :estimated(Estimate { units, .. }) and units == 60
+}
+
+test "nothing is made up when no device works" {
+  expect first_usage([room(:hall, 0, [radiator("1", 900, :failed)])]) == :unknown
 }
