@@ -30,6 +30,15 @@ pub type Likeness = same_kind_and_walls | same_kind | any_room
 // The totals of the working devices in a group of rooms.
 pub data Sample { devices: Int, watts: Watts, units: Units }
 
+// Returns the units that a radiator adds to its apartment's.
+pub fn Usage.units(self) -> Units {
+  match self {
+    :measured(measured) => measured.units
+    :estimated(estimate) => estimate.units
+    :unknown => 0
+  }
+}
+
 // Scales a count by its radiator's size, and takes off its room's discount.
 pub fn corrected_units(count: Count, watts: Watts, discount: Percent) -> Units {
   claim is_corrected(result, count, watts, discount)

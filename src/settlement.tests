@@ -1,0 +1,62 @@
+import ./building { Meter, Reading, Room, Watts }
+import ./samples { apartment, building_of, radiator, room }
+
+// An apartment's only room, with one radiator and no discount.
+fn studio(device: Str, watts: Watts, reading: Reading) -> List<Room> {
+  [room(:living_room, 0, [radiator(device, watts, reading)])]
+}
+
+fn heating_shares(settlement: Settlement) -> List<Amount> {
+  settlement.statements.map(statement => statement.shares.heating)
+}
+
+test "each part is divided by its own quantity, and advance payments are taken off" {
+  settlement = settle(building_of([
+    apartment("A", studio("1", 1000, :count(100)), 40, 30, advance_payments: 3000),
+    apartment("B", studio("2", 2000, :count(200)), 60, 10, advance_payments: 7000),
+  ]))
+
+  expect settlement.costs == Parts { fixed: 3000, hot_water: 2000, heating: 5000 }
+  expect settlement.totals == Quantities { floor_area: 100, hot_water: 40, units: 500 }
+  expect settlement.statements.map(statement => statement.shares) == [
+    Parts { fixed: 1200, hot_water: 1500, heating: 1000 },
+    Parts { fixed: 1800, hot_water: 500, heating: 4000 },
+  ]
+  expect settlement.statements.map(statement => statement.total) == [3700, 6300]
+  expect settlement.statements.map(statement => statement.balance) == [700, -700]
+}
+
+test "an exposed room pays less than a sheltered one with the same count" {
+  corner = room(:living_room, 4, [radiator("1", 1000, :count(100))])
+  building = building_of([apartment("A", [corner]), apartment("B", studio("2", 1000, :count(100)))])
+  expect heating_shares(settle(building)) == [2222.22, 2777.78]  // 80 units and 100
+}
+
+test "an estimate is billed like a reading" {
+  settlement = settle(building_of([
+    apartment("A", studio("1", 1000, :failed)),
+    apartment("B", studio("2", 4000, :count(100))),
+  ]))
+
+  expect heating_shares(settlement) == [1000, 4000]
+}
+
+test "an apartment's hot water meters are added up" {
+  var building = building_of([apartment("A", [], hot_water: 4), apartment("B", [], hot_water: 10)])
+  building.apartments[0].hot_water_meters.push(Meter { start: 100.5, end: 126.5 })
+  expect settle(building).statements.map(statement => statement.shares.hot_water) == [1500, 500]
+}
+
+test "a part that nobody used is divided by floor area" {
+  settlement = settle(building_of([
+    apartment("A", studio("1", 1000, :count(0)), 25, hot_water: 0),
+    apartment("B", [], 75, hot_water: 0),
+  ]))
+
+  expect settlement.hot_water_basis == :nothing_used and settlement.heating_basis == :nothing_used
+  expect settlement.statements[0].shares == Parts { fixed: 750, hot_water: 500, heating: 1250 }
+}
+
+test "a building with a problem isn't settled" {
+  expect settle(building_of([])) fails :no_apartments
+}
