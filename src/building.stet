@@ -102,3 +102,15 @@ pub fn Rules.discount_for(self, room: Room) -> Percent? {
   hundredths = @discount_percent_per_wall.units * room.outside_walls
   if hundredths < 100_00 { Percent.units(hundredths) } else { none }
 }
+
+// Returns the size of all the building's radiators.
+pub fn Building.watts(self) -> Int { @sum_radiators(radiator => radiator.watts) }
+
+// Returns the size of the radiators whose devices failed.
+pub fn Building.failed_watts(self) -> Int {
+  @sum_radiators(radiator => if radiator.reading is :failed { radiator.watts } else { 0 })
+}
+
+fn Building.sum_radiators(self, amount: pure fn(Radiator) -> Int) -> Int {
+  @apartments.sum(apartment => apartment.rooms.sum(room => room.radiators.sum(amount)))
+}

@@ -1,6 +1,8 @@
 // The library's entry point. `settle` divides a building's bill among its households.
 
-import ./building { Amount, Apartment, Building, CubicMeters, Kroner, Name, Rules, SquareMeters }
+import ./building {
+  Amount, Apartment, Building, CubicMeters, Kroner, Name, Percent, Rules, SquareMeters,
+}
 import ./radiators { RoomUsage, Survey, Units, is_true_to_room }
 import ./shares { Parts, are_parts_of, divide, is_proportion, parts_of }
 
@@ -11,6 +13,7 @@ pub data Settlement {
   rules: Rules,
   costs: Parts,
   totals: Quantities,
+  estimated_percent: Percent,  // of the building's radiator size, rounded up
   hot_water_basis: Basis,
   heating_basis: Basis,
   statements: List<Statement>,  // in the order of the building's apartments
@@ -20,7 +23,7 @@ pub data Settlement {
 pub data Quantities { floor_area: SquareMeters, hot_water: CubicMeters, units: Units }
 
 // Whether a part was divided by its readings, or else why it was divided by floor area.
-pub type Basis = readings | nothing_used
+pub type Basis = readings | nothing_used | too_much_estimated
 
 pub data Statement {
   apartment: Name,
@@ -48,7 +51,8 @@ pub fn settle(building: Building) -> Settlement {
   }
 
   hot_water_basis: Basis = if totals.hot_water > 0 { :readings } else { :nothing_used }
-  heating_basis: Basis = if totals.units > 0 { :readings } else { :nothing_used }
+  estimated_percent = estimated_percent_of(building)
+  heating_basis = heating_basis_for(totals.units, estimated_percent, building.rules)
 
   costs = parts_of(building.bill, building.rules)
   fixed = divide(costs.fixed, areas)
@@ -67,10 +71,27 @@ pub fn settle(building: Building) -> Settlement {
     rules: building.rules,
     costs,
     totals,
+    estimated_percent,
     hot_water_basis,
     heating_basis,
     statements,
   }
+}
+
+// Returns how much of the building's radiator size has a failed device. It's rounded up, so that
+// it's over a limit exactly when the true figure is.
+fn estimated_percent_of(building: Building) -> Percent {
+  watts = building.watts()
+  failed = building.failed_watts()
+  if failed == 0 { return 0 }
+  Percent.units(
+    failed.mul_div(100_00, watts, :ceiling) else panic("a part is no more than the whole")
+  )
+}
+
+fn heating_basis_for(units: Units, estimated_percent: Percent, rules: Rules) -> Basis {
+  if estimated_percent > rules.max_estimated_percent { return :too_much_estimated }
+  if units > 0 { :readings } else { :nothing_used }
 }
 
 // What an apartment used, before any money is divided.

@@ -60,3 +60,40 @@ test "a part that nobody used is divided by floor area" {
 test "a building with a problem isn't settled" {
   expect settle(building_of([])) fails :no_apartments
 }
+
+// A's device failed and B's works. They have the same floor area.
+fn partly_failed(failed: Watts, working: Watts) -> Building {
+  building_of([
+    apartment("A", studio("1", failed, :failed)),
+    apartment("B", studio("2", working, :count(100))),
+  ])
+}
+
+test "exactly the limit isn't too much to estimate" {
+  settlement = settle(partly_failed(1000, 3000))
+  expect settlement.estimated_percent == 25 and settlement.heating_basis == :readings
+  expect heating_shares(settlement) == [1250, 3750]
+}
+
+test "one watt over the limit, heating is divided by floor area" {
+  settlement = settle(partly_failed(100_001, 300_000))
+  expect settlement.estimated_percent == 25.01 and settlement.heating_basis == :too_much_estimated
+  expect heating_shares(settlement) == [2500, 2500]
+
+  // Hot water is still divided by its readings, and the working device still shows its own.
+  expect settlement.hot_water_basis == :readings
+  expect settlement.statements[1].rooms[0].radiators[0].usage is :measured(_)
+}
+
+test "a building can set its own limit" {
+  var building = partly_failed(1000, 9000)
+  building.rules.max_estimated_percent = 9.99
+  expect settle(building).heating_basis == :too_much_estimated
+}
+
+test "heating is divided by floor area when no device works, whatever the limit" {
+  var building =
+    building_of([apartment("A", studio("1", 900, :failed), 20), apartment("B", [], 80)])
+  building.rules.max_estimated_percent = each(0, 25, 100)
+  expect heating_shares(settle(building)) == [1000, 4000]
+}
