@@ -63,6 +63,14 @@ pub type Problem =
   | repeated_apartment(Text)
   | repeated_device(Text)
   | fully_discounted(apartment: Text, room: Text)
+  | too_large(Total)
+
+pub table Total    | description: Str {
+  floor_area       | "floor areas"
+  hot_water        | "hot water readings"
+  advance_payments | "advance payments"
+  radiators        | "radiator sizes and counts"
+}
 
 pub fn Problem.message(self) -> Text {
   match self {
@@ -71,6 +79,7 @@ pub fn Problem.message(self) -> Text {
     :repeated_device(device) => "device \"{device}\" is listed twice"
     :fully_discounted(apartment, room) =>
       "room \"{room}\" in apartment \"{apartment}\" would get a discount of 100% or more"
+    :too_large(total) => "the {total.description} are too large to add up"
   }
 }
 
@@ -94,6 +103,31 @@ pub fn Building.problem(self) -> Problem? {
     }
   }
 
+  @overflowing_total().map(total => Problem.too_large(total))
+}
+
+// Returns a total that wouldn't fit in an Int. If they all fit, so does every step of a settlement.
+fn Building.overflowing_total(self) -> Total? {
+  var area: i128 = 0, water: i128 = 0, advances: i128 = 0, watts: i128 = 0, highest_count = 0
+  for apartment in @apartments {
+    area += apartment.floor_area.units
+    advances += apartment.advance_payments.units
+    for meter in apartment.hot_water_meters { water += meter.end.units - meter.start.units }
+    for room in apartment.rooms {
+      for radiator in room.radiators {
+        watts += radiator.watts
+        if radiator.reading is :count(count) { highest_count = max(highest_count, count) }
+      }
+    }
+  }
+
+  most = Int.max_value()
+  if area > most { return :floor_area }
+  if water > most { return :hot_water }
+  if advances > most { return :advance_payments }
+
+  // Any failed device may be estimated at the highest count.
+  if watts > most or watts * highest_count > most { return :radiators }
   none
 }
 

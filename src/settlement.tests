@@ -1,4 +1,4 @@
-import ./building { Meter, Reading, Room, Watts }
+import ./building { Meter, Reading, Room, Total, Watts }
 import ./samples { apartment, building_of, radiator, room }
 
 // An apartment's only room, with one radiator and no discount.
@@ -96,4 +96,43 @@ test "heating is divided by floor area when no device works, whatever the limit"
     building_of([apartment("A", studio("1", 900, :failed), 20), apartment("B", [], 80)])
   building.rules.max_estimated_percent = each(0, 25, 100)
   expect heating_shares(settle(building)) == [1000, 4000]
+}
+
+const most = Int.max_value()
+
+test "the largest figures that add up are settled" {
+  var building = building_of([
+    apartment("A", studio("1", 6, :failed), SquareMeters.units(most - 1), CubicMeters.units(most)),
+    apartment("B", studio("2", 1, :count(most / 7)), 0.01, 0, Amount.units(most)),
+  ])
+  building.bill = Amount.units(most)
+  building.rules.max_estimated_percent = 100
+
+  settlement = settle(building)
+  expect settlement.totals.units.units == most
+  expect settlement.statements.sum(statement => statement.total.units) == most
+}
+
+test "figures that are too large to add up are refused" {
+  small = apartment("B", studio("2", 1, :failed), 0.01, 0.001, 0.01)
+  cases: List<(Apartment, Total)> = [
+    (apartment("A", [], floor_area: SquareMeters.units(most)), :floor_area),
+    (apartment("A", [], hot_water: CubicMeters.units(most)), :hot_water),
+    (apartment("A", [], advance_payments: Amount.units(most)), :advance_payments),
+    (apartment("A", studio("1", most, :count(0))), :radiators),
+    (apartment("A", studio("1", 1, :count(most))), :radiators),  // B's estimate would double it.
+  ]
+
+  for (large, total) in cases {
+    expect settle(building_of([large, small])) fails :too_large(found) and found == total
+  }
+}
+
+test "any building is either settled in full or refused" (building: Building) {
+  settlement = settle(building) catch problem {
+    expect building.problem() == problem
+    return
+  }
+
+  expect settlement.statements.sum(statement => statement.total.units) == building.bill.units
 }
