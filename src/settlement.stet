@@ -3,7 +3,7 @@
 import ./building {
   Amount, Apartment, Building, CubicMeters, Kroner, Name, Percent, Rules, SquareMeters,
 }
-import ./radiators { RoomUsage, Survey, Units, is_true_to_room }
+import ./radiators { RoomUsage, Survey, Units, Usage, is_true_to_room }
 import ./shares { Parts, are_parts_of, divide, is_proportion, parts_of }
 
 pub data Settlement {
@@ -37,6 +37,51 @@ pub data Statement {
 
 // Builds every household's statement, or fails with the building's problem.
 pub fn settle(building: Building) -> Settlement {
+  claim fails == (building.problem() is not none)
+
+  // The shares equal the bill to the øre.
+  claim if succeeds {
+    result.statements.sum(statement => statement.total.units) == building.bill.units
+  }
+
+  // Each apartment gets one statement, which is true to its readings and its payments.
+  claim if succeeds {
+    result.statements.size == building.apartments.size
+      and every i, apartment in building.apartments {
+        is_true_to_apartment(result.statements[i], apartment, building.rules)
+      }
+  }
+
+  // Each household pays its proportion of each part.
+  claim if succeeds { are_parts_of(result.costs, building.bill, building.rules) }
+  claim if succeeds { are_totals_of(result.totals, result.statements) }
+  claim if succeeds {
+    every statement in result.statements { is_fair(statement, result) }
+  }
+
+  // Readings are only set aside for the stated reasons, and always for those.
+  claim if succeeds {
+    (result.heating_basis is :too_much_estimated) == is_too_much_estimated(building)
+  }
+
+  claim if succeeds {
+    (result.heating_basis is :readings)
+        == (result.totals.units > 0 and not is_too_much_estimated(building))
+      and (result.hot_water_basis is :readings) == (result.totals.hot_water > 0)
+  }
+
+  // Whatever the rules say, nobody is charged more than the whole bill, or for hot water that only
+  // the neighbors used.
+  claim if succeeds {
+    every statement in result.statements { statement.total <= building.bill }
+  }
+
+  claim if succeeds and result.totals.hot_water > 0 {
+    every statement in result.statements {
+      if statement.quantities.hot_water == 0 { statement.shares.hot_water == 0 }
+    }
+  }
+
   if building.problem() is some(problem) { fail problem }
 
   survey = Survey(building)
@@ -81,8 +126,12 @@ pub fn settle(building: Building) -> Settlement {
 // Returns how much of the building's radiator size has a failed device. It's rounded up, so that
 // it's over a limit exactly when the true figure is.
 fn estimated_percent_of(building: Building) -> Percent {
+  claim (result > building.rules.max_estimated_percent) == is_too_much_estimated(building)
+
   watts = building.watts()
   failed = building.failed_watts()
+  prove watts == watts_in(building) and failed == watts_failed(building)
+  prove 0 <= failed <= watts
   if failed == 0 { return 0 }
   Percent.units(
     failed.mul_div(100_00, watts, :ceiling) else panic("a part is no more than the whole")
@@ -98,6 +147,8 @@ fn heating_basis_for(units: Units, estimated_percent: Percent, rules: Rules) -> 
 type Household { quantities: Quantities, rooms: List<RoomUsage> }
 
 fn household_of(apartment: Apartment, survey: Survey, rules: Rules) -> Household {
+  claim is_use_of(result.quantities, result.rooms, apartment, rules)
+
   rooms = apartment.rooms.map(room => survey.room_usage(room, rules))
   quantities = Quantities {
     floor_area: apartment.floor_area,
@@ -121,4 +172,86 @@ fn statement_of(apartment: Apartment, household: Household, shares: Parts) -> St
     balance: total - apartment.advance_payments,
     rooms: household.rooms,
   }
+}
+
+// The terms of `settle`'s claims.
+
+spec fn is_true_to_apartment(statement: Statement, apartment: Apartment, rules: Rules) -> Bool {
+  shares = statement.shares
+  statement.apartment == apartment.name
+    and is_use_of(statement.quantities, statement.rooms, apartment, rules)
+    and statement.total.units == shares.fixed.units + shares.hot_water.units + shares.heating.units
+    and statement.advance_payments == apartment.advance_payments
+    and statement.balance.units == statement.total.units - apartment.advance_payments.units
+}
+
+spec fn is_use_of(
+  quantities: Quantities,
+  rooms: [RoomUsage],
+  apartment: Apartment,
+  rules: Rules,
+) -> Bool {
+  quantities.floor_area == apartment.floor_area
+    and quantities.hot_water.units
+      == apartment.hot_water_meters.sum(meter => meter.end.units - meter.start.units)
+    and quantities.units.units
+      == rooms.sum(room => room.radiators.sum(line => billed_units(line.usage)))
+    and rooms.size == apartment.rooms.size
+    and every i, room in apartment.rooms { is_true_to_room(rooms[i], room, rules) }
+}
+
+spec fn billed_units(usage: Usage) -> Int {
+  match usage {
+    :measured(measured) => measured.units.units
+    :estimated(estimate) => estimate.units.units
+    :unknown => 0
+  }
+}
+
+spec fn are_totals_of(totals: Quantities, statements: [Statement]) -> Bool {
+  totals.floor_area.units == statements.sum(statement => statement.quantities.floor_area.units)
+    and totals.hot_water.units == statements.sum(statement => statement.quantities.hot_water.units)
+    and totals.units.units == statements.sum(statement => statement.quantities.units.units)
+}
+
+spec fn is_fair(statement: Statement, settlement: Settlement) -> Bool {
+  shares = statement.shares
+  costs = settlement.costs
+  own = statement.quantities
+  totals = settlement.totals
+  is_proportion(shares.fixed, costs.fixed, own.floor_area.units, totals.floor_area.units)
+    and (if settlement.hot_water_basis is :readings {
+      is_proportion(shares.hot_water, costs.hot_water, own.hot_water.units, totals.hot_water.units)
+    } else {
+      is_proportion(
+        shares.hot_water, costs.hot_water, own.floor_area.units, totals.floor_area.units,
+      )
+    })
+    and (if settlement.heating_basis is :readings {
+      is_proportion(shares.heating, costs.heating, own.units.units, totals.units.units)
+    } else {
+      is_proportion(shares.heating, costs.heating, own.floor_area.units, totals.floor_area.units)
+    })
+}
+
+spec fn is_too_much_estimated(building: Building) -> Bool {
+  watts_failed(building) * 100_00 > building.rules.max_estimated_percent.units * watts_in(building)
+}
+
+spec fn watts_in(building: Building) -> Int {
+  building.apartments.sum(
+    apartment => apartment.rooms.sum(room => room.radiators.sum(radiator => radiator.watts))
+  )
+}
+
+spec fn watts_failed(building: Building) -> Int {
+  building.apartments.sum(
+    apartment => apartment.rooms.sum(
+      room => room.radiators.sum(radiator => if radiator.reading is :failed {
+        radiator.watts
+      } else {
+        0
+      })
+    )
+  )
 }
