@@ -43,7 +43,14 @@ pub data Meter { start: CubicMeters, end: CubicMeters } where start <= end, "end
 
 pub data Room { name: Name, kind: RoomKind, outside_walls: u8, radiators: List<Radiator> }
 
-pub type RoomKind = living_room | bedroom | kitchen | bathroom | hall | other
+pub table RoomKind | plural: Str {
+  living_room      | "living rooms"
+  bedroom          | "bedrooms"
+  kitchen          | "kitchens"
+  bathroom         | "bathrooms"
+  hall             | "halls"
+  other            | "other rooms"
+}
 
 // `watts` is the radiator's rated output, which stands for its size.
 pub data Radiator { device: Name, watts: Watts, reading: Reading }

@@ -35,6 +35,11 @@ pub data Statement {
   rooms: List<RoomUsage>,
 }
 
+// Returns whether any of the apartment's devices is estimated.
+pub fn Statement.has_estimate(self) -> Bool {
+  @rooms.any(room => room.radiators.any(line => line.usage is :estimated(_)))
+}
+
 // Builds every household's statement, or fails with the building's problem.
 pub fn settle(building: Building) -> Settlement {
   claim fails == (building.problem() is not none)

@@ -1,0 +1,171 @@
+// Writes a settlement as plain text, with the figures that a household needs to check its share.
+
+import printf { replace_control_chars }
+import unicode
+import ./building { Kroner, Percent }
+import ./radiators { Estimate, RadiatorUsage, RoomUsage }
+import ./settlement { Basis, Settlement, Statement }
+
+// Returns the page for one household. It names no other apartment.
+pub fn statement_text(settlement: Settlement, statement: Statement) -> Text {
+  sections: List<Text> = [
+    heading("Heating statement for {statement.apartment}", settlement),
+    shares_table(settlement, statement),
+    basis_notes(settlement),
+    radiators_table(statement),
+    failure_notes(statement),
+  ]
+
+  sections.filter(section => not section.is_empty()).join("\n")
+}
+
+fn heading(title: Str, settlement: Settlement) -> Text {
+  line(title) + line("{settlement.building}, {settlement.period}. Amounts are in kroner.")
+}
+
+fn shares_table(settlement: Settlement, statement: Statement) -> Text {
+  own = statement.quantities
+  all = settlement.totals
+  by_area = comparison(own.floor_area.text(), all.floor_area.text(), "m²")
+  by_water = comparison(own.hot_water.text(), all.hot_water.text(), "m³")
+  by_units = comparison(own.units.text(), all.units.text(), "units")
+  hot_water_part = if settlement.hot_water_basis is :readings { by_water } else { by_area }
+  heating_part = if settlement.heating_basis is :readings { by_units } else { by_area }
+
+  costs = settlement.costs
+  shares = statement.shares
+  outcome = if statement.balance < 0 { "To be refunded" } else { "Left to pay" }
+  unicode.format_table(
+    [
+      ["", "Building", "Your part", "Your share"],
+      ["Fixed", money(costs.fixed), by_area, money(shares.fixed)],
+      ["Hot water", money(costs.hot_water), hot_water_part, money(shares.hot_water)],
+      [
+        "Heating",
+        money(costs.heating),
+        heating_part,
+        money(shares.heating),
+        estimate_mark(settlement, statement),
+      ],
+      ["Total", money(settlement.bill), "", money(statement.total)],
+      ["Paid in advance", "", "", money(statement.advance_payments)],
+      [outcome, "", "", money(statement.balance.abs())],
+    ],
+    [:left, :right, :right, :right],
+  )
+}
+
+// Marks a heating share that was worked out from one of the household's own estimates.
+fn estimate_mark(settlement: Settlement, statement: Statement) -> Text {
+  if settlement.heating_basis is :readings and statement.has_estimate() {
+    "includes an estimate"
+  } else {
+    ""
+  }
+}
+
+// Says how the bill was divided, and why any readings were set aside.
+fn basis_notes(settlement: Settlement) -> Text {
+  rules = settlement.rules
+  var notes = line(
+    "The bill is {percent(rules.fixed_percent)} fixed and {percent(rules.hot_water_percent)} hot water, and the rest is heating."
+  )
+
+  if settlement.hot_water_basis is not :readings {
+    notes += line("No hot water was used, so its cost is divided by floor area.")
+  }
+
+  if settlement.estimated_percent > 0 {
+    notes += line(
+      "Devices failed on {percent(settlement.estimated_percent)} of the building's radiators, by size. Up to {percent(rules.max_estimated_percent)} may be estimated."
+    )
+  }
+
+  notes + match settlement.heating_basis {
+    :readings => if settlement.estimated_percent > 0 {
+      line("The building's units include those estimates.")
+    } else {
+      ""
+    }
+    :nothing_used => line("No heat was measured, so heating is divided by floor area.")
+    :too_much_estimated =>
+      line("That is too much, so heating is divided by floor area, and not by the units.")
+  }
+}
+
+fn radiators_table(statement: Statement) -> Text {
+  var rows: List<List<Text>> = [
+    ["Room", "Device", "Count", "Watts", "Outside walls", "Discount", "Units"],
+  ]
+  for room in statement.rooms {
+    for radiator in room.radiators { rows.push(radiator_row(room, radiator)) }
+  }
+
+  if rows.size == 1 { return line("The apartment has no radiators.") }
+  unicode.format_table(rows, [:left, :left, :right, :right, :right, :right, :right])
+    + "\n"
+    + line("Units are the count × watts / 1,000, less the discount for outside walls.")
+}
+
+fn radiator_row(room: RoomUsage, radiator: RadiatorUsage) -> List<Text> {
+  watts = radiator.watts.with_commas()
+  walls = "{room.outside_walls}"
+  units = radiator.usage.units().text().with_commas()
+  figures: List<Text> = match radiator.usage {
+    :measured(measured) => [
+      measured.count.with_commas(),
+      watts,
+      walls,
+      percent(room.discount_percent),
+      units,
+    ]
+    :estimated(_) => ["failed", watts, walls, "", units, "ESTIMATED"]
+    :unknown => ["failed", watts, walls, "", "unknown"]
+  }
+
+  [room.name, radiator.device] + figures
+}
+
+// Explains what became of each of the household's failed devices.
+fn failure_notes(statement: Statement) -> Text {
+  var notes = ""
+  for room in statement.rooms {
+    for radiator in room.radiators {
+      match radiator.usage {
+        :measured(_) => {}
+        :estimated(estimate) => notes += estimate_note(room, radiator, estimate)
+        :unknown => notes += line(
+          "Device {radiator.device} failed, and there is no working device to estimate it from."
+        )
+      }
+    }
+  }
+
+  notes
+}
+
+fn estimate_note(room: RoomUsage, radiator: RadiatorUsage, estimate: Estimate) -> Text {
+  walls = Int(room.outside_walls).with_noun("outside wall", "outside walls")
+  rooms = match estimate.compared_with {
+    :same_kind_and_walls => "{room.kind.plural} with {walls}"
+    :same_kind => "{room.kind.plural} with any number of outside walls"
+    :any_room => "rooms of any kind, since none works in {room.kind.plural}"
+  }
+
+  sample = estimate.sample
+  devices = sample.devices.with_noun("working device", "working devices")
+  line("Device {radiator.device} is estimated from {devices} in {rooms}:") + line(
+    "  {sample.units.text().with_commas()} units after discounts × {radiator.watts.with_commas()} W / {sample.watts.with_commas()} W."
+  )
+}
+
+// Names come from the input, and mustn't be able to add a line to a statement.
+fn line(text: Str) -> Text { replace_control_chars(text) + "\n" }
+
+fn comparison(own: Str, all: Str, unit: Str) -> Text {
+  "{own.with_commas()} of {all.with_commas()} {unit}"
+}
+
+fn money(amount: Kroner) -> Text { amount.text().with_commas() }
+
+fn percent(value: Percent) -> Text { "{value.text().without_trailing_zeros()}%" }

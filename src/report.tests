@@ -1,0 +1,105 @@
+import ./building { Building }
+import ./samples { apartment, building_of, radiator, room }
+import ./settlement { settle }
+
+// A's bedroom device failed, which is a fifth of the building's radiator size.
+fn two_apartments() -> Building {
+  a_rooms = [
+    room(:kitchen, 1, [radiator("A1", 2000, :count(1200))]),
+    room(:bedroom, 2, [radiator("A2", 1000, :failed)]),
+  ]
+  b_rooms = [room(:bedroom, 2, [radiator("B1", 2000, :count(500))])]
+  building_of([apartment("A", a_rooms, 60, 30, 7000), apartment("B", b_rooms, 40, 10, 2000)])
+}
+
+fn page(building: Building, index: Int) -> Text {
+  settlement = settle(building)
+  statement_text(settlement, settlement.statements[index])
+}
+
+test "a statement shows how each figure came about, and marks its estimate" {
+  expect page(two_apartments(), 0) == """
+    Heating statement for A
+    Lærkevej 12, 2026. Amounts are in kroner.
+
+                      Building                     Your part  Your share
+    Fixed             3,000.00            60.00 of 100.00 m²    1,800.00
+    Hot water         2,000.00           30.000 of 40.000 m³    1,500.00
+    Heating           5,000.00  2,730.000 of 3,630.000 units    3,760.33  includes an estimate
+    Total            10,000.00                                  7,060.33
+    Paid in advance                                             7,000.00
+    Left to pay                                                    60.33
+
+    The bill is 30% fixed and 20% hot water, and the rest is heating.
+    Devices failed on 20% of the building's radiators, by size. Up to 25% may be estimated.
+    The building's units include those estimates.
+
+    Room     Device   Count  Watts  Outside walls  Discount      Units
+    kitchen  A1       1,200  2,000              1        5%  2,280.000
+    bedroom  A2      failed  1,000              2              450.000  ESTIMATED
+
+    Units are the count × watts / 1,000, less the discount for outside walls.
+
+    Device A2 is estimated from 1 working device in bedrooms with 2 outside walls:
+      900.000 units after discounts × 1,000 W / 2,000 W.
+
+    """
+}
+
+// Returns the words of the line that begins with `start`, one space apart.
+fn row(text: Str, start: Str) -> Text {
+  found =
+    text.lines().first_where(each_line => each_line.starts_with(start)) else panic("no {start}")
+  found.words().list().join(" ")
+}
+
+test "a household whose devices work has no mark, and a refund is called one" {
+  var building = two_apartments()
+  building.apartments[1].advance_payments = 3000
+  text = page(building, 1)
+  expect not text.contains("ESTIMATED")
+  expect row(text, "Heating  ") == "Heating 5,000.00 900.000 of 3,630.000 units 1,239.67"
+  expect row(text, "To be refunded") == "To be refunded 60.33"
+}
+
+test "an estimate says when its rooms are less alike" {
+  var building = two_apartments()
+  building.apartments[1].rooms[0].outside_walls = 0
+  expect page(building, 0)
+    .contains("1 working device in bedrooms with any number of outside walls:")
+  building.apartments[1].rooms[0].kind = :hall
+  expect page(building, 0)
+    .contains("2 working devices in rooms of any kind, since none works in bedrooms:")
+}
+
+test "a statement says why heating is divided by floor area, and still marks its estimate" {
+  var building = two_apartments()
+  building.rules.max_estimated_percent = 12.5
+  text = page(building, 0)
+  expect row(text, "Heating  ") == "Heating 5,000.00 60.00 of 100.00 m² 3,000.00"
+  expect text.contains(
+    "Up to 12.5% may be estimated.\nThat is too much, so heating is divided by floor area"
+  )
+  expect row(text, "bedroom") == "bedroom A2 failed 1,000 2 450.000 ESTIMATED"
+}
+
+test "a statement says when there's nothing to divide by or to estimate from" {
+  empty = page(building_of([apartment("A", [], hot_water: 0)]), 0)
+  expect row(empty, "Hot water") == "Hot water 2,000.00 50.00 of 50.00 m² 2,000.00"
+  expect empty.contains("No hot water was used") and empty.contains("No heat was measured")
+  expect empty.ends_with("The apartment has no radiators.\n")
+
+  failed = page(building_of([apartment("A", [room(:hall, 0, [radiator("1", 500, :failed)])])]), 0)
+  expect row(failed, "hall") == "hall 1 failed 500 0 unknown"
+  expect failed.contains("Device 1 failed, and there is no working device to estimate it from.")
+}
+
+test "a name can't add a line to a statement" {
+  var building = two_apartments()
+  forged = "x\nTo be refunded"
+  building.name = forged
+  building.apartments[0].name = forged
+  building.apartments[0].rooms[1].name = forged
+  building.apartments[0].rooms[1].radiators[0].device = forged
+  expect not page(building, 0).contains("\nTo be refunded")
+}
