@@ -4,7 +4,8 @@ import printf { replace_control_chars }
 import unicode
 import ./building { Kroner, Percent }
 import ./radiators { Estimate, RadiatorUsage, RoomUsage }
-import ./settlement { Basis, Settlement, Statement }
+import ./settlement { Settlement, Statement }
+import ./shares { Parts }
 
 // Returns the page for one household. It names no other apartment.
 pub fn statement_text(settlement: Settlement, statement: Statement) -> Text {
@@ -17,6 +18,42 @@ pub fn statement_text(settlement: Settlement, statement: Statement) -> Text {
   ]
 
   sections.filter(section => not section.is_empty()).join("\n")
+}
+
+// Returns the association's overview, which has a line for each apartment.
+pub fn summary_text(settlement: Settlement) -> Text {
+  var rows: List<List<Text>> = [
+    ["Apartment", "Fixed", "Hot water", "Heating", "Total", "Paid in advance", "Balance"],
+  ]
+  for statement in settlement.statements {
+    row = summary_row(
+      statement.apartment, statement.shares, statement.total, statement.advance_payments,
+    )
+    rows.push(row + [estimate_mark(settlement, statement)])
+  }
+
+  advance_payments = settlement.statements.sum(statement => Kroner(statement.advance_payments))
+  rows.push(summary_row("Building", settlement.costs, settlement.bill, advance_payments))
+
+  sections: List<Text> = [
+    heading("Heating summary", settlement),
+    unicode.format_table(rows, [:left, :right, :right, :right, :right, :right, :right]),
+    line("A negative balance is a refund.") + basis_notes(settlement),
+  ]
+
+  sections.join("\n")
+}
+
+fn summary_row(name: Str, parts: Parts, total: Kroner, advance_payments: Kroner) -> List<Text> {
+  [
+    name,
+    money(parts.fixed),
+    money(parts.hot_water),
+    money(parts.heating),
+    money(total),
+    money(advance_payments),
+    money(total - advance_payments),
+  ]
 }
 
 fn heading(title: Str, settlement: Settlement) -> Text {

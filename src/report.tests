@@ -103,3 +103,21 @@ test "a name can't add a line to a statement" {
   building.apartments[0].rooms[1].radiators[0].device = forged
   expect not page(building, 0).contains("\nTo be refunded")
 }
+
+test "the summary has every apartment, and marks the one with an estimate" {
+  expect summary_text(settle(two_apartments())) == """
+    Heating summary
+    Lærkevej 12, 2026. Amounts are in kroner.
+
+    Apartment     Fixed  Hot water   Heating      Total  Paid in advance   Balance
+    A          1,800.00   1,500.00  3,760.33   7,060.33         7,000.00     60.33  includes an estimate
+    B          1,200.00     500.00  1,239.67   2,939.67         2,000.00    939.67
+    Building   3,000.00   2,000.00  5,000.00  10,000.00         9,000.00  1,000.00
+
+    A negative balance is a refund.
+    The bill is 30% fixed and 20% hot water, and the rest is heating.
+    Devices failed on 20% of the building's radiators, by size. Up to 25% may be estimated.
+    The building's units include those estimates.
+
+    """
+}
