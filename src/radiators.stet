@@ -1,6 +1,7 @@
 // Turns the radiators' counts into units of heat that can be compared across the building, and
 // estimates the units of devices that failed.
 
+import json { Json }
 import ./building { Building, Count, Name, Percent, Radiator, Room, RoomKind, Rules, Watts }
 
 // One unit is one count on a 1,000 W radiator in a room with no discount.
@@ -20,6 +21,8 @@ pub type Usage =
   | measured(Measurement)
   | estimated(Estimate)
   | unknown  // The device failed, and the building has no working one to estimate it from.
+
+pub Usage is Json { tag = :member("source") }
 
 pub data Measurement { count: Count, units: Units }
 pub data Estimate { units: Units, compared_with: Likeness, sample: Sample }

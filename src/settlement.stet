@@ -1,5 +1,7 @@
 // The library's entry point. `settle` divides a building's bill among its households.
 
+import json { Json }
+import unicode
 import ./building {
   Amount, Apartment, Building, CubicMeters, Kroner, Name, Percent, Rules, SquareMeters,
 }
@@ -33,6 +35,14 @@ pub data Statement {
   advance_payments: Amount,
   balance: Kroner,  // what's left to pay, or a refund if it's negative
   rooms: List<RoomUsage>,
+}
+
+pub Settlement is Json
+
+// Finds an apartment's statement, ignoring case and spaces around the name.
+pub fn Settlement.statement_for(self, apartment: Str) -> read Statement? {
+  key = unicode.name_key(apartment)
+  @statements.first_where(statement => unicode.name_key(statement.apartment) == key)
 }
 
 // Returns whether any of the apartment's devices is estimated.
