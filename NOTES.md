@@ -23,3 +23,18 @@ SPEC.md gives no figures and no formulas. These are the choices made, for the ow
 4. If too much of the building is estimated, heating is divided by floor area.
 5. I pay my proportion of each part of the bill, to within an øre, and nobody's share is negative.
 6. What I owe is my three shares less all that I paid in advance.
+
+## Other rules
+- A building is refused if it has no apartments, lists an apartment or a device twice, gives a room
+  a discount of 100% or more, or has figures too large to add up in 64 bits.
+- Names of apartments and devices are compared without regard to case or spaces around them. A
+  device's number has to be unique in the whole building.
+- A figure is never rounded as it's read. Kroner, m² and percentages may have two decimal places and
+  m³ three, and watts and counts are whole. None may be negative, and an area or a size can't be 0.
+- An unknown field is refused, and so is a missing reading. It isn't taken for a failed device.
+- A count of 0 is a working device's reading.
+- An apartment may have an empty list of meters or radiators, and then counts as having used none.
+- When heating is divided by floor area, a statement still lists its readings and estimates.
+- A household's page names no other apartment, but an estimate shows the total of the devices behind
+  it, even if that is a single neighbor's.
+- Statements are in English, with amounts written as 1,234.50.
