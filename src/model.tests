@@ -124,6 +124,14 @@ test "a settlement matches the model to the øre" (case: Case) {
   expect actual == case.expected()
 }
 
+test "each radiator's units match the model" (case: Case) {
+  for owner, statement in settle(case.building()).statements {
+    expected =
+      case.devices.filter(device => device.owner == owner).map(device => case.thousandths(device))
+    expect statement.rooms.map(usage => usage.radiators[0].usage.units().units) == expected
+  }
+}
+
 test "a failed device is never billed as if it counted more than every working one" (case: Case) {
   highest = case.devices.filter_map(device => device.count).max() else 0
   for statement in settle(case.building()).statements {

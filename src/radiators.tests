@@ -68,3 +68,14 @@ test "another failed device doesn't count toward an estimate" {
 test "nothing is made up when no device works" {
   expect first_usage([room(:hall, 0, [radiator("1", 900, :failed)])]) == :unknown
 }
+
+test "an estimate is rounded to the nearest thousandth of a unit" {
+  for (watts, thousandths) in [(1, 1), (2, 3)] {  // 1.33 and 2.67
+    hall = room(:hall, 0, [
+      radiator("1", watts, :failed),
+      radiator("2", 1, :count(2)),
+      radiator("3", 2, :count(1)),
+    ])
+    expect first_usage([hall]).units().units == thousandths
+  }
+}
