@@ -1,63 +1,38 @@
-// Compares `settle` with a slow and obvious version of the rules in README.md, on small buildings
-// whose rooms are often alike.
+// Compares `settle` with a slow and obvious version of the rules in README.md. The model only reads
+// a building's fields, and calls none of the library's functions.
 
-import ./building { Amount, Building, CubicMeters, Percent, Reading, RoomKind, SquareMeters }
-import ./samples { apartment, building_of, radiator, room }
+import ./building { Apartment, Building, RoomKind }
+import ./drawn { Drawn }
 import ./settlement { settle }
 
-type Owner = Int where 0 <= it < 3
-type Kind = Int where 0 <= it < 3
-type Walls = u8 where it < 3
-type RadiatorSize = Int where 1 <= it <= 3000
-type Area = Int where 1 <= it <= 200_00
+// A radiator, with what the rules need to know of its room. It has no count if its device failed.
+type Device { kind: RoomKind, walls: Int, watts: Int, count: Int? }
+type Model { building: Building, devices: List<Device> }
 
-// A radiator that's alone in its room. It has no count if its device failed.
-type Device { owner: Owner, kind: Kind, walls: Walls, watts: RadiatorSize, count: u16? }
-type Home { area: Area, liters: u16, advance: u32 }
-
-type Case {
-  bill: u32,
-  wall_percent: Walls,
-  limit: Percent,
-  homes: [Home; 3],
-  devices: List<Device>,
+fn Model.new(building: Building) -> Model {
+  Model { building, devices: building.apartments.flat_map(devices_in) }
 }
 
-fn Case.building(self) -> Building {
-  var building = building_of(List.filled_by(3, i => {
-    home = @homes[i]
-    apartment(
-      "{i}",
-      [],
-      SquareMeters.units(home.area),
-      CubicMeters.units(home.liters),
-      Amount.units(home.advance),
-    )
+fn devices_in(apartment: Apartment) -> List<Device> {
+  apartment.rooms.flat_map(room => room.radiators.map(radiator => Device {
+    kind: room.kind,
+    walls: room.outside_walls,
+    watts: radiator.watts,
+    count: if radiator.reading is :count(count) { count } else { none },
   }))
-
-  building.bill = Amount.units(@bill)
-  building.rules.discount_percent_per_wall = Percent(7 * @wall_percent)
-  building.rules.max_estimated_percent = @limit
-  for i, device in @devices {
-    reading: Reading = if device.count is some(count) { :count(count) } else { :failed }
-    building.apartments[device.owner].rooms.push(room(RoomKind.all[device.kind], device.walls, [
-      radiator("{i}", device.watts, reading),
-    ]))
-  }
-
-  building
 }
 
-fn nearest(numerator: Int, denominator: Int) -> Int {
-  (2 * numerator + denominator) / (2 * denominator)
+fn nearest(numerator: i128, denominator: Int) -> Int {
+  Int((2 * numerator + denominator) / (2 * denominator))
 }
 
-fn Case.measured(self, device: Device) -> Int {
+fn Model.measured(self, device: Device) -> Int {
   count = device.count else panic("only a working device is measured")
-  nearest(Int(count) * device.watts * (100 - 7 * Int(@wall_percent) * device.walls), 100)
+  discount = @building.rules.discount_percent_per_wall.units * device.walls
+  nearest(count * device.watts * (100_00 - discount), 100_00)
 }
 
-fn Case.thousandths(self, device: Device) -> Int {
+fn Model.thousandths(self, device: Device) -> Int {
   if device.count is not none { return @measured(device) }
 
   working = @devices.filter(other => other.count is not none)
@@ -93,57 +68,63 @@ fn split(cost: Int, weights: [Int]) -> List<Int> {
 }
 
 // Returns each household's fixed, hot water and heating shares, and its balance.
-fn Case.expected(self) -> List<[Int; 4]> {
-  areas = @homes.map(home => Int(home.area))
-  liters = @homes.map(home => Int(home.liters))
-  units = List.filled_by(
-    3,
-    i => @devices.filter(device => device.owner == i).sum(device => @thousandths(device)),
+fn Model.expected(self) -> List<[Int; 4]> {
+  apartments = @building.apartments
+  rules = @building.rules
+  areas = apartments.map(apartment => apartment.floor_area.units)
+  liters = apartments.map(
+    apartment => apartment.hot_water_meters.sum(meter => meter.end.units - meter.start.units)
   )
+  units = apartments.map(apartment => devices_in(apartment).sum(device => @thousandths(device)))
   failed = @devices.filter(device => device.count is none).sum(device => device.watts)
-  is_too_much = failed * 100_00 > @limit.units * @devices.sum(device => device.watts)
+  is_too_much =
+    failed * 100_00 > rules.max_estimated_percent.units * @devices.sum(device => device.watts)
 
-  costs = split(@bill, [30, 20, 50])
+  fixed_part = rules.fixed_percent.units
+  water_part = rules.hot_water_percent.units
+  costs = split(@building.bill.units, [fixed_part, water_part, 100_00 - fixed_part - water_part])
   fixed = split(costs[0], areas)
   water = split(costs[1], if liters.sum() == 0 { areas } else { liters })
   heating = split(costs[2], if is_too_much or units.sum() == 0 { areas } else { units })
-  List.filled_by(3, i => [
+  List.filled_by(apartments.size, i => [
     fixed[i],
     water[i],
     heating[i],
-    fixed[i] + water[i] + heating[i] - @homes[i].advance,
+    fixed[i] + water[i] + heating[i] - apartments[i].advance_payments.units,
   ])
 }
 
-test "a settlement matches the model to the øre" (case: Case) {
-  actual = settle(case.building()).statements.map(statement => {
+test "a settlement matches the model to the øre" (drawn: Drawn) {
+  building = drawn.building()
+  actual = settle(building).statements.map(statement => {
     shares = statement.shares
     [shares.fixed.units, shares.hot_water.units, shares.heating.units, statement.balance.units]
   })
 
-  expect actual == case.expected()
+  expect actual == Model(building).expected()
 }
 
-test "each radiator's units match the model" (case: Case) {
-  for owner, statement in settle(case.building()).statements {
-    expected =
-      case.devices.filter(device => device.owner == owner).map(device => case.thousandths(device))
-    expect statement.rooms.map(usage => usage.radiators[0].usage.units().units) == expected
+test "each radiator's units match the model" (drawn: Drawn) {
+  building = drawn.building()
+  model = Model(building)
+  for i, statement in settle(building).statements {
+    actual = statement.rooms.flat_map(room => room.radiators.map(line => line.usage.units().units))
+    expect actual == devices_in(building.apartments[i]).map(device => model.thousandths(device))
   }
 }
 
-test "a failed device is never billed as if it counted more than every working one" (case: Case) {
-  highest = case.devices.filter_map(device => device.count).max() else 0
-  for statement in settle(case.building()).statements {
-    for usage in statement.rooms {
-      line = usage.radiators[0]
-      expect line.usage.units().units <= Int(highest) * line.watts
+test "a failed device is never billed as if it counted more than every working one" (drawn: Drawn) {
+  building = drawn.building()
+  highest = Model(building).devices.filter_map(device => device.count).max() else 0
+  for statement in settle(building).statements {
+    for line in statement.rooms.flat_map(room => room.radiators) {
+      expect line.usage.units().units <= highest * line.watts
     }
   }
 }
 
-test "the order of the apartments moves at most an øre of each part" (case: Case) {
-  var building = case.building()
+test "the order of the apartments moves at most an øre of each part" (drawn: Drawn) {
+  var building = drawn.building()
   forward = settle(building).statements
   building.apartments.reverse()
   for i, statement in settle(building).statements.reversed() {

@@ -1,0 +1,69 @@
+// Small buildings for tests to draw at random. Their rooms are often alike, and none is refused.
+
+import ./building {
+  Amount, Apartment, Building, CubicMeters, Meter, Percent, Radiator, Reading, Room, RoomKind,
+  Rules, SquareMeters,
+}
+import ./samples { building_of }
+
+type Area = Int where 1 <= it <= 200_00
+type Kind = Int where 0 <= it < 3
+type Walls = u8 where it < 3
+type WallDiscount = Percent where it < 50
+type RadiatorSize = Int where 1 <= it <= 3000
+
+// A device has no count if it failed.
+type Device { watts: RadiatorSize, count: u16? }
+type Space { kind: Kind, walls: Walls, devices: List<Device> }
+type Tap { start: u16, liters: u16 }
+type Home { area: Area, advance: u32, taps: List<Tap>, spaces: List<Space> }
+
+pub type Drawn {
+  bill: u32,
+  cuts: [Percent; 2],  // where the fixed part and hot water end, in either order
+  wall_discount: WallDiscount,
+  limit: Percent,
+  first_kind: RoomKind,  // The rooms are of this kind and the next two.
+  homes: [Home; 3],
+  more_homes: List<Home>,
+}
+
+// Each apartment, room and device gets a name of its own, which is one word.
+pub fn Drawn.building(self) -> Building {
+  var building = building_of([])
+  building.bill = Amount.units(@bill)
+  fixed = min(@cuts[0], @cuts[1])
+  building.rules = Rules {
+    fixed_percent: fixed,
+    hot_water_percent: max(@cuts[0], @cuts[1]) - fixed,
+    discount_percent_per_wall: @wall_discount,
+    max_estimated_percent: @limit,
+  }
+
+  for home in @homes[..] + @more_homes {
+    name = "Flat{building.apartments.size}"
+    building.apartments.push(Apartment {
+      name,
+      floor_area: SquareMeters.units(home.area),
+      advance_payments: Amount.units(home.advance),
+      hot_water_meters: home.taps.map(tap => Meter {
+        start: CubicMeters.units(tap.start),
+        end: CubicMeters.units(Int(tap.start) + tap.liters),
+      }),
+      rooms: List.filled_by(home.spaces.size, i => @room("{name}/{i}", home.spaces[i])),
+    })
+  }
+
+  building
+}
+
+fn Drawn.room(self, name: Str, space: Space) -> Room {
+  radiators = List.filled_by(space.devices.size, i => {
+    device = space.devices[i]
+    reading: Reading = if device.count is some(count) { :count(count) } else { :failed }
+    Radiator { device: "{name}/{i}", watts: device.watts, reading }
+  })
+
+  kind = RoomKind.all[(Int(@first_kind) + space.kind) % RoomKind.all.size]
+  Room { name, kind, outside_walls: space.walls, radiators }
+}
