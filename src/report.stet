@@ -94,6 +94,9 @@ fn shares_table(settlement: Settlement, statement: Statement) -> Text {
 
 // Marks a heating share that was worked out from one of the household's own estimates.
 fn estimate_mark(settlement: Settlement, statement: Statement) -> Text {
+  claim (result == "includes an estimate")
+    == (settlement.heating_basis is :readings and statement.has_estimate())
+
   if settlement.heating_basis is :readings and statement.has_estimate() {
     "includes an estimate"
   } else {
@@ -145,6 +148,9 @@ fn radiators_table(statement: Statement) -> Text {
 }
 
 fn radiator_row(room: RoomUsage, radiator: RadiatorUsage) -> List<Text> {
+  // The cell after the units marks an estimate, and no other row has one.
+  claim result[7..] == if radiator.usage is :estimated(_) { ["ESTIMATED"] } else { [] }
+
   watts = radiator.watts.with_commas()
   walls = "{room.outside_walls}"
   units = radiator.usage.units().text().with_commas()

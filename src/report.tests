@@ -94,6 +94,39 @@ test "a statement says when there's nothing to divide by or to estimate from" {
   expect failed.contains("Device 1 failed, and there is no working device to estimate it from.")
 }
 
+// A has failed devices on the second radiator of one room, and the last two of another.
+fn several_failures() -> Building {
+  a_rooms = [
+    room(:hall, 0, [radiator("A1", 4000, :count(10))]),
+    room(:kitchen, 1, [radiator("A2", 2000, :count(1200)), radiator("A3", 500, :failed)]),
+    room(:bedroom, 0, [
+      radiator("A4", 1000, :count(300)),
+      radiator("A5", 600, :failed),
+      radiator("A6", 700, :failed),
+    ]),
+  ]
+  building_of([apartment("A", a_rooms), apartment("B", [])])
+}
+
+test "a heating share is marked when the failed device isn't its room's first" {
+  expect row(page(several_failures(), 0), "Heating  ").ends_with(" includes an estimate")
+  expect row(summary_text(settle(several_failures())), "A  ").ends_with(" includes an estimate")
+}
+
+test "a household is told where each of its estimates came from" {
+  expect page(several_failures(), 0).ends_with("""
+    outside walls.
+
+    Device A3 is estimated from 1 working device in kitchens with 1 outside wall:
+      2,280.000 units after discounts × 500 W / 2,000 W.
+    Device A5 is estimated from 1 working device in bedrooms with 0 outside walls:
+      300.000 units after discounts × 600 W / 1,000 W.
+    Device A6 is estimated from 1 working device in bedrooms with 0 outside walls:
+      300.000 units after discounts × 700 W / 1,000 W.
+
+    """)
+}
+
 test "a name can't add a line to a statement" {
   var building = two_apartments()
   forged = "x\nTo be refunded"

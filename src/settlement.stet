@@ -47,6 +47,10 @@ pub fn Settlement.statement_for(self, apartment: Str) -> read Statement? {
 
 // Returns whether any of the apartment's devices is estimated.
 pub fn Statement.has_estimate(self) -> Bool {
+  claim result == any room in @rooms {
+    any line in room.radiators { line.usage is :estimated(_) }
+  }
+
   @rooms.any(room => room.radiators.any(line => line.usage is :estimated(_)))
 }
 
