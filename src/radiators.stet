@@ -73,6 +73,8 @@ pub spec fn is_true_to_radiator(
 
 pub spec fn is_true_to_room(usage: RoomUsage, room: Room, rules: Rules) -> Bool {
   usage.name == room.name
+    and usage.kind == room.kind
+    and usage.outside_walls == room.outside_walls
     and usage.discount_percent.units == rules.discount_percent_per_wall.units * room.outside_walls
     and usage.radiators.size == room.radiators.size
     and every i, radiator in room.radiators {

@@ -127,6 +127,20 @@ test "a household is told where each of its estimates came from" {
     """)
 }
 
+test "a statement says how much failed when no heat was measured" {
+  var building = two_apartments()
+  building.apartments[0].rooms[0].radiators[0].reading = :count(0)
+  building.apartments[1].rooms[0].radiators[0].reading = :count(0)
+  expect settle(building).heating_basis == :nothing_used
+
+  notes = """
+    Devices failed on 20% of the building's radiators, by size. Up to 25% may be estimated.
+    No heat was measured, so heating is divided by floor area.
+    """
+  expect page(building, 0).contains(notes) and summary_text(settle(building)).contains(notes)
+  expect row(page(building, 0), "bedroom") == "bedroom A2 failed 1,000 2 0.000 ESTIMATED"
+}
+
 test "a name can't add a line to a statement" {
   var building = two_apartments()
   forged = "x\nTo be refunded"

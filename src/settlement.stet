@@ -41,6 +41,13 @@ pub Settlement is Json
 
 // Finds an apartment's statement, ignoring case and spaces around the name.
 pub fn Settlement.statement_for(self, apartment: Str) -> read Statement? {
+  // A household is never handed a neighbor's statement, and can always find its own.
+  claim if result is some(found) {
+    @statements.has(found) and unicode.name_key(found.apartment) == unicode.name_key(apartment)
+  }
+
+  claim if any statement in @statements { statement.apartment == apartment } { result is not none }
+
   key = unicode.name_key(apartment)
   @statements.first_where(statement => unicode.name_key(statement.apartment) == key)
 }
@@ -87,6 +94,16 @@ pub fn settle(building: Building) -> Settlement {
     (result.heating_basis is :readings)
         == (result.totals.units > 0 and not is_too_much_estimated(building))
       and (result.hot_water_basis is :readings) == (result.totals.hot_water > 0)
+      and result.hot_water_basis is not :too_much_estimated
+  }
+
+  // The other figures that the pages print are the building's own.
+  claim if succeeds { is_failed_percent(result.estimated_percent, building) }
+  claim if succeeds {
+    result.building == building.name
+      and result.period == building.period
+      and result.bill == building.bill
+      and result.rules == building.rules
   }
 
   // Whatever the rules say, nobody is charged more than the whole bill, or for hot water that only
@@ -145,6 +162,7 @@ pub fn settle(building: Building) -> Settlement {
 // Returns how much of the building's radiator size has a failed device. It's rounded up, so that
 // it's over a limit exactly when the true figure is.
 fn estimated_percent_of(building: Building) -> Percent {
+  claim is_failed_percent(result, building)
   claim (result > building.rules.max_estimated_percent) == is_too_much_estimated(building)
 
   watts = building.watts()
@@ -255,6 +273,13 @@ spec fn is_fair(statement: Statement, settlement: Settlement) -> Bool {
 
 spec fn is_too_much_estimated(building: Building) -> Bool {
   watts_failed(building) * 100_00 > building.rules.max_estimated_percent.units * watts_in(building)
+}
+
+// Says that `percent` is the failed devices' part of the radiator size, rounded up to a hundredth.
+spec fn is_failed_percent(percent: Percent, building: Building) -> Bool {
+  if watts_failed(building) == 0 { return percent == 0 }
+  whole = watts_in(building)
+  (percent.units - 1) * whole < watts_failed(building) * 100_00 <= percent.units * whole
 }
 
 spec fn watts_in(building: Building) -> Int {
