@@ -2,7 +2,9 @@
 // estimates the units of devices that failed.
 
 import json { Json }
-import ./building { Building, Count, Name, Percent, Radiator, Room, RoomKind, Rules, Watts }
+import ./building {
+  Apartment, Building, Count, Name, Percent, Radiator, Room, RoomKind, Rules, Watts,
+}
 
 // One unit is one count on a 1,000 W radiator in a room with no discount.
 pub type Units = Decimal(3) where it >= 0
@@ -50,38 +52,6 @@ pub fn corrected_units(count: Count, watts: Watts, discount: Percent) -> Units {
   Units.units(thousandths)
 }
 
-// Says that `units` is count × watts / 1,000 × (100% - discount), to the nearest thousandth.
-pub spec fn is_corrected(units: Units, count: Count, watts: Watts, discount: Percent) -> Bool {
-  exact = count * watts * (100_00 - discount.units)
-  -50_00 < units.units * 100_00 - exact <= 50_00
-}
-
-// Says that a working device is billed on its own count, and that a failed one is never shown as
-// measured.
-pub spec fn is_true_to_radiator(
-  line: RadiatorUsage,
-  radiator: Radiator,
-  discount: Percent,
-) -> Bool {
-  line.device == radiator.device and line.watts == radiator.watts and match radiator.reading {
-    :count(count) => line.usage is :measured(measured)
-      and measured.count == count
-      and is_corrected(measured.units, count, radiator.watts, discount)
-    :failed => line.usage is not :measured(_)
-  }
-}
-
-pub spec fn is_true_to_room(usage: RoomUsage, room: Room, rules: Rules) -> Bool {
-  usage.name == room.name
-    and usage.kind == room.kind
-    and usage.outside_walls == room.outside_walls
-    and usage.discount_percent.units == rules.discount_percent_per_wall.units * room.outside_walls
-    and usage.radiators.size == room.radiators.size
-    and every i, radiator in room.radiators {
-      is_true_to_radiator(usage.radiators[i], radiator, usage.discount_percent)
-    }
-}
-
 // The rooms that are alike in some way. A none matches every room.
 type Group { kind: RoomKind?, outside_walls: u8? }
 
@@ -94,17 +64,46 @@ fn group_of(room: Room, likeness: Likeness) -> Group {
 }
 
 // What a building's working devices measured. No estimate is ever based on another.
-pub type Survey { samples: Map<Group, Sample> }
+// Only proofs can read `devices`, so it takes no time or memory.
+pub type Survey { samples: Map<Group, Sample>, pub readonly devices: ProofOnly<List<Working>> }
+  // Each group's sample adds up the devices that are in it.
+  claim every group: Group {
+    if @samples.get(group) is some(sample) {
+      is_sample_of(sample, members(@devices, group))
+    } else {
+      members(@devices, group).size == 0
+    }
+  }
 
 // The building must have no problem.
 pub fn Survey.new(building: Building) -> Survey {
-  var survey = Survey { samples: Map() }
-  for apartment in building.apartments {
-    for room in apartment.rooms {
-      discount = checked_discount(room, building.rules)
-      for radiator in room.radiators {
+  claim result.devices == working_devices(building)
+
+  rules = building.rules
+  var survey = Survey { samples: Map(), devices: proof_only([]) }
+  for a, apartment in building.apartments {
+    invariant survey.devices == working_in_apartments(building.apartments[..a], rules)
+
+    spec before_apartment = survey.devices
+    for r, room in apartment.rooms {
+      invariant survey.devices == before_apartment + working_in_rooms(apartment.rooms[..r], rules)
+
+      spec before_room = survey.devices
+      discount = checked_discount(room, rules)
+      for i, radiator in room.radiators {
+        invariant survey.devices == before_room + working_among(room.radiators[..i], room, rules)
+
         :count(count) = radiator.reading else continue
-        survey.add(room, radiator.watts, corrected_units(count, radiator.watts, discount))
+        units = corrected_units(count, radiator.watts, discount)
+        prove as_working(radiator, room, rules) == [
+          Working {
+            kind: room.kind,
+            outside_walls: room.outside_walls,
+            watts: radiator.watts,
+            thousandths: units.units,
+          },
+        ]
+        survey.add(room, radiator.watts, units)
       }
     }
   }
@@ -113,6 +112,16 @@ pub fn Survey.new(building: Building) -> Survey {
 }
 
 fn Survey.add(edit self, room: Room, watts: Watts, units: Units) {
+  spec device = Working {
+    kind: room.kind,
+    outside_walls: room.outside_walls,
+    watts,
+    thousandths: units.units,
+  }
+
+  claim @devices == old @devices + [device]
+
+  @devices = proof_only(@devices + [device])
   for likeness in Likeness.all {
     group = group_of(room, likeness)
     @samples[group] = if @samples.get(group) is some(had) {
@@ -126,6 +135,14 @@ fn Survey.add(edit self, room: Room, watts: Watts, units: Units) {
 // Gives a failed device as many units for each watt as the closest group of rooms measured. Those
 // units are already corrected for exposure, so the room's own discount isn't taken off again.
 fn Survey.estimate(self, room: Room, watts: Watts) -> Estimate? {
+  claim (result is none) == (@devices.size == 0)
+  claim if result is some(estimate) { is_estimated_from(estimate, watts, room, @devices) }
+
+  prove members(@devices, group_of(room, :same_kind_and_walls))
+    == comparable(@devices, room, :same_kind_and_walls)
+  prove members(@devices, group_of(room, :same_kind)) == comparable(@devices, room, :same_kind)
+  prove members(@devices, group_of(room, :any_room)) == comparable(@devices, room, :any_room)
+  prove comparable(@devices, room, :any_room) == @devices
   for likeness in Likeness.all {
     sample = @samples.get(group_of(room, likeness)) else continue
     units = sample.units.mul_div(watts, sample.watts, :half_up)
@@ -138,7 +155,7 @@ fn Survey.estimate(self, room: Room, watts: Watts) -> Estimate? {
 
 // Works out the usage of each radiator in one of the surveyed building's rooms.
 pub fn Survey.room_usage(self, room: Room, rules: Rules) -> RoomUsage {
-  claim is_true_to_room(result, room, rules)
+  claim is_true_to_room(result, room, rules, @devices)
 
   discount = checked_discount(room, rules)
   RoomUsage {
@@ -151,7 +168,7 @@ pub fn Survey.room_usage(self, room: Room, rules: Rules) -> RoomUsage {
 }
 
 fn Survey.radiator_usage(self, radiator: Radiator, room: Room, discount: Percent) -> RadiatorUsage {
-  claim is_true_to_radiator(result, radiator, discount)
+  claim is_true_to_radiator(result, radiator, room, discount, @devices)
 
   watts = radiator.watts
   usage: Usage = match radiator.reading {
@@ -169,4 +186,131 @@ fn Survey.radiator_usage(self, radiator: Radiator, room: Room, discount: Percent
 
 fn checked_discount(room: Room, rules: Rules) -> Percent {
   rules.discount_for(room) else panic("the building's discounts were checked")
+}
+
+// The terms of this module's claims.
+
+// Says that `units` is count × watts / 1,000 × (100% - discount), to the nearest thousandth.
+pub spec fn is_corrected(units: Units, count: Count, watts: Watts, discount: Percent) -> Bool {
+  exact = count * watts * (100_00 - discount.units)
+  -50_00 < units.units * 100_00 - exact <= 50_00
+}
+
+// A working device, with the thousandths of a unit that it measured.
+pub spec data Working { kind: RoomKind, outside_walls: u8, watts: Int, thousandths: Int }
+
+pub spec fn working_devices(building: Building) -> [Working] {
+  working_in_apartments(building.apartments, building.rules)
+}
+
+spec fn working_in_apartments(apartments: [Apartment], rules: Rules) -> [Working] {
+  apartments.flat_map(apartment => working_in_rooms(apartment.rooms, rules))
+}
+
+spec fn working_in_rooms(rooms: [Room], rules: Rules) -> [Working] {
+  rooms.flat_map(room => working_among(room.radiators, room, rules))
+}
+
+spec fn working_among(radiators: [Radiator], room: Room, rules: Rules) -> [Working] {
+  radiators.flat_map(radiator => as_working(radiator, room, rules))
+}
+
+spec fn as_working(radiator: Radiator, room: Room, rules: Rules) -> [Working] {
+  :count(count) = radiator.reading else return []
+  kept = 100_00 - rules.discount_percent_per_wall.units * room.outside_walls
+  thousandths = (count * radiator.watts * kept + 50_00) / 100_00
+  [
+    Working {
+      kind: room.kind,
+      outside_walls: room.outside_walls,
+      watts: radiator.watts,
+      thousandths,
+    },
+  ]
+}
+
+// The working devices in rooms that are like `room` in that way.
+spec fn comparable(devices: [Working], room: Room, likeness: Likeness) -> [Working] {
+  devices.filter(device => match likeness {
+    :same_kind_and_walls => device.kind == room.kind and device.outside_walls == room.outside_walls
+    :same_kind => device.kind == room.kind
+    :any_room => true
+  })
+}
+
+spec fn closest_likeness(devices: [Working], room: Room) -> Likeness {
+  if comparable(devices, room, :same_kind_and_walls).size > 0 { return :same_kind_and_walls }
+  if comparable(devices, room, :same_kind).size > 0 { :same_kind } else { :any_room }
+}
+
+spec fn is_sample_of(sample: Sample, devices: [Working]) -> Bool {
+  sample.devices == devices.size
+    and sample.watts == devices.sum(device => device.watts)
+    and sample.units.units == devices.sum(device => device.thousandths)
+}
+
+// Says that an estimate comes from all the working devices in the closest group of rooms that has
+// one, and has as many units for each watt as they do, to the nearest thousandth.
+spec fn is_estimated_from(
+  estimate: Estimate,
+  watts: Watts,
+  room: Room,
+  devices: [Working],
+) -> Bool {
+  sample = estimate.sample
+  error = estimate.units.units * sample.watts - sample.units.units * watts
+  estimate.compared_with == closest_likeness(devices, room)
+    and is_sample_of(sample, comparable(devices, room, estimate.compared_with))
+    and -sample.watts < 2 * error <= sample.watts
+}
+
+// Says that a working device is billed on its own count, and that a failed one is estimated unless
+// no device works.
+pub spec fn is_true_to_radiator(
+  line: RadiatorUsage,
+  radiator: Radiator,
+  room: Room,
+  discount: Percent,
+  devices: [Working],
+) -> Bool {
+  line.device == radiator.device and line.watts == radiator.watts and match radiator.reading {
+    :count(count) => line.usage is :measured(measured)
+      and measured.count == count
+      and is_corrected(measured.units, count, radiator.watts, discount)
+    :failed => if devices.size == 0 {
+      line.usage is :unknown
+    } else {
+      line.usage is :estimated(estimate)
+        and is_estimated_from(estimate, radiator.watts, room, devices)
+    }
+  }
+}
+
+pub spec fn is_true_to_room(
+  usage: RoomUsage,
+  room: Room,
+  rules: Rules,
+  devices: [Working],
+) -> Bool {
+  usage.name == room.name
+    and usage.kind == room.kind
+    and usage.outside_walls == room.outside_walls
+    and usage.discount_percent.units == rules.discount_percent_per_wall.units * room.outside_walls
+    and usage.radiators.size == room.radiators.size
+    and every i, radiator in room.radiators {
+      is_true_to_radiator(usage.radiators[i], radiator, room, usage.discount_percent, devices)
+    }
+}
+
+spec fn members(devices: [Working], group: Group) -> [Working] {
+  devices.filter(device => is_member(device, group))
+}
+
+spec fn is_member(device: Working, group: Group) -> Bool {
+  match (group.kind, group.outside_walls) {
+    (some(kind), some(walls)) => device.kind == kind and device.outside_walls == walls
+    (some(kind), none) => device.kind == kind
+    (none, some(_)) => false
+    (none, none) => true
+  }
 }

@@ -5,7 +5,7 @@ import unicode
 import ./building {
   Amount, Apartment, Building, CubicMeters, Kroner, Name, Percent, Rules, SquareMeters,
 }
-import ./radiators { RoomUsage, Survey, Units, Usage, is_true_to_room }
+import ./radiators { RoomUsage, Survey, Units, Usage, Working, working_devices, is_true_to_room }
 import ./shares { Parts, are_parts_of, divide, is_proportion, parts_of }
 
 pub data Settlement {
@@ -74,7 +74,12 @@ pub fn settle(building: Building) -> Settlement {
   claim if succeeds {
     result.statements.size == building.apartments.size
       and every i, apartment in building.apartments {
-        is_true_to_apartment(result.statements[i], apartment, building.rules)
+        is_true_to_apartment(
+          result.statements[i],
+          apartment,
+          building.rules,
+          working_devices(building),
+        )
       }
   }
 
@@ -184,7 +189,7 @@ fn heating_basis_for(units: Units, estimated_percent: Percent, rules: Rules) -> 
 type Household { quantities: Quantities, rooms: List<RoomUsage> }
 
 fn household_of(apartment: Apartment, survey: Survey, rules: Rules) -> Household {
-  claim is_use_of(result.quantities, result.rooms, apartment, rules)
+  claim is_use_of(result.quantities, result.rooms, apartment, rules, survey.devices)
 
   rooms = apartment.rooms.map(room => survey.room_usage(room, rules))
   quantities = Quantities {
@@ -213,10 +218,15 @@ fn statement_of(apartment: Apartment, household: Household, shares: Parts) -> St
 
 // The terms of `settle`'s claims.
 
-spec fn is_true_to_apartment(statement: Statement, apartment: Apartment, rules: Rules) -> Bool {
+spec fn is_true_to_apartment(
+  statement: Statement,
+  apartment: Apartment,
+  rules: Rules,
+  devices: [Working],
+) -> Bool {
   shares = statement.shares
   statement.apartment == apartment.name
-    and is_use_of(statement.quantities, statement.rooms, apartment, rules)
+    and is_use_of(statement.quantities, statement.rooms, apartment, rules, devices)
     and statement.total.units == shares.fixed.units + shares.hot_water.units + shares.heating.units
     and statement.advance_payments == apartment.advance_payments
     and statement.balance.units == statement.total.units - apartment.advance_payments.units
@@ -227,6 +237,7 @@ spec fn is_use_of(
   rooms: [RoomUsage],
   apartment: Apartment,
   rules: Rules,
+  devices: [Working],
 ) -> Bool {
   quantities.floor_area == apartment.floor_area
     and quantities.hot_water.units
@@ -234,7 +245,7 @@ spec fn is_use_of(
     and quantities.units.units
       == rooms.sum(room => room.radiators.sum(line => billed_units(line.usage)))
     and rooms.size == apartment.rooms.size
-    and every i, room in apartment.rooms { is_true_to_room(rooms[i], room, rules) }
+    and every i, room in apartment.rooms { is_true_to_room(rooms[i], room, rules, devices) }
 }
 
 spec fn billed_units(usage: Usage) -> Int {
