@@ -314,3 +314,71 @@ spec fn is_member(device: Working, group: Group) -> Bool {
     (none, none) => true
   }
 }
+
+// Says that every device measured from `lowest` to `highest` thousandths for each of its watts.
+pub spec fn are_between(devices: [Working], lowest: Int, highest: Int) -> Bool {
+  every device in devices {
+    lowest * device.watts <= device.thousandths <= highest * device.watts
+  }
+}
+
+// Says the same of what each of a room's failed devices is billed.
+pub spec fn are_failures_between(usage: RoomUsage, room: Room, lowest: Int, highest: Int) -> Bool {
+  usage.radiators.size == room.radiators.size and every i, radiator in room.radiators {
+    if radiator.reading is :failed {
+      usage.radiators[i].usage is :estimated(estimate)
+        and lowest * radiator.watts <= estimate.units.units <= highest * radiator.watts
+    }
+  }
+}
+
+pub proof fn failures_are_between(
+  usage: RoomUsage,
+  room: Room,
+  rules: Rules,
+  devices: [Working],
+  lowest: Int,
+  highest: Int,
+) {
+  require is_true_to_room(usage, room, rules, devices)
+  require devices.size > 0, are_between(devices, lowest, highest)
+  claim are_failures_between(usage, room, lowest, highest)
+
+  prove every i, radiator in room.radiators {
+    if radiator.reading is :failed and usage.radiators[i].usage is :estimated(estimate) {
+      lowest * radiator.watts <= estimate.units.units <= highest * radiator.watts
+    }
+  } by {
+    if usage.radiators[i].usage is :estimated(estimate) {
+      estimate_is_between(estimate, radiator.watts, room, devices, lowest, highest)
+    }
+  }
+}
+
+// An average is between its extremes.
+proof fn estimate_is_between(
+  estimate: Estimate,
+  watts: Watts,
+  room: Room,
+  devices: [Working],
+  lowest: Int,
+  highest: Int,
+) {
+  require is_estimated_from(estimate, watts, room, devices), are_between(devices, lowest, highest)
+  claim lowest * watts <= estimate.units.units <= highest * watts
+
+  alike = comparable(devices, room, estimate.compared_with)
+  sums_are_between(alike, lowest, highest)
+  sample = estimate.sample
+  prove lowest * sample.watts <= sample.units.units <= highest * sample.watts
+  prove lowest * watts * sample.watts
+    <= sample.units.units * watts
+    <= highest * watts * sample.watts
+}
+
+proof fn sums_are_between(devices: [Working], lowest: Int, highest: Int) {
+  require are_between(devices, lowest, highest)
+
+  spec watts = devices.sum(device => device.watts)
+  claim lowest * watts <= devices.sum(device => device.thousandths) <= highest * watts
+}

@@ -3,9 +3,12 @@
 import json { Json }
 import unicode
 import ./building {
-  Amount, Apartment, Building, CubicMeters, Kroner, Name, Percent, Rules, SquareMeters,
+  Amount, Apartment, Building, CubicMeters, Kroner, Name, Percent, Room, Rules, SquareMeters,
 }
-import ./radiators { RoomUsage, Survey, Units, Usage, Working, working_devices, is_true_to_room }
+import ./radiators {
+  RoomUsage, Survey, Units, Usage, Working, are_between, are_failures_between, failures_are_between,
+  is_true_to_room, working_devices,
+}
 import ./shares { Parts, are_parts_of, divide, is_proportion, parts_of }
 
 pub data Settlement {
@@ -213,6 +216,34 @@ fn statement_of(apartment: Apartment, household: Household, shares: Parts) -> St
     advance_payments: apartment.advance_payments,
     balance: total - apartment.advance_payments,
     rooms: household.rooms,
+  }
+}
+
+// Whatever rooms are compared, a failure neither makes heat free nor is punished. For its size, a
+// failed device is billed no less than the lowest working device, and no more than the highest.
+pub proof fn failed_devices_are_billed_like_working_ones(
+  building: Building,
+  lowest: Int,
+  highest: Int,
+) {
+  spec devices = working_devices(building)
+
+  require devices.size > 0, are_between(devices, lowest, highest)
+
+  claim if settle(building) returns settlement {
+    every a, apartment in building.apartments {
+      every r, room in apartment.rooms {
+        are_failures_between(settlement.statements[a].rooms[r], room, lowest, highest)
+      }
+    }
+  }
+
+  prove every usage: RoomUsage, room: Room {
+    if is_true_to_room(usage, room, building.rules, devices) {
+      are_failures_between(usage, room, lowest, highest)
+    }
+  } by {
+    failures_are_between(usage, room, building.rules, devices, lowest, highest)
   }
 }
 
