@@ -92,18 +92,43 @@ pub fn Problem.message(self) -> Text {
 
 // Returns the first reason why this building can't be settled, if there is one.
 pub fn Building.problem(self) -> Problem? {
+  // Nothing else is refused, and none of these gets through.
+  claim (result is none)
+    == (@apartments.size > 0
+      and are_distinct(names_of(@apartments))
+      and are_distinct(devices_on(radiators_of(@apartments)))
+      and (every apartment in @apartments { are_paid_for(apartment.rooms, @rules) })
+      and totals_fit(@apartments))
+
   if @apartments.is_empty() { return :no_apartments }
 
   var names = Set<Text>(), devices = Set<Text>()
-  for apartment in @apartments {
+  for a, apartment in @apartments {
+    invariant are_keys_of(names, names_of(@apartments[..a]))
+    invariant are_keys_of(devices, devices_on(radiators_of(@apartments[..a])))
+    invariant every done in @apartments[..a] { are_paid_for(done.rooms, @rules) }
+
+    spec earlier = radiators_of(@apartments[..a])
     if not names.add(unicode.name_key(apartment.name)) {
+      prove not are_distinct(names_of(@apartments))
       return :repeated_apartment(apartment.name)
     }
 
-    for room in apartment.rooms {
+    for r, room in apartment.rooms {
+      invariant are_keys_of(devices, devices_on(earlier + radiators_in(apartment.rooms[..r])))
+      invariant are_paid_for(apartment.rooms[..r], @rules)
+
+      spec before_room = earlier + radiators_in(apartment.rooms[..r])
       if @rules.discount_for(room) is none { return :fully_discounted(apartment.name, room.name) }
-      for radiator in room.radiators {
+      for i, radiator in room.radiators {
+        invariant are_keys_of(devices, devices_on(before_room + room.radiators[..i]))
+
         if not devices.add(unicode.name_key(radiator.device)) {
+          spec seen = before_room + room.radiators[..i + 1]
+          proof is_start_of_radiators(@apartments, a, r, i)
+          prove not are_distinct(devices_on(seen))
+          prove devices_on(seen).is_prefix_of(devices_on(radiators_of(@apartments)))
+          prove not are_distinct(devices_on(radiators_of(@apartments)))
           return :repeated_device(radiator.device)
         }
       }
@@ -115,13 +140,23 @@ pub fn Building.problem(self) -> Problem? {
 
 // Returns a total that wouldn't fit in an Int. If they all fit, so does every step of a settlement.
 fn Building.overflowing_total(self) -> Total? {
+  claim (result is none) == totals_fit(@apartments)
+
   var area: i128 = 0, water: i128 = 0, advances: i128 = 0, watts: i128 = 0, highest_count = 0
-  for apartment in @apartments {
+  for a, apartment in @apartments {
+    invariant are_totals_of(watts, highest_count, radiators_of(@apartments[..a]))
+
+    spec earlier = radiators_of(@apartments[..a])
     area += apartment.floor_area.units
     advances += apartment.advance_payments.units
     for meter in apartment.hot_water_meters { water += meter.end.units - meter.start.units }
-    for room in apartment.rooms {
-      for radiator in room.radiators {
+    for r, room in apartment.rooms {
+      invariant are_totals_of(watts, highest_count, earlier + radiators_in(apartment.rooms[..r]))
+
+      spec before_room = earlier + radiators_in(apartment.rooms[..r])
+      for i, radiator in room.radiators {
+        invariant are_totals_of(watts, highest_count, before_room + room.radiators[..i])
+
         watts += radiator.watts
         if radiator.reading is :count(count) { highest_count = max(highest_count, count) }
       }
@@ -154,4 +189,82 @@ pub fn Building.failed_watts(self) -> Int {
 
 fn Building.sum_radiators(self, amount: pure fn(Radiator) -> Int) -> Int {
   @apartments.sum(apartment => apartment.rooms.sum(room => room.radiators.sum(amount)))
+}
+
+// The terms of `Building.problem`'s claim.
+
+spec fn names_of(apartments: [Apartment]) -> [Name] { apartments.map(apartment => apartment.name) }
+
+spec fn radiators_of(apartments: [Apartment]) -> [Radiator] {
+  apartments.flat_map(apartment => radiators_in(apartment.rooms))
+}
+
+spec fn radiators_in(rooms: [Room]) -> [Radiator] { rooms.flat_map(room => room.radiators) }
+
+spec fn devices_on(radiators: [Radiator]) -> [Name] { radiators.map(radiator => radiator.device) }
+
+spec fn highest_count_on(radiators: [Radiator]) -> Int {
+  last = radiators.last() else return 0
+  earlier = highest_count_on(radiators[..radiators.size - 1])
+  if last.reading is :count(count) { max(earlier, count) } else { earlier }
+}
+
+spec fn are_distinct(names: [Name]) -> Bool {
+  every j in 0..names.size {
+    every i in 0..j { unicode.name_key(names[i]) != unicode.name_key(names[j]) }
+  }
+}
+
+spec fn are_keys_of(keys: Set<Text>, names: [Name]) -> Bool {
+  are_distinct(names)
+    and (every name in names { keys.has(unicode.name_key(name)) })
+    and every key in keys {
+      any name in names { unicode.name_key(name) == key }
+    }
+}
+
+spec fn are_paid_for(rooms: [Room], rules: Rules) -> Bool {
+  every room in rooms {
+    rules.discount_percent_per_wall.units * room.outside_walls < 100_00
+  }
+}
+
+spec fn totals_fit(apartments: [Apartment]) -> Bool {
+  opaque
+  most = Int.max_value()
+  watts = radiators_of(apartments).sum(radiator => radiator.watts)
+  apartments.sum(apartment => apartment.floor_area.units) <= most
+    and apartments.sum(apartment => apartment.advance_payments.units) <= most
+    and apartments.sum(
+      apartment => apartment.hot_water_meters.sum(meter => meter.end.units - meter.start.units)
+    ) <= most
+    and watts <= most
+    and watts * highest_count_on(radiators_of(apartments)) <= most
+}
+
+spec fn are_totals_of(watts: Int, highest_count: Int, radiators: [Radiator]) -> Bool {
+  watts == radiators.sum(radiator => radiator.watts)
+    and highest_count == highest_count_on(radiators)
+}
+
+// The radiators up to a given one are the start of the building's.
+proof fn is_start_of_radiators(apartments: [Apartment], a: Int, r: Int, i: Int) {
+  require 0 <= a < apartments.size, 0 <= r < apartments[a].rooms.size
+  require 0 <= i < apartments[a].rooms[r].radiators.size
+
+  spec rooms = apartments[a].rooms
+  claim (
+    radiators_of(apartments[..a]) + radiators_in(rooms[..r]) + rooms[r].radiators[..i + 1]
+  ).is_prefix_of(radiators_of(apartments))
+
+  flat_map_join(
+    apartments[..a + 1],
+    apartments[a + 1..],
+    apartment => radiators_in(apartment.rooms),
+  )
+  flat_map_join(rooms[..r + 1], rooms[r + 1..], room => room.radiators)
+  prove radiators_of(apartments)
+    == radiators_of(apartments[..a]) + radiators_in(rooms) + radiators_of(apartments[a + 1..])
+  prove radiators_in(rooms)
+    == radiators_in(rooms[..r]) + rooms[r].radiators + radiators_in(rooms[r + 1..])
 }

@@ -52,6 +52,26 @@ test "a missing reading isn't taken for a failed device" {
     == `"apartments[0].rooms[0].radiators[1].reading": is needed`
 }
 
+test "a device can't be given both a count and a failure" {
+  expect refusal(`"reading": "failed"`, `"reading": { "count": 9 }, "reading": "failed"`)
+    == `"apartments[0].rooms[0].radiators[1].reading": appears twice`
+  expect refusal(`"count": 412`, `"count": 412, "failed": true`)
+    == `"apartments[0].rooms[0].radiators[0].reading.count": isn't valid`
+}
+
+test "a figure is never rounded as it's read" {
+  expect refusal("72.5", "72.505")
+    == `"apartments[0].floor_area": must have at most 2 digits after the point`
+  expect refusal("12.345", "12.3456")
+    == `"apartments[0].hot_water_meters[0].end": must have at most 3 digits after the point`
+  expect refusal(": 30", ": 30.001")
+    == `"rules.fixed_percent": must have at most 2 digits after the point`
+  expect refusal("412", "412.5")
+    == `"apartments[0].rooms[0].radiators[0].reading.count": must be a whole number`
+  expect refusal("800", "800.5")
+    == `"apartments[0].rooms[0].radiators[0].watts": must be a whole number`
+}
+
 test "a misspelled rule doesn't take its default" {
   expect refusal(": 20", `: 20, "max_estimate_percent": 10`)
     .contains("max_estimate_percent isn't allowed here")
@@ -70,10 +90,36 @@ test "a device that's listed twice is refused, even in two apartments" {
   expect building.problem() == :repeated_device("7")
 }
 
+// A room has two devices with these numbers.
+fn two_devices(first: Str, second: Str) -> Building {
+  hall = room(:hall, 0, [radiator(first, 500, :count(1)), radiator(second, 500, :failed)])
+  building_of([apartment("A", [hall])])
+}
+
+test "case and spaces around a device's number don't make it another device" {
+  again = each("å 7", "Å 7", " Å 7", "Å 7\t", "A\u{30a} 7")
+  expect two_devices("Å 7", again).problem() == :repeated_device(again)
+}
+
+test "numbers that differ in any other way are different devices" {
+  expect two_devices("Å 7", each("A 7", "Å7", "Å 07", "Å 70")).problem() is none
+}
+
+test "a device may have an apartment's name" { expect two_devices("A", "B").problem() is none }
+
 test "no room's heat is free" {
   var building = building_of([apartment("A", [room(:hall, 4, [])])])
   building.rules.discount_percent_per_wall = 24.99
   expect building.problem() is none
   building.rules.discount_percent_per_wall = 25
   expect building.problem() == :fully_discounted("A", "hall")
+}
+
+test "a refusal says what to mend" {
+  expect Problem.no_apartments.message() == "the building has no apartments"
+  expect Problem.repeated_apartment("A").message() == `apartment "A" is listed twice`
+  expect Problem.repeated_device("7").message() == `device "7" is listed twice`
+  expect Problem.fully_discounted("A", "hall").message()
+    == `room "hall" in apartment "A" would get a discount of 100% or more`
+  expect Problem.too_large(:hot_water).message() == "the hot water readings are too large to add up"
 }
