@@ -1,0 +1,184 @@
+// Reads the printed pages of drawn buildings as a household would, and checks them against what
+// the association supplied. The proofs end before a page is laid out.
+
+import json
+import ./building { Apartment, Building, Radiator }
+import ./drawn { Drawn }
+import ./report { statement_text, summary_text }
+import ./settlement { Settlement, settle }
+
+// Returns the words after `start`, in each line that begins with it.
+fn rows(text: Str, start: Str) -> List<List<Str>> {
+  text.lines().filter_map(line => line.strip_prefix(start)).map(rest => rest.words().list())
+}
+
+fn row(text: Str, start: Str) -> List<Str> {
+  found = rows(text, start)
+  if found.size != 1 { panic("{found.size} lines begin with {start}") }
+  found[0]
+}
+
+// Reads a figure as a number of its last places, so 1,234.50 is 123450.
+fn figure(word: Str) -> Int {
+  word.replace(",", "").replace(".", "").to_int() else panic("{word} isn't a figure")
+}
+
+// Reads a percentage such as 12.5% as hundredths.
+fn hundredths(word: Str) -> Int {
+  (whole, places) = word.trim_suffix("%").cut('.')
+  figure(whole + (places else "").pad_end(2, '0'))
+}
+
+fn radiators_in(apartment: Apartment) -> List<Radiator> {
+  apartment.rooms.flat_map(room => room.radiators)
+}
+
+fn has_working_device(building: Building) -> Bool {
+  building.apartments.flat_map(radiators_in).any(radiator => radiator.reading is :count(_))
+}
+
+fn pages_of(settlement: Settlement) -> List<Text> {
+  settlement.statements.map(statement => statement_text(settlement, statement))
+}
+
+test "a page shows each count, and marks and explains each estimate" (drawn: Drawn) {
+  building = drawn.building()
+  can_estimate = has_working_device(building)
+  for i, page in pages_of(settle(building)) {
+    for room in building.apartments[i].rooms {
+      lines = rows(page, "{room.name} ")
+      expect lines.map(words => words[0]) == room.radiators.map(radiator => radiator.device[..])
+
+      for at, radiator in room.radiators {
+        words = lines[at]
+        notes = rows(page, "Device {radiator.device} ")
+        expect figure(words[2]) == radiator.watts and figure(words[3]) == room.outside_walls
+
+        if radiator.reading is :count(count) {
+          discount = building.rules.discount_percent_per_wall.units * room.outside_walls
+          expect words.size == 6 and notes.is_empty()
+          expect figure(words[1]) == count and hundredths(words[4]) == discount
+          expect figure(words[5]) == (count * radiator.watts * (100_00 - discount) + 50_00) / 100_00
+        } else if can_estimate {
+          expect words[1] == "failed" and words[5..] == ["ESTIMATED"] and notes.size == 1
+          expect figure(words[4]) == estimate_explained(page, radiator)
+        } else {
+          expect words[1] == "failed" and words[4..] == ["unknown"]
+          expect notes.map(note => note.join(" "))
+            == ["failed, and there is no working device to estimate it from."]
+        }
+      }
+    }
+  }
+}
+
+// Works out the sum in a device's note, in thousandths of a unit.
+fn estimate_explained(page: Str, radiator: Radiator) -> Int {
+  note = page.cut_text("\nDevice {radiator.device} is estimated from ").1 else panic("no note")
+  sum = note.split('\n').get(1) else panic("no sum")
+  [units, "units", "after", "discounts", "×", own, "W", "/", all, "W."] =
+    sum.words().list() else panic("can't read {sum}")
+  Int((2 * i128(figure(units)) * figure(own) + figure(all)) / (2 * figure(all)))
+}
+
+test "a heating share is marked exactly when the household's own estimate is in it" (drawn: Drawn) {
+  building = drawn.building()
+  settlement = settle(building)
+  summary = summary_text(settlement)
+  for i, page in pages_of(settlement) {
+    apartment = building.apartments[i]
+    heating = row(page, "Heating  ")
+    has_failure = radiators_in(apartment).any(radiator => radiator.reading is :failed)
+    mark = if has_failure and heating[4] == "units" { "includes an estimate" } else { "" }
+    expect heating[6..].join(" ") == mark
+    expect row(summary, "{apartment.name} ")[6..].join(" ") == mark
+  }
+}
+
+test "a household can check its amounts from its page, and the pages add up" (drawn: Drawn) {
+  building = drawn.building()
+  settlement = settle(building)
+  summary = summary_text(settlement)
+  var columns = [0; 6]
+  for i, page in pages_of(settlement) {
+    apartment = building.apartments[i]
+    parts = [row(page, "Fixed  "), row(page, "Hot water  "), row(page, "Heating  ")]
+    for words in parts {
+      (cost, own, all, share) =
+        (figure(words[0]), figure(words[1]), figure(words[3]), figure(words[5]))
+      expect (i128(share) * all - i128(cost) * own).abs() < all
+    }
+
+    shares = parts.map(words => figure(words[5]))
+    total = shares.sum()
+    advance = apartment.advance_payments.units
+    expect parts.sum(words => figure(words[0])) == building.bill.units
+    expect row(page, "Total  ").map(figure) == [building.bill.units, total]
+    expect row(page, "Paid in advance  ").map(figure) == [advance]
+    expect row(page, if total < advance { "To be refunded  " } else { "Left to pay  " }).map(figure)
+      == [(total - advance).abs()]
+
+    amounts = [shares[0], shares[1], shares[2], total, advance, total - advance]
+    expect row(summary, "{apartment.name} ")[..6].map(figure) == amounts[..]
+    for column, amount in amounts { columns[column] += amount }
+  }
+
+  expect columns[3] == building.bill.units
+  expect row(summary, "Building ").map(figure) == columns[..]
+}
+
+test "every page says how much failed, and why any part goes by floor area" (drawn: Drawn) {
+  building = drawn.building()
+  settlement = settle(building)
+  radiators = building.apartments.flat_map(radiators_in)
+  watts = radiators.sum(radiator => radiator.watts)
+  failed = radiators.filter(radiator => radiator.reading is :failed).sum(radiator => radiator.watts)
+  limit = building.rules.max_estimated_percent.units
+  is_too_much = failed * 100_00 > limit * watts
+  has_units = settlement.totals.units > 0
+  has_water = building.apartments.any(
+    apartment => apartment.hot_water_meters.any(meter => meter.end > meter.start)
+  )
+
+  pages = pages_of(settlement)
+  for page in pages {
+    expect row(page, "Hot water  ")[4] == if has_water { "m³" } else { "m²" }
+    expect row(page, "Heating  ")[4] == if has_units and not is_too_much { "units" } else { "m²" }
+  }
+
+  for page in pages + [summary_text(settlement)] {
+    split = row(page, "The bill is ")
+    expect hundredths(split[0]) == building.rules.fixed_percent.units
+    expect hundredths(split[3]) == building.rules.hot_water_percent.units
+    expect rows(page, "Devices failed on ")
+        .map(words => (hundredths(words[0]), hundredths(words[9])))
+      == if failed > 0 { [((failed * 100_00).ceil_div(watts), limit)] } else { [] }
+    expect page.contains("That is too much") == is_too_much
+    expect page.contains("No heat was measured") == (not has_units and not is_too_much)
+    expect page.contains("include those estimates")
+      == (failed > 0 and has_units and not is_too_much)
+    expect page.contains("No hot water was used") == not has_water
+  }
+}
+
+test "a page names no other apartment, and none of its rooms or devices" (drawn: Drawn) {
+  building = drawn.building()
+  for i, page in pages_of(settle(building)) {
+    for word in page.words() {
+      if word.starts_with("Flat") { expect word.cut('/').0 == building.apartments[i].name }
+    }
+  }
+}
+
+test "JSON holds the whole settlement, and says where each device's units are from" (drawn: Drawn) {
+  building = drawn.building()
+  settlement = settle(building)
+  output = json.encode(settlement)
+  expect json.decode_strict<Settlement>(output) == settlement
+
+  failure = if has_working_device(building) { "estimated" } else { "unknown" }
+  sources = output.split_text(`"source":"`).list()[1..].map(rest => rest.cut('"').0)
+  expect sources
+    == building.apartments.flat_map(radiators_in)
+      .map(radiator => if radiator.reading is :failed { failure } else { "measured" })
+}
