@@ -57,6 +57,45 @@ pub fn Drawn.building(self) -> Building {
   building
 }
 
+// Returns the building with its figures blown up to near the most that's accepted. `watts_bits`
+// says how much of that goes to the radiators' sizes, and their counts get the rest.
+pub fn Drawn.huge_building(self, watts_bits: u8) -> Building {
+  most = Int.max_value()
+  var building = @building()
+  building.bill = Amount.units(most - @bill)
+
+  homes = @homes[..] + @more_homes
+  devices = homes.flat_map(home => home.spaces.flat_map(space => space.devices))
+  area_scale = scale_for(homes.sum(home => home.area))
+  advance_scale = scale_for(homes.sum(home => Int(home.advance)))
+  water_scale = scale_for(homes.sum(home => home.taps.sum(tap => Int(tap.liters))))
+  watts = devices.sum(device => device.watts)
+  watts_scale = min(1 << (watts_bits % 63), scale_for(watts))
+  highest_count = scale_for(watts * watts_scale)
+
+  for edit apartment in building.apartments {
+    apartment.floor_area = SquareMeters.units(apartment.floor_area.units * area_scale)
+    apartment.advance_payments = Amount.units(apartment.advance_payments.units * advance_scale)
+    for edit meter in apartment.hot_water_meters {
+      used = (meter.end.units - meter.start.units) * water_scale
+      meter = Meter { start: CubicMeters.units(most - used), end: CubicMeters.units(most) }
+    }
+
+    for edit room in apartment.rooms {
+      for edit radiator in room.radiators {
+        radiator.watts *= watts_scale
+        :count(count) = radiator.reading else continue
+        radiator.reading = :count(max(highest_count - count, 0))
+      }
+    }
+  }
+
+  building
+}
+
+// Returns the most that a total can be multiplied by.
+fn scale_for(total: Int) -> Int { Int.max_value() / max(total, 1) }
+
 fn Drawn.room(self, name: Str, space: Space) -> Room {
   radiators = List.filled_by(space.devices.size, i => {
     device = space.devices[i]

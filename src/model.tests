@@ -3,7 +3,7 @@
 
 import ./building { Apartment, Building, RoomKind }
 import ./drawn { Drawn }
-import ./settlement { settle }
+import ./settlement { Settlement, settle }
 
 // A radiator, with what the rules need to know of its room. It has no count if its device failed.
 type Device { kind: RoomKind, walls: Int, watts: Int, count: Int? }
@@ -22,7 +22,7 @@ fn devices_in(apartment: Apartment) -> List<Device> {
   }))
 }
 
-fn nearest(numerator: i128, denominator: Int) -> Int {
+fn nearest(numerator: i128, denominator: i128) -> Int {
   Int((2 * numerator + denominator) / (2 * denominator))
 }
 
@@ -77,8 +77,8 @@ fn Model.expected(self) -> List<[Int; 4]> {
   )
   units = apartments.map(apartment => devices_in(apartment).sum(device => @thousandths(device)))
   failed = @devices.filter(device => device.count is none).sum(device => device.watts)
-  is_too_much =
-    failed * 100_00 > rules.max_estimated_percent.units * @devices.sum(device => device.watts)
+  watts = @devices.sum(device => device.watts)
+  is_too_much = i128(failed) * 100_00 > i128(watts) * rules.max_estimated_percent.units
 
   fixed_part = rules.fixed_percent.units
   water_part = rules.hot_water_percent.units
@@ -94,14 +94,21 @@ fn Model.expected(self) -> List<[Int; 4]> {
   ])
 }
 
-test "a settlement matches the model to the øre" (drawn: Drawn) {
-  building = drawn.building()
-  actual = settle(building).statements.map(statement => {
+fn amounts_of(settlement: Settlement) -> List<[Int; 4]> {
+  settlement.statements.map(statement => {
     shares = statement.shares
     [shares.fixed.units, shares.hot_water.units, shares.heating.units, statement.balance.units]
   })
+}
 
-  expect actual == Model(building).expected()
+test "a settlement matches the model to the øre" (drawn: Drawn) {
+  building = drawn.building()
+  expect amounts_of(settle(building)) == Model(building).expected()
+}
+
+test "figures near the largest that are accepted match the model" (drawn: Drawn, watts_bits: u8) {
+  building = drawn.huge_building(watts_bits)
+  expect amounts_of(settle(building)) == Model(building).expected()
 }
 
 test "each radiator's units match the model" (drawn: Drawn) {

@@ -96,7 +96,14 @@ test "a heating share is marked exactly when the household's own estimate is in 
 }
 
 test "a household can check its amounts from its page, and the pages add up" (drawn: Drawn) {
-  building = drawn.building()
+  expect_amounts_to_add_up(drawn.building())
+}
+
+test "the largest amounts are printed in full" (drawn: Drawn, watts_bits: u8) {
+  expect_amounts_to_add_up(drawn.huge_building(watts_bits))
+}
+
+fn expect_amounts_to_add_up(building: Building) {
   settlement = settle(building)
   summary = summary_text(settlement)
   var columns = [0; 6]
