@@ -105,8 +105,9 @@ pub fn Building.problem(self) -> Problem? {
   var names = Set<Text>(), devices = Set<Text>()
   for a, apartment in @apartments {
     invariant are_keys_of(names, names_of(@apartments[..a]))
+
+    // The inner loops say the same, up to a room and then up to a radiator.
     invariant are_keys_of(devices, devices_on(radiators_of(@apartments[..a])))
-    invariant every done in @apartments[..a] { are_paid_for(done.rooms, @rules) }
 
     spec earlier = radiators_of(@apartments[..a])
     if not names.add(unicode.name_key(apartment.name)) {
@@ -116,7 +117,6 @@ pub fn Building.problem(self) -> Problem? {
 
     for r, room in apartment.rooms {
       invariant are_keys_of(devices, devices_on(earlier + radiators_in(apartment.rooms[..r])))
-      invariant are_paid_for(apartment.rooms[..r], @rules)
 
       spec before_room = earlier + radiators_in(apartment.rooms[..r])
       if @rules.discount_for(room) is none { return :fully_discounted(apartment.name, room.name) }
@@ -124,11 +124,11 @@ pub fn Building.problem(self) -> Problem? {
         invariant are_keys_of(devices, devices_on(before_room + room.radiators[..i]))
 
         if not devices.add(unicode.name_key(radiator.device)) {
+          // A repeat among the radiators so far is a repeat among them all.
           spec seen = before_room + room.radiators[..i + 1]
           proof is_start_of_radiators(@apartments, a, r, i)
           prove not are_distinct(devices_on(seen))
           prove devices_on(seen).is_prefix_of(devices_on(radiators_of(@apartments)))
-          prove not are_distinct(devices_on(radiators_of(@apartments)))
           return :repeated_device(radiator.device)
         }
       }

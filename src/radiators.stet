@@ -82,6 +82,7 @@ pub fn Survey.new(building: Building) -> Survey {
   rules = building.rules
   var survey = Survey { samples: Map(), devices: proof_only([]) }
   for a, apartment in building.apartments {
+    // The survey has every working device so far, and nothing else.
     invariant survey.devices == working_in_apartments(building.apartments[..a], rules)
 
     spec before_apartment = survey.devices
@@ -94,16 +95,7 @@ pub fn Survey.new(building: Building) -> Survey {
         invariant survey.devices == before_room + working_among(room.radiators[..i], room, rules)
 
         :count(count) = radiator.reading else continue
-        units = corrected_units(count, radiator.watts, discount)
-        prove as_working(radiator, room, rules) == [
-          Working {
-            kind: room.kind,
-            outside_walls: room.outside_walls,
-            watts: radiator.watts,
-            thousandths: units.units,
-          },
-        ]
-        survey.add(room, radiator.watts, units)
+        survey.add(room, radiator.watts, corrected_units(count, radiator.watts, discount))
       }
     }
   }
@@ -371,9 +363,6 @@ proof fn estimate_is_between(
   sums_are_between(alike, lowest, highest)
   sample = estimate.sample
   prove lowest * sample.watts <= sample.units.units <= highest * sample.watts
-  prove lowest * watts * sample.watts
-    <= sample.units.units * watts
-    <= highest * watts * sample.watts
 }
 
 proof fn sums_are_between(devices: [Working], lowest: Int, highest: Int) {

@@ -153,6 +153,11 @@ pub fn settle(building: Building) -> Settlement {
     statement_of(building.apartments[i], households[i], shares)
   })
 
+  // The totals were added up before there were statements. These steps keep their proof quick.
+  prove statements.map(statement => statement.quantities.floor_area.units) == areas
+  prove statements.map(statement => statement.quantities.hot_water.units) == volumes
+  prove statements.map(statement => statement.quantities.units.units) == units
+
   Settlement {
     building: building.name,
     period: building.period,
