@@ -8,8 +8,8 @@ import ./samples { building_of }
 
 type Area = Int where 1 <= it <= 200_00
 type Kind = Int where 0 <= it < 3
-type Walls = u8 where it < 3
-type WallDiscount = Percent where it < 50
+type Walls = u8 where it < 4
+type WallDiscount = Percent where it <= 33.33
 type RadiatorSize = Int where 1 <= it <= 3000
 
 // A device has no count if it failed.

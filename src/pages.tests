@@ -2,7 +2,7 @@
 // the association supplied. The proofs end before a page is laid out.
 
 import json
-import ./building { Apartment, Building, Radiator }
+import ./building { Apartment, Building, Radiator, Room }
 import ./drawn { Drawn }
 import ./report { statement_text, summary_text }
 import ./settlement { Settlement, settle }
@@ -61,6 +61,7 @@ test "a page shows each count, and marks and explains each estimate" (drawn: Dra
           expect figure(words[5]) == (count * radiator.watts * (100_00 - discount) + 50_00) / 100_00
         } else if can_estimate {
           expect words[1] == "failed" and words[5..] == ["ESTIMATED"] and notes.size == 1
+          expect notes[0].join(" ") == "is estimated from {source_for(room, building)}:"
           expect figure(words[4]) == estimate_explained(page, radiator)
         } else {
           expect words[1] == "failed" and words[4..] == ["unknown"]
@@ -70,6 +71,34 @@ test "a page shows each count, and marks and explains each estimate" (drawn: Dra
       }
     }
   }
+}
+
+// Says which devices a failed one in this room should be estimated from.
+fn source_for(room: Room, building: Building) -> Text {
+  kinds = if room.kind is :other { "other rooms" } else { room.kind.name.replace("_", " ") + "s" }
+  walls = if room.outside_walls == 1 {
+    "1 outside wall"
+  } else {
+    "{room.outside_walls} outside walls"
+  }
+
+  all = building.apartments.flat_map(apartment => apartment.rooms)
+  same_kind = all.filter(other => other.kind == room.kind)
+  same_walls = same_kind.filter(other => other.outside_walls == room.outside_walls)
+  groups: List<(List<Room>, Text)> = [
+    (same_walls, "{kinds} with {walls}"),
+    (same_kind, "{kinds} with any number of outside walls"),
+    (all, "rooms of any kind, since none works in {kinds}"),
+  ]
+
+  for (rooms, description) in groups {
+    working = rooms.sum(other => other.radiators.count(radiator => radiator.reading is :count(_)))
+    if working > 0 {
+      return "{working.with_noun("working device", "working devices")} in {description}"
+    }
+  }
+
+  panic("no device works")
 }
 
 // Works out the sum in a device's note, in thousandths of a unit.

@@ -141,6 +141,22 @@ test "a statement says how much failed when no heat was measured" {
   expect row(page(building, 0), "bedroom") == "bedroom A2 failed 1,000 2 0.000 ESTIMATED"
 }
 
+test "the smallest estimate is still reported to the neighbors" {
+  var building = two_apartments()
+  building.apartments[0].rooms[1].radiators[0].watts = 1
+  building.apartments[1].rooms[0].radiators[0].watts = 1_000_000
+  expect page(building, 1).contains("Devices failed on 0.01% of the building's radiators")
+  expect page(building, 1).contains("The building's units include those estimates.")
+}
+
+test "an apartment's name is printed in full" {
+  var building = two_apartments()
+  name = "Lærkevej 12 B, baghuset, 3. sal til venstre"
+  building.apartments[0].name = name
+  expect page(building, 0).starts_with("Heating statement for {name}\n")
+  expect row(summary_text(settle(building)), name).starts_with("{name} 1,800.00 ")
+}
+
 test "a name can't add a line to a statement" {
   var building = two_apartments()
   forged = "x\nTo be refunded"
