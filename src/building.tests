@@ -38,6 +38,8 @@ test "a figure that makes no sense is refused, with its place" {
   expect refusal("900.25", "-900.25") == `"apartments[0].advance_payments": must be at least 0`
   expect refusal(`"start": 0`, `"start": 13`)
     == `"apartments[0].hot_water_meters[0]": end is below start`
+  expect refusal(`"start": 0`, `"start": -0.001`)
+    == `"apartments[0].hot_water_meters[0].start": must be at least 0`
   expect refusal("800", "0") == `"apartments[0].rooms[0].radiators[0].watts": must be at least 1`
   expect refusal("412", "-1")
     == `"apartments[0].rooms[0].radiators[0].reading.count": must be at least 0`
@@ -50,6 +52,24 @@ test "a figure that makes no sense is refused, with its place" {
 test "a missing reading isn't taken for a failed device" {
   expect refusal(`, "reading": "failed"`, "")
     == `"apartments[0].rooms[0].radiators[1].reading": is needed`
+}
+
+test "nothing that's left out is guessed" {
+  (field, place) = each(
+    (`"period": "2026", `, "period"),
+    (` "bill": 10000,`, "bill"),
+    (`"fixed_percent": 30, `, "rules.fixed_percent"),
+    (`, "hot_water_percent": 20`, "rules.hot_water_percent"),
+    (`"floor_area": 72.5, `, "apartments[0].floor_area"),
+    (`"advance_payments": 900.25,`, "apartments[0].advance_payments"),
+    (`"hot_water_meters": [{ "start": 0, "end": 12.345 }],`, "apartments[0].hot_water_meters"),
+    (`"start": 0, `, "apartments[0].hot_water_meters[0].start"),
+    (`, "end": 12.345`, "apartments[0].hot_water_meters[0].end"),
+    (`"kind": "kitchen", `, "apartments[0].rooms[0].kind"),
+    (`"outside_walls": 2,`, "apartments[0].rooms[0].outside_walls"),
+    (`"watts": 800, `, "apartments[0].rooms[0].radiators[0].watts"),
+  )
+  expect refusal(field, "") == "\"{place}\": is needed"
 }
 
 test "a device can't be given both a count and a failure" {
@@ -121,5 +141,10 @@ test "a refusal says what to mend" {
   expect Problem.repeated_device("7").message() == `device "7" is listed twice`
   expect Problem.fully_discounted("A", "hall").message()
     == `room "hall" in apartment "A" would get a discount of 100% or more`
-  expect Problem.too_large(:hot_water).message() == "the hot water readings are too large to add up"
+  expect Total.all.map(total => Problem.too_large(total).message()) == [
+    "the floor areas are too large to add up",
+    "the hot water readings are too large to add up",
+    "the advance payments are too large to add up",
+    "the radiator sizes and counts are too large to add up",
+  ]
 }
