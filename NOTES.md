@@ -15,6 +15,8 @@ SPEC.md gives no figures and no formulas. These are the choices made, for the ow
 5. **Can a hot water meter fail?** The spec only estimates radiator devices, so every hot water
    meter needs its readings.
 6. **What if a household moves during the period?** It isn't handled: one apartment, one statement.
+7. **Should an estimate have a floor?** It has none. If the only comparable room counted 0, as in an
+   empty apartment, a failed device is estimated at 0 however much the other rooms used.
 
 ## Rules that must always hold
 1. The households' shares add up to the building's bill, to the øre.
@@ -23,6 +25,7 @@ SPEC.md gives no figures and no formulas. These are the choices made, for the ow
 4. If too much of the building is estimated, heating is divided by floor area.
 5. I pay my proportion of each part of the bill, to within an øre, and nobody's share is negative.
 6. What I owe is my three shares less all that I paid in advance.
+7. If my device fails while any other works, it's estimated, within the range of the working ones.
 
 ## Other rules
 - A building is refused if it has no apartments, lists an apartment or a device twice, gives a room
@@ -31,7 +34,7 @@ SPEC.md gives no figures and no formulas. These are the choices made, for the ow
   device's number has to be unique in the whole building.
 - A figure is never rounded as it's read. Kroner, m² and percentages may have two decimal places and
   m³ three, and watts and counts are whole. None may be negative, and an area or a size can't be 0.
-- An unknown field is refused, and so is a missing reading. It isn't taken for a failed device.
+- An unknown or repeated field is refused, and so is a missing reading. It isn't taken for a failed device.
 - A count of 0 is a working device's reading.
 - An apartment may have an empty list of meters or radiators, and then counts as having used none.
 - When heating is divided by floor area, a statement still lists its readings and estimates.

@@ -70,16 +70,37 @@ Proved, for every settlement that `settle` returns:
 - Each apartment has one statement, whose balance is its three shares less its advance payments.
 - Each part of the bill is less than an øre from its percentage, and each share is less than an øre
   from the household's proportion of that part.
-- A working device keeps its own count, and its units follow rule 2. A failed device is never
-  labeled as measured: it's labeled as estimated, or as unknown with no units.
+- A working device keeps its own count, and its units follow rule 2.
+- A failed device is labeled as estimated, and its estimate follows rule 3: which rooms it's from,
+  their devices' totals, and its size to the nearest thousandth. It's left unknown, with no units,
+  exactly when no device in the building works.
+- If every working device's count, after its discount, is between two whole numbers, each failed
+  device is billed as if its count were too. That doesn't rule out an estimate of 0, if a working
+  device counted next to nothing.
 - Heating is divided by floor area exactly when too much is estimated or there are no units, and
   hot water exactly when none was used.
+- The estimated percentage is the failed devices' part of the radiator watts, rounded up to a
+  hundredth. The bill, the rules, the names and the rooms are those that were supplied.
 
-Only tested:
+Also proved:
 
-- Which rooms an estimate comes from and how large it is, and that a failed device is only left
-  unknown when none works. Whole settlements are compared with a plain model.
-- Which buildings are refused, and that the others settle without overflow. Arithmetic is also
-  checked at run time.
-- Reading and writing JSON, the printed pages and their marks on estimates, and the command.
-  test/large.py adds up what it prints for 10,000 apartments.
+- `settle` refuses a building exactly when it has no apartments, repeats an apartment's name or a
+  device's number, discounts a room by 100% or more, or has totals too large for 64 bits. Names are
+  compared by `unicode.name_key`, and it's only tested that this ignores case and outer spaces.
+- `statement_for` finds each apartment by its name, and never returns a statement with another name.
+- A radiator's row gets the cell ESTIMATED exactly when it's an estimate. The words "includes an
+  estimate" are chosen exactly when heating goes by units and any of the household's devices is
+  estimated. Putting those on the page is only tested.
+
+The proofs are about calls that return, and they start at a `Building` and end before any text is
+laid out. These are only tested:
+
+- That a building which isn't refused settles without overflow, on random buildings with figures near
+  the limits. Arithmetic is also checked at run time, so an overflow would stop the program.
+- Who gets the øre that are left over (rule 5). src/model.tests compares random buildings with a
+  plain model, to the øre.
+- The printed pages and the JSON that's written. src/pages.tests reads them back for random
+  buildings, and checks the amounts, each estimate's mark and note, and that a page names no other
+  apartment.
+- Reading JSON, which reason a refusal gives, and the command. A figure's range is checked as it's
+  read. test/large.py adds up what the command prints for 10,000 apartments.

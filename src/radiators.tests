@@ -65,6 +65,14 @@ test "another failed device doesn't count toward an estimate" {
   expect first_usage([hall]) is :estimated(Estimate { units, .. }) and units == 60
 }
 
+test "an estimate is zero if the only comparable room counted nothing" {
+  failed = room(:hall, 0, [radiator("1", 900, :failed)])
+  unheated = room(:hall, 0, [radiator("2", 900, :count(0))])
+  kitchen = room(:kitchen, 0, [radiator("3", 900, :count(700))])
+  expect first_usage([failed, unheated, kitchen]) is :estimated(Estimate { units, .. })
+    and units == 0
+}
+
 test "nothing is made up when no device works" {
   expect first_usage([room(:hall, 0, [radiator("1", 900, :failed)])]) == :unknown
 }

@@ -224,8 +224,8 @@ fn statement_of(apartment: Apartment, household: Household, shares: Parts) -> St
   }
 }
 
-// Whatever rooms are compared, a failure neither makes heat free nor is punished. For its size, a
-// failed device is billed no less than the lowest working device, and no more than the highest.
+// Whatever rooms are compared, a failure is neither a bargain nor a penalty. If every working
+// device measured from `lowest` to `highest` for each watt, so is every failed one billed.
 pub proof fn failed_devices_are_billed_like_working_ones(
   building: Building,
   lowest: Int,
