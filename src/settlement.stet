@@ -158,6 +158,9 @@ pub fn settle(building: Building) -> Settlement {
   prove statements.map(statement => statement.quantities.hot_water.units) == volumes
   prove statements.map(statement => statement.quantities.units.units) == units
 
+  // Each part's shares add up to that part, and so the households' totals add up to the bill.
+  proof totals_add_up(statements, fixed, hot_water, heating)
+
   Settlement {
     building: building.name,
     period: building.period,
@@ -345,4 +348,28 @@ spec fn watts_failed(building: Building) -> Int {
       })
     )
   )
+}
+
+proof fn totals_add_up(
+  statements: [Statement],
+  fixed: [Amount],
+  hot_water: [Amount],
+  heating: [Amount],
+) {
+  require statements.size == fixed.size,
+    statements.size == hot_water.size,
+    statements.size == heating.size
+  require every i, statement in statements {
+    statement.total.units == fixed[i].units + hot_water[i].units + heating[i].units
+  }
+
+  claim statements.sum(statement => statement.total.units)
+    == fixed.sum(share => share.units)
+      + hot_water.sum(share => share.units)
+      + heating.sum(share => share.units)
+
+  if statements.size > 0 {
+    last = statements.size - 1
+    totals_add_up(statements[..last], fixed[..last], hot_water[..last], heating[..last])
+  }
 }
