@@ -92,6 +92,11 @@ test "a figure is never rounded as it's read" {
     == `"apartments[0].rooms[0].radiators[0].watts": must be a whole number`
 }
 
+test "14.400 kroner, as a Dane writes 14,400, isn't read as 14.40" {
+  expect refusal("900.25", each("14.400", `"14.400"`))
+    == `"apartments[0].advance_payments": must have at most 2 digits after the point, and no thousands separator`
+}
+
 test "a misspelled rule doesn't take its default" {
   expect refusal(": 20", `: 20, "max_estimate_percent": 10`)
     .contains("max_estimate_percent isn't allowed here")
