@@ -34,6 +34,8 @@ SPEC.md gives no figures and no formulas. These are the choices made, for the ow
   device's number has to be unique in the whole building.
 - A figure is never rounded as it's read. Kroner, m² and percentages may have two decimal places and
   m³ three, and watts and counts are whole. None may be negative, and an area or a size can't be 0.
+- Kroner, m² and percentages with three decimal places are refused even if the last is 0, since in
+  Danish 14.400 means 14,400.
 - An unknown or repeated field is refused, and so is a missing reading. It isn't taken for a failed device.
 - A count of 0 is a working device's reading.
 - An apartment may have an empty list of meters or radiators, and then counts as having used none.

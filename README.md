@@ -34,7 +34,8 @@ A `Building` is plain data, so it can also be written in code. `settle` fails wi
 
 ## The building
 
-[examples/building.json](examples/building.json) is one to start from. Amounts are in kroner.
+[examples/building.json](examples/building.json) is one to start from. Amounts are in kroner. Write
+every figure with a decimal point and no thousands separator, as in `14400.50`.
 
 | In | Field | Meaning |
 |-|-|-|

@@ -62,7 +62,29 @@ pub Building is Json
 
 // Reads a building from JSON. An unknown field is refused, since a misspelled rule would otherwise
 // silently take its default.
-pub fn Building.from_json(source: [u8]) -> Building { json.decode_strict<Building>(source) }
+pub fn Building.from_json(source: [u8]) -> Building {
+  building = json.decode_strict<Building>(source)
+
+  // These are the figures with two decimal places.
+  written = json.parse(source)
+  refuse_thousands_point(written.at("bill"))
+  for rule in written.at("rules").entries() { refuse_thousands_point(rule.value) }
+  for apartment in written.at("apartments").items() {
+    refuse_thousands_point(apartment.at("floor_area"))
+    refuse_thousands_point(apartment.at("advance_payments"))
+  }
+
+  building
+}
+
+// In Danish 14.400 means 14,400, but decoding drops its last zero and reads 14.40.
+fn refuse_thousands_point(figure: json.Node) {
+  digits = figure.as_text() else figure.as_written()
+  places = digits.cut('.').1 else return
+  if places.size == 3 and places.bytes.all(byte => byte.is_digit()) {
+    fail figure.error("must have at most 2 digits after the point, and no thousands separator")
+  }
+}
 
 // Why a building can't be settled.
 pub type Problem =
