@@ -1,12 +1,11 @@
-// The command that drives the library. Nothing else reads a file or prints.
+// The command that drives the library. Nothing else reads a file or prints. It imports the library
+// by name, so it can only do what any other caller can.
 
 import cli
+import heating { Building, Problem, Settlement, settle }
 import io
 import json
 import system
-import ./building { Building, Problem }
-import ./report
-import ./settlement { Settlement, settle }
 
 // Divides a building's heat bill among its households. FILE describes the building in JSON.
 data Options { command: Command }
@@ -42,7 +41,7 @@ fn main() -> u8 {
 
 fn output_of(command: Command) -> Text {
   match command {
-    :summary(file) => report.summary_text(settle_file(file))
+    :summary(file) => heating.summary_text(settle_file(file))
     :statements(file, selection) => statements_text(settle_file(file), selection)
     :json(file) => json.pretty(json.encode(settle_file(file)))
   }
@@ -53,9 +52,9 @@ fn settle_file(file: cli.File) -> Settlement { settle(Building.from_json(io.read
 fn statements_text(settlement: Settlement, selection: Selection) -> Text {
   if selection.apartment is some(name) {
     statement = settlement.statement_for(name) else fail NoSuchApartment { name }
-    return report.statement_text(settlement, statement)
+    return heating.statement_text(settlement, statement)
   }
 
-  pages = settlement.statements.map(statement => report.statement_text(settlement, statement))
+  pages = settlement.statements.map(statement => heating.statement_text(settlement, statement))
   pages.join("\n{"=".repeat(80)}\n\n")
 }

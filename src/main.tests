@@ -13,7 +13,7 @@ fn settled_example() -> Settlement { settle(Building.from_json(example)) }
 test "summary prints the library's summary" with scenarios {
   with_example(() => {
     expect run_command("summary building.json")
-      == CommandResult { stdout: report.summary_text(settled_example()) }
+      == CommandResult { stdout: heating.summary_text(settled_example()) }
   })
 }
 
@@ -30,7 +30,7 @@ test "one household's statement can be printed alone" with scenarios {
     write_file("building.json", example.replace("st. th.", "Kælder"))
     settlement = settle(Building.from_json(example.replace("st. th.", "Kælder")))
     expect run_command("statements building.json --apartment KÆLDER")
-      == CommandResult { stdout: report.statement_text(settlement, settlement.statements[1]) }
+      == CommandResult { stdout: heating.statement_text(settlement, settlement.statements[1]) }
   })
 }
 
