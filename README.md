@@ -15,17 +15,16 @@ and radiator readings, and a small command that drives it.
 whole settlement. The exit code is 1 for a mistake in the building, and 2 for a wrong command line
 or a file that can't be read.
 
-From a Stet module in src/:
+To call it from another Stet project, run `stet add DIR example/heating` there, where DIR is this
+folder. [heating.stet](heating.stet) lists all that a caller can use.
 
 ```stet
-import ./building { Building }
-import ./report
-import ./settlement { settle }
+import example/heating { Building }
 
 // Returns the page for one household, or none if there's no such apartment.
 pub fn page_for(source: [u8], apartment: Str) -> Text? {
-  settlement = settle(Building.from_json(source))
-  report.statement_text(settlement, try settlement.statement_for(apartment))
+  settlement = heating.settle(Building.from_json(source))
+  heating.statement_text(settlement, try settlement.statement_for(apartment))
 }
 ```
 

@@ -62,7 +62,7 @@ pub Building is Json
 
 // Reads a building from JSON. An unknown field is refused, since a misspelled rule would otherwise
 // silently take its default.
-pub fn Building.from_json(source: [u8]) -> Building {
+pub fn Building.from_json(source: [u8]) -> Building fails json.Error {
   building = json.decode_strict<Building>(source)
 
   // These are the figures with two decimal places.
@@ -196,16 +196,16 @@ fn Building.overflowing_total(self) -> Total? {
 }
 
 // Returns the discount for a room's outside walls, or none if that would make its heat free.
-pub fn Rules.discount_for(self, room: Room) -> Percent? {
+internal fn Rules.discount_for(self, room: Room) -> Percent? {
   hundredths = @discount_percent_per_wall.units * room.outside_walls
   if hundredths < 100_00 { Percent.units(hundredths) } else { none }
 }
 
 // Returns the size of all the building's radiators.
-pub fn Building.watts(self) -> Int { @sum_radiators(radiator => radiator.watts) }
+internal fn Building.watts(self) -> Int { @sum_radiators(radiator => radiator.watts) }
 
 // Returns the size of the radiators whose devices failed.
-pub fn Building.failed_watts(self) -> Int {
+internal fn Building.failed_watts(self) -> Int {
   @sum_radiators(radiator => if radiator.reading is :failed { radiator.watts } else { 0 })
 }
 

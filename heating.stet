@@ -1,0 +1,64 @@
+// Builds each apartment's share of a building's heat bill, and the pages that explain it.
+//
+//     settlement = heating.settle(heating.Building.from_json(source))
+//     overview = heating.summary_text(settlement)
+//
+// This is all that a caller can use. The rules, and the claims about them, are in src/.
+
+pub module
+
+import ./src/building as input
+import ./src/radiators
+import ./src/report
+import ./src/settlement as outcome
+import ./src/shares
+
+// Builds every household's statement, or fails with the building's problem.
+pub fn settle(building: Building) -> Settlement fails Problem { outcome.settle(building) }
+
+// Returns the page for one of the settlement's households. It names no other apartment.
+pub fn statement_text(settlement: Settlement, statement: Statement) -> Text {
+  report.statement_text(settlement, statement)
+}
+
+// Returns the association's overview, which has a line for each apartment.
+pub fn summary_text(settlement: Settlement) -> Text { report.summary_text(settlement) }
+
+// What the association supplies.
+pub type Building = input.Building
+pub type Rules = input.Rules
+pub type Apartment = input.Apartment
+pub type Meter = input.Meter
+pub type Room = input.Room
+pub type RoomKind = input.RoomKind
+pub type Radiator = input.Radiator
+pub type Reading = input.Reading
+
+// Why a building is refused.
+pub type Problem = input.Problem
+pub type Total = input.Total
+
+// What it gets back.
+pub type Settlement = outcome.Settlement
+pub type Statement = outcome.Statement
+pub type Quantities = outcome.Quantities
+pub type Basis = outcome.Basis
+pub type Parts = shares.Parts
+pub type RoomUsage = radiators.RoomUsage
+pub type RadiatorUsage = radiators.RadiatorUsage
+pub type Usage = radiators.Usage
+pub type Measurement = radiators.Measurement
+pub type Estimate = radiators.Estimate
+pub type Likeness = radiators.Likeness
+pub type Sample = radiators.Sample
+
+// Names and figures.
+pub type Name = input.Name
+pub type Kroner = input.Kroner
+pub type Amount = input.Amount
+pub type Percent = input.Percent
+pub type SquareMeters = input.SquareMeters
+pub type CubicMeters = input.CubicMeters
+pub type Watts = input.Watts
+pub type Count = input.Count
+pub type Units = radiators.Units
