@@ -94,6 +94,13 @@ test "a statement says when there's nothing to divide by or to estimate from" {
   expect failed.contains("Device 1 failed, and there is no working device to estimate it from.")
 }
 
+test "a building without hot water meters isn't told that it used no hot water" {
+  var building = two_apartments()
+  for edit home in building.apartments { home.hot_water_meters = [] }
+  expect row(page(building, 0), "No hot water")
+    == "No hot water was measured, so its cost is divided by floor area."
+}
+
 // A has failed devices on the second radiator of one room, and the last two of another.
 fn several_failures() -> Building {
   a_rooms = [
