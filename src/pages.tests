@@ -193,7 +193,10 @@ test "every page says how much failed, and why any part goes by floor area" (dra
     expect page.contains("No heat was measured") == (not has_units and not is_too_much)
     expect page.contains("include those estimates")
       == (failed > 0 and has_units and not is_too_much)
-    expect page.contains("No hot water was used") == not has_water
+    expect page.contains("No hot water was measured") == not has_water
+
+    // The library only knows what was measured, so no page may say what was used.
+    expect not page.contains(" was used")
   }
 }
 
