@@ -58,7 +58,7 @@ every figure with a decimal point and no thousands separator, as in `14400.50`.
    rooms of the same kind with as many outside walls. If there are none, it's rooms of the same
    kind, and then all rooms. The statement marks the estimate and shows where it came from.
 4. If failed devices are on more than `max_estimated_percent` of the building's radiator watts,
-   heating is divided by floor area. So is hot water or heating if nobody used any.
+   heating is divided by floor area. So is hot water or heating if none was measured.
 5. Shares are rounded down to the øre. The øre that are left go to those who lost most by that, and
    in a tie to whoever is listed first.
 
@@ -78,7 +78,7 @@ Proved, for every settlement that `settle` returns:
   device is billed as if its count were too. That doesn't rule out an estimate of 0, if a working
   device counted next to nothing.
 - Heating is divided by floor area exactly when too much is estimated or there are no units, and
-  hot water exactly when none was used.
+  hot water exactly when none was measured.
 - The estimated percentage is the failed devices' part of the radiator watts, rounded up to a
   hundredth. The bill, the rules, the names and the rooms are those that were supplied.
 

@@ -112,7 +112,7 @@ fn basis_notes(settlement: Settlement) -> Text {
   )
 
   if settlement.hot_water_basis is not :readings {
-    notes += line("No hot water was used, so its cost is divided by floor area.")
+    notes += line("No hot water was measured, so its cost is divided by floor area.")
   }
 
   if settlement.estimated_percent > 0 {

@@ -86,7 +86,7 @@ test "a statement says why heating is divided by floor area, and still marks its
 test "a statement says when there's nothing to divide by or to estimate from" {
   empty = page(building_of([apartment("A", [], hot_water: 0)]), 0)
   expect row(empty, "Hot water") == "Hot water 2,000.00 50.00 of 50.00 m² 2,000.00"
-  expect empty.contains("No hot water was used") and empty.contains("No heat was measured")
+  expect empty.contains("No hot water was measured") and empty.contains("No heat was measured")
   expect empty.ends_with("The apartment has no radiators.\n")
 
   failed = page(building_of([apartment("A", [room(:hall, 0, [radiator("1", 500, :failed)])])]), 0)
