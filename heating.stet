@@ -14,7 +14,13 @@ import ./src/settlement as outcome
 import ./src/shares
 
 // Builds every household's statement, or fails with the building's problem.
-pub fn settle(building: Building) -> Settlement fails Problem { outcome.settle(building) }
+pub fn settle(building: Building) -> Settlement fails Problem {
+  // So all that's proved in src/settlement.stet holds for callers too.
+  claim fails == (building.problem() is not none)
+  claim if succeeds and outcome.settle(building) returns proved { result == proved }
+
+  outcome.settle(building)
+}
 
 // Returns the page for one of the settlement's households. It names no other apartment.
 pub fn statement_text(settlement: Settlement, statement: Statement) -> Text {
