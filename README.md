@@ -47,7 +47,7 @@ every figure with a decimal point and no thousands separator, as in `14400.50`.
 | a room | `name`, `outside_walls`, `radiators` | |
 | | `kind` | `living_room`, `bedroom`, `kitchen`, `bathroom`, `hall` or `other` |
 | a radiator | `device`, `watts` | The device's number, and the radiator's rated output |
-| | `reading` | `{ "count": 412 }` for the period, or `"failed"` |
+| | `reading` | `{ "count": 412 }` for the period, or `"failed"`. If the device was replaced, add up its counts |
 
 ## How the bill is divided
 
@@ -103,4 +103,5 @@ laid out. These are only tested:
   buildings, and checks the amounts, each estimate's mark and note, and that a page names no other
   apartment.
 - Reading JSON, which reason a refusal gives, and the command. A figure's range is checked as it's
-  read. test/large.py adds up what the command prints for 10,000 apartments.
+  read. test/large.py adds up what the command prints for 10,000 apartments, and test/library.sh
+  calls the library from another project.
