@@ -126,8 +126,8 @@ test "no figure is changed by a thousands separator" (thousands: Thousands, a: D
   for (field, figure) in figures() {
     // A meter shows three decimal places, so there 1.234 is taken as it stands.
     if field is "start" | "end" { continue }
-    building = read_with(field, figure, written) else continue
-    expect read_with(field, figure, "{thousands}{rest}") == building
+    building = read_with(field, figure, written)
+    expect building is none or building == read_with(field, figure, "{thousands}{rest}")
   }
 }
 
