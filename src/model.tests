@@ -38,16 +38,19 @@ fn Model.thousandths(self, device: Device) -> Int {
   working = @devices.filter(other => other.count is not none)
   same_kind = working.filter(other => other.kind == device.kind)
   same_walls = same_kind.filter(other => other.walls == device.walls)
-  for others in [same_walls, same_kind, working] {
-    if others.is_empty() { continue }
-    return nearest(
-      others.sum(other => @measured(other)) * device.watts,
-      others.sum(other => other.watts),
-    )
+  others = if two_counted(same_walls) {
+    same_walls
+  } else if two_counted(same_kind) {
+    same_kind
+  } else {
+    working
   }
 
-  0
+  if others.is_empty() { return 0 }
+  nearest(others.sum(other => @measured(other)) * device.watts, others.sum(other => other.watts))
 }
+
+fn two_counted(working: [Device]) -> Bool { working.count(device => device.count != 0) >= 2 }
 
 // Rounds each share down, and then hands out the øre that are left, one at a time.
 fn split(cost: Int, weights: [Int]) -> List<Int> {

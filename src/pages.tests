@@ -85,20 +85,23 @@ fn source_for(room: Room, building: Building) -> Text {
   all = building.apartments.flat_map(apartment => apartment.rooms)
   same_kind = all.filter(other => other.kind == room.kind)
   same_walls = same_kind.filter(other => other.outside_walls == room.outside_walls)
-  groups: List<(List<Room>, Text)> = [
-    (same_walls, "{kinds} with {walls}"),
-    (same_kind, "{kinds} with any number of outside walls"),
-    (all, "rooms of any kind, since none works in {kinds}"),
+
+  // Each group says how many of its devices must have counted something.
+  groups: List<(List<Room>, Int, Text)> = [
+    (same_walls, 2, "{kinds} with {walls}"),
+    (same_kind, 2, "{kinds} with any number of outside walls"),
+    (all, 0, "rooms of any kind, since too few counted heat in {kinds}"),
   ]
 
-  for (rooms, description) in groups {
-    working = rooms.sum(other => other.radiators.count(radiator => radiator.reading is :count(_)))
-    if working > 0 {
+  for (rooms, needed, description) in groups {
+    radiators = rooms.flat_map(other => other.radiators)
+    working = radiators.count(radiator => radiator.reading is :count(_))
+    if radiators.count(radiator => radiator.reading is :count(count) and count > 0) >= needed {
       return "{working.with_noun("working device", "working devices")} in {description}"
     }
   }
 
-  panic("no device works")
+  panic("all rooms is the last resort")
 }
 
 // Works out the sum in a device's note, in thousandths of a unit.

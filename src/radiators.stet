@@ -63,13 +63,17 @@ fn group_of(room: Room, likeness: Likeness) -> Group {
   }
 }
 
+// A group's sample, and how many of its devices counted more than 0.
+type Tally { sample: Sample, counting: Int }
+
 // What a building's working devices measured. No estimate is ever based on another.
 // Only proofs can read `devices`, so it takes no time or memory.
-pub type Survey { samples: Map<Group, Sample>, pub readonly devices: ProofOnly<List<Working>> }
-  // Each group's sample adds up the devices that are in it.
+pub type Survey { tallies: Map<Group, Tally>, pub readonly devices: ProofOnly<List<Working>> }
+  // Each group's tally adds up the devices that are in it.
   claim every group: Group {
-    if @samples.get(group) is some(sample) {
-      is_sample_of(sample, members(@devices, group))
+    if @tallies.get(group) is some(tally) {
+      is_sample_of(tally.sample, members(@devices, group))
+        and tally.counting == counting_among(members(@devices, group))
     } else {
       members(@devices, group).size == 0
     }
@@ -80,7 +84,7 @@ pub fn Survey.new(building: Building) -> Survey {
   claim result.devices == working_devices(building)
 
   rules = building.rules
-  var survey = Survey { samples: Map(), devices: proof_only([]) }
+  var survey = Survey { tallies: Map(), devices: proof_only([]) }
   for a, apartment in building.apartments {
     // The survey has every working device so far, and nothing else.
     invariant survey.devices == working_in_apartments(building.apartments[..a], rules)
@@ -95,7 +99,7 @@ pub fn Survey.new(building: Building) -> Survey {
         invariant survey.devices == before_room + working_among(room.radiators[..i], room, rules)
 
         :count(count) = radiator.reading else continue
-        survey.add(room, radiator.watts, corrected_units(count, radiator.watts, discount))
+        survey.add(room, radiator.watts, count, corrected_units(count, radiator.watts, discount))
       }
     }
   }
@@ -103,25 +107,37 @@ pub fn Survey.new(building: Building) -> Survey {
   survey
 }
 
-fn Survey.add(edit self, room: Room, watts: Watts, units: Units) {
+fn Survey.add(edit self, room: Room, watts: Watts, count: Count, units: Units) {
   spec device = Working {
     kind: room.kind,
     outside_walls: room.outside_walls,
     watts,
+    count,
     thousandths: units.units,
   }
 
   claim @devices == old @devices + [device]
 
   @devices = proof_only(@devices + [device])
+  own = Tally {
+    sample: Sample { devices: 1, watts, units },
+    counting: if count > 0 { 1 } else { 0 },
+  }
+
   for likeness in Likeness.all {
     group = group_of(room, likeness)
-    @samples[group] = if @samples.get(group) is some(had) {
-      Sample { devices: had.devices + 1, watts: had.watts + watts, units: had.units + units }
-    } else {
-      Sample { devices: 1, watts, units }
-    }
+    @tallies[group] = if @tallies.get(group) is some(had) { had.plus(own) } else { own }
   }
+}
+
+fn Tally.plus(self, other: Tally) -> Tally {
+  sample = Sample {
+    devices: @sample.devices + other.sample.devices,
+    watts: @sample.watts + other.sample.watts,
+    units: @sample.units + other.sample.units,
+  }
+
+  Tally { sample, counting: @counting + other.counting }
 }
 
 // Gives a failed device as many units for each watt as the closest group of rooms measured. Those
@@ -136,7 +152,12 @@ fn Survey.estimate(self, room: Room, watts: Watts) -> Estimate? {
   prove members(@devices, group_of(room, :any_room)) == comparable(@devices, room, :any_room)
   prove comparable(@devices, room, :any_room) == @devices
   for likeness in Likeness.all {
-    sample = @samples.get(group_of(room, likeness)) else continue
+    tally = @tallies.get(group_of(room, likeness)) else continue
+
+    // One room may have stood empty, so it takes two to speak for a group. All rooms is the last
+    // resort, whatever they counted.
+    if tally.counting < 2 and likeness is not :any_room { continue }
+    sample = tally.sample
     units = sample.units.mul_div(watts, sample.watts, :half_up)
       else panic("an estimate is at most the highest count times the radiator's size")
     return Estimate { units, compared_with: likeness, sample }
@@ -188,8 +209,14 @@ pub spec fn is_corrected(units: Units, count: Count, watts: Watts, discount: Per
   -50_00 < units.units * 100_00 - exact <= 50_00
 }
 
-// A working device, with the thousandths of a unit that it measured.
-pub spec data Working { kind: RoomKind, outside_walls: u8, watts: Int, thousandths: Int }
+// A working device, with its count and the thousandths of a unit that it measured.
+pub spec data Working {
+  kind: RoomKind,
+  outside_walls: u8,
+  watts: Int,
+  count: Int,
+  thousandths: Int,
+}
 
 pub spec fn working_devices(building: Building) -> [Working] {
   working_in_apartments(building.apartments, building.rules)
@@ -216,6 +243,7 @@ spec fn as_working(radiator: Radiator, room: Room, rules: Rules) -> [Working] {
       kind: room.kind,
       outside_walls: room.outside_walls,
       watts: radiator.watts,
+      count,
       thousandths,
     },
   ]
@@ -230,9 +258,14 @@ spec fn comparable(devices: [Working], room: Room, likeness: Likeness) -> [Worki
   })
 }
 
+spec fn counting_among(devices: [Working]) -> Int { devices.count(device => device.count > 0) }
+
 spec fn closest_likeness(devices: [Working], room: Room) -> Likeness {
-  if comparable(devices, room, :same_kind_and_walls).size > 0 { return :same_kind_and_walls }
-  if comparable(devices, room, :same_kind).size > 0 { :same_kind } else { :any_room }
+  if counting_among(comparable(devices, room, :same_kind_and_walls)) >= 2 {
+    return :same_kind_and_walls
+  }
+
+  if counting_among(comparable(devices, room, :same_kind)) >= 2 { :same_kind } else { :any_room }
 }
 
 spec fn is_sample_of(sample: Sample, devices: [Working]) -> Bool {
@@ -241,8 +274,9 @@ spec fn is_sample_of(sample: Sample, devices: [Working]) -> Bool {
     and sample.units.units == devices.sum(device => device.thousandths)
 }
 
-// Says that an estimate comes from all the working devices in the closest group of rooms that has
-// one, and has as many units for each watt as they do, to the nearest thousandth.
+// Says that an estimate comes from all the working devices in the closest group of rooms where two
+// counted something, or else in all rooms, and has as many units for each watt as they do, to the
+// nearest thousandth.
 spec fn is_estimated_from(
   estimate: Estimate,
   watts: Watts,

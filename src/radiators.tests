@@ -30,10 +30,10 @@ test "a count of zero is a reading, however much the neighbors used" {
   expect first_usage([bedroom]) == :measured(Measurement { count: 0, units: 0 })
 }
 
-test "a failed device is estimated from the closest group of rooms that has a working one" {
+test "a failed device is estimated from the closest group of rooms where two counted something" {
   failed = room(:bedroom, 2, [radiator("1", 500, :failed)])
   corner = room(:bedroom, 2, [radiator("2", 1000, :count(100)), radiator("3", 3000, :count(300))])
-  sheltered = room(:bedroom, 0, [radiator("4", 1000, :count(80))])
+  sheltered = room(:bedroom, 0, [radiator("4", 600, :count(80)), radiator("6", 400, :count(80))])
   kitchen = room(:kitchen, 2, [radiator("5", 2000, :count(10))])
 
   expect first_usage([failed, kitchen, sheltered, corner]) == :estimated(Estimate {
@@ -46,7 +46,7 @@ test "a failed device is estimated from the closest group of rooms that has a wo
   expect first_usage([failed, kitchen, sheltered]) == :estimated(Estimate {
     units: 40,
     compared_with: :same_kind,
-    sample: Sample { devices: 1, watts: 1000, units: 80 },
+    sample: Sample { devices: 2, watts: 1000, units: 80 },
   })
 
   expect first_usage([failed, kitchen]) == :estimated(Estimate {
@@ -65,12 +65,54 @@ test "another failed device doesn't count toward an estimate" {
   expect first_usage([hall]) is :estimated(Estimate { units, .. }) and units == 60
 }
 
-test "an estimate is zero if the only comparable room counted nothing" {
-  failed = room(:hall, 0, [radiator("1", 900, :failed)])
-  unheated = room(:hall, 0, [radiator("2", 900, :count(0))])
-  kitchen = room(:kitchen, 0, [radiator("3", 900, :count(700))])
-  expect first_usage([failed, unheated, kitchen]) is :estimated(Estimate { units, .. })
-    and units == 0
+// Returns the estimate for a hall's device, beside a kitchen that counted 600 and halls with these
+// counts. Every radiator is 1,000 W.
+fn estimate_beside_halls(counts: [Count]) -> Estimate {
+  halls = List.filled_by(counts.size, i => radiator("H{i}", 1000, :count(counts[i])))
+  :estimated(estimate) = first_usage([
+    room(:hall, 0, [radiator("1", 1000, :failed)]),
+    room(:hall, 0, halls),
+    room(:kitchen, 0, [radiator("2", 1000, :count(600))]),
+  ]) else panic("the kitchen's device works")
+  estimate
+}
+
+test "a group isn't used unless two of its devices counted something" {
+  cases: List<(List<Count>, Units)> = [([0], 300), ([200], 400), ([0, 0], 200), ([0, 200, 0], 200)]
+  for (counts, units) in cases {
+    estimate = estimate_beside_halls(counts)
+    expect estimate.compared_with == :any_room and estimate.units == units
+  }
+}
+
+test "the chosen group's devices that counted 0 stay in its totals" {
+  expect estimate_beside_halls([100, 0, 200]) == Estimate {
+    units: 100,
+    compared_with: :same_kind_and_walls,
+    sample: Sample { devices: 3, watts: 3000, units: 300 },
+  }
+}
+
+test "all rooms is the last resort, even if they counted nothing" {
+  hall = room(:hall, 0, [radiator("1", 900, :failed), radiator("2", 900, :count(0))])
+  expect first_usage([hall]) == :estimated(Estimate {
+    units: 0,
+    compared_with: :any_room,
+    sample: Sample { devices: 1, watts: 900, units: 0 },
+  })
+}
+
+test "a device counted something even if its units round to 0" {
+  hall = room(:hall, 12, [
+    radiator("1", 900, :failed),
+    radiator("2", 1, :count(1)),
+    radiator("3", 1, :count(1)),
+  ])
+  expect first_usage([hall]) == :estimated(Estimate {
+    units: 0,
+    compared_with: :same_kind_and_walls,
+    sample: Sample { devices: 2, watts: 2, units: 0 },
+  })
 }
 
 test "nothing is made up when no device works" {

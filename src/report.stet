@@ -192,7 +192,7 @@ fn estimate_note(room: RoomUsage, radiator: RadiatorUsage, estimate: Estimate) -
   rooms = match estimate.compared_with {
     :same_kind_and_walls => "{room.kind.plural} with {walls}"
     :same_kind => "{room.kind.plural} with any number of outside walls"
-    :any_room => "rooms of any kind, since none works in {room.kind.plural}"
+    :any_room => "rooms of any kind, since too few counted heat in {room.kind.plural}"
   }
 
   sample = estimate.sample

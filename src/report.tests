@@ -8,7 +8,9 @@ fn two_apartments() -> Building {
     room(:kitchen, 1, [radiator("A1", 2000, :count(1200))]),
     room(:bedroom, 2, [radiator("A2", 1000, :failed)]),
   ]
-  b_rooms = [room(:bedroom, 2, [radiator("B1", 2000, :count(500))])]
+  b_rooms = [
+    room(:bedroom, 2, [radiator("B1", 1000, :count(500)), radiator("B2", 1000, :count(500))]),
+  ]
   building_of([apartment("A", a_rooms, 60, 30, 7000), apartment("B", b_rooms, 40, 10, 2000)])
 }
 
@@ -40,7 +42,7 @@ test "a statement shows how each figure came about, and marks its estimate" {
 
     Units are the count × watts / 1,000, less the discount for outside walls.
 
-    Device A2 is estimated from 1 working device in bedrooms with 2 outside walls:
+    Device A2 is estimated from 2 working devices in bedrooms with 2 outside walls:
       900.000 units after discounts × 1,000 W / 2,000 W.
 
     """
@@ -66,10 +68,10 @@ test "an estimate says when its rooms are less alike" {
   var building = two_apartments()
   building.apartments[1].rooms[0].outside_walls = 0
   expect page(building, 0)
-    .contains("1 working device in bedrooms with any number of outside walls:")
+    .contains("2 working devices in bedrooms with any number of outside walls:")
   building.apartments[1].rooms[0].kind = :hall
   expect page(building, 0)
-    .contains("2 working devices in rooms of any kind, since none works in bedrooms:")
+    .contains("3 working devices in rooms of any kind, since too few counted heat in bedrooms:")
 }
 
 test "a statement says why heating is divided by floor area, and still marks its estimate" {
@@ -112,7 +114,8 @@ fn several_failures() -> Building {
       radiator("A6", 700, :failed),
     ]),
   ]
-  building_of([apartment("A", a_rooms), apartment("B", [])])
+  b_rooms = [room(:bedroom, 0, [radiator("B1", 1000, :count(100))])]
+  building_of([apartment("A", a_rooms), apartment("B", b_rooms)])
 }
 
 test "a heating share is marked when the failed device isn't its room's first" {
@@ -124,12 +127,12 @@ test "a household is told where each of its estimates came from" {
   expect page(several_failures(), 0).ends_with("""
     outside walls.
 
-    Device A3 is estimated from 1 working device in kitchens with 1 outside wall:
-      2,280.000 units after discounts × 500 W / 2,000 W.
-    Device A5 is estimated from 1 working device in bedrooms with 0 outside walls:
-      300.000 units after discounts × 600 W / 1,000 W.
-    Device A6 is estimated from 1 working device in bedrooms with 0 outside walls:
-      300.000 units after discounts × 700 W / 1,000 W.
+    Device A3 is estimated from 4 working devices in rooms of any kind, since too few counted heat in kitchens:
+      2,720.000 units after discounts × 500 W / 8,000 W.
+    Device A5 is estimated from 2 working devices in bedrooms with 0 outside walls:
+      400.000 units after discounts × 600 W / 2,000 W.
+    Device A6 is estimated from 2 working devices in bedrooms with 0 outside walls:
+      400.000 units after discounts × 700 W / 2,000 W.
 
     """)
 }
@@ -137,7 +140,7 @@ test "a household is told where each of its estimates came from" {
 test "a statement says how much failed when no heat was measured" {
   var building = two_apartments()
   building.apartments[0].rooms[0].radiators[0].reading = :count(0)
-  building.apartments[1].rooms[0].radiators[0].reading = :count(0)
+  for edit working in building.apartments[1].rooms[0].radiators { working.reading = :count(0) }
   expect settle(building).heating_basis == :nothing_used
 
   notes = """

@@ -1,0 +1,96 @@
+// The owner's own cases, each with the exact text that it must give.
+
+import ./building { Apartment, Building, Count, Reading, Room, Watts }
+import ./report { statement_text }
+import ./samples { apartment, building_of, radiator }
+import ./settlement { settle }
+
+const example: Str = embed "../examples/building.json"
+
+fn example_with(from: Str, to: Str) -> Building { Building.from_json(example.replace(from, to)) }
+
+fn birkevej(take apartments: List<Apartment>) -> Building {
+  Building { ..building_of(apartments), name: "Birkevej 4", bill: 40_000 }
+}
+
+fn living_room(device: Str, watts: Watts, count: Count) -> Room {
+  radiators = [radiator(device, watts, :count(count))]
+  Room { name: "Stue", kind: :living_room, outside_walls: 1, radiators }
+}
+
+fn with_kitchen(name: Str, count: Count, kitchen_reading: Reading) -> Apartment {
+  radiators = [radiator("{name}2", 500, kitchen_reading)]
+  kitchen = Room { name: "Køkken", kind: :kitchen, outside_walls: 1, radiators }
+  apartment(name, [living_room("{name}1", 1500, count), kitchen], 70, 20, 10_000)
+}
+
+fn page(building: Building, name: Str) -> Text {
+  settlement = settle(building)
+  statement_text(settlement, settlement.statement_for(name) else panic("no apartment {name}"))
+}
+
+test "device 1114 isn't estimated from the one bathroom that counted 0" {
+  expect page(example_with(`{ "count": 2480 }`, `"failed"`), "1. tv.") == """
+    Heating statement for 1. tv.
+    Lærkevej 12, 2026. Amounts are in kroner.
+
+                      Building                      Your part  Your share
+    Fixed            15,370.37             72.50 of 261.00 m²    4,269.54
+    Hot water        10,246.91           40.730 of 100.485 m³    4,153.42
+    Heating          25,617.29  5,514.669 of 15,704.331 units    8,995.66  includes an estimate
+    Total            51,234.57                                  17,418.62
+    Paid in advance                                             14,400.00
+    Left to pay                                                  3,018.62
+
+    The bill is 30% fixed and 20% hot water, and the rest is heating.
+    Devices failed on 9.63% of the building's radiators, by size. Up to 25% may be estimated.
+    The building's units include those estimates.
+
+    Room         Device   Count  Watts  Outside walls  Discount      Units
+    Stue         1111     2,050  1,600              3       15%  2,788.000
+    Stue         1112     1,660    900              3       15%  1,269.900
+    Soveværelse  1113       940  1,000              2       10%    846.000
+    Bad          1114    failed    500              1              610.769  ESTIMATED
+
+    Units are the count × watts / 1,000, less the discount for outside walls.
+
+    Device 1114 is estimated from 3 working devices in bathrooms with any number of outside walls:
+      1,588.000 units after discounts × 500 W / 1,300 W.
+
+    """
+}
+
+test "an estimate is from all rooms when only one kitchen counted heat" {
+  building = birkevej([
+    with_kitchen("A", 1000, :failed),
+    with_kitchen("B", 1200, :count(600)),
+    with_kitchen("C", 800, :count(0)),
+    with_kitchen("D", 0, :count(0)),
+  ])
+  expect page(building, "A") == """
+    Heating statement for A
+    Birkevej 4, 2026. Amounts are in kroner.
+
+                      Building                     Your part  Your share
+    Fixed            12,000.00            70.00 of 280.00 m²    3,000.00
+    Hot water         8,000.00           20.000 of 80.000 m³    2,000.00
+    Heating          20,000.00  1,729.000 of 4,864.000 units    7,109.38  includes an estimate
+    Total            40,000.00                                 12,109.38
+    Paid in advance                                            10,000.00
+    Left to pay                                                 2,109.38
+
+    The bill is 30% fixed and 20% hot water, and the rest is heating.
+    Devices failed on 6.25% of the building's radiators, by size. Up to 25% may be estimated.
+    The building's units include those estimates.
+
+    Room    Device   Count  Watts  Outside walls  Discount      Units
+    Stue    A1       1,000  1,500              1        5%  1,425.000
+    Køkken  A2      failed    500              1              304.000  ESTIMATED
+
+    Units are the count × watts / 1,000, less the discount for outside walls.
+
+    Device A2 is estimated from 7 working devices in rooms of any kind, since too few counted heat in kitchens:
+      4,560.000 units after discounts × 500 W / 7,500 W.
+
+    """
+}
