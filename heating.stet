@@ -8,6 +8,7 @@
 pub module
 
 import ./src/building as input
+import ./src/meters
 import ./src/radiators
 import ./src/report
 import ./src/settlement as outcome
@@ -34,6 +35,7 @@ pub fn summary_text(settlement: Settlement) -> Text { report.summary_text(settle
 pub type Building = input.Building
 pub type Rules = input.Rules
 pub type Apartment = input.Apartment
+pub type MeterEntry = input.MeterEntry
 pub type Meter = input.Meter
 pub type Room = input.Room
 pub type RoomKind = input.RoomKind
@@ -57,6 +59,9 @@ pub type Measurement = radiators.Measurement
 pub type Estimate = radiators.Estimate
 pub type Likeness = radiators.Likeness
 pub type Sample = radiators.Sample
+pub type MeterFailure = meters.MeterFailure
+pub type WaterEstimate = meters.WaterEstimate
+pub type WaterSample = meters.WaterSample
 
 // Names and figures.
 pub type Name = input.Name

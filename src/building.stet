@@ -2,6 +2,7 @@
 
 import json { Json }
 import unicode
+import ./meters { liters_billed, total_liters, water_sample_of }
 
 pub type Kroner = Decimal(2)
 pub type Amount = Kroner where it >= 0
@@ -34,12 +35,36 @@ pub data Apartment {
   name: Name,
   floor_area: SquareMeters,
   advance_payments: Amount,
-  hot_water_meters: List<Meter>,
+  hot_water_meters: List<MeterEntry>,
   rooms: List<Room>,
 }
 
 // What a meter showed at each end of the period. One that was replaced is listed as two.
 pub data Meter { start: CubicMeters, end: CubicMeters } where start <= end, "end is below start"
+
+// As with a radiator's device, a failure has to be stated.
+pub type MeterEntry = working(Meter) | failed
+
+// Returns what the meter measured, which is nothing if it failed.
+internal fn MeterEntry.liters(self) -> Int {
+  if self is :working(meter) { meter.end.units - meter.start.units } else { 0 }
+}
+
+// In JSON, an entry is a meter's two readings or the word "failed", with no tag around either.
+type WrittenEntry = readings(Meter) | word(FailedWord)
+type FailedWord = Text where it == "failed", "must be \"failed\", or have a start and an end"
+
+WrittenEntry is Json { tag = :untagged }
+
+pub MeterEntry is StandIn {
+  fn stand_in(self) -> WrittenEntry {
+    if self is :working(meter) { :readings(meter) } else { :word("failed") }
+  }
+
+  fn from_stand_in(take written: WrittenEntry) -> MeterEntry? {
+    if written is :readings(meter) { :working(meter) } else { :failed }
+  }
+}
 
 pub data Room { name: Name, kind: RoomKind, outside_walls: u8, radiators: List<Radiator> }
 
@@ -171,7 +196,7 @@ fn Building.overflowing_total(self) -> Total? {
     spec earlier = radiators_of(@apartments[..a])
     area += apartment.floor_area.units
     advances += apartment.advance_payments.units
-    for meter in apartment.hot_water_meters { water += meter.end.units - meter.start.units }
+    for entry in apartment.hot_water_meters { water += entry.liters() }
     for r, room in apartment.rooms {
       invariant are_totals_of(watts, highest_count, earlier + radiators_in(apartment.rooms[..r]))
 
@@ -188,6 +213,10 @@ fn Building.overflowing_total(self) -> Total? {
   most = Int.max_value()
   if area > most { return :floor_area }
   if water > most { return :hot_water }
+
+  // Estimates are made from those two totals, so they can only be worked out now.
+  sample = water_sample_of(@apartments)
+  if @apartments.sum(apartment => total_liters(apartment, sample)) > most { return :hot_water }
   if advances > most { return :advance_payments }
 
   // Any failed device may be estimated at the highest count.
@@ -257,9 +286,7 @@ spec fn totals_fit(apartments: [Apartment]) -> Bool {
   watts = radiators_of(apartments).sum(radiator => radiator.watts)
   apartments.sum(apartment => apartment.floor_area.units) <= most
     and apartments.sum(apartment => apartment.advance_payments.units) <= most
-    and apartments.sum(
-      apartment => apartment.hot_water_meters.sum(meter => meter.end.units - meter.start.units)
-    ) <= most
+    and apartments.sum(apartment => liters_billed(apartment, apartments)) <= most
     and watts <= most
     and watts * highest_count_on(radiators_of(apartments)) <= most
 }

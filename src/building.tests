@@ -1,4 +1,4 @@
-import ./samples { apartment, building_of, radiator, room }
+import ./samples { apartment, building_of, radiator, room, working }
 
 const source = """
   \{
@@ -52,6 +52,24 @@ test "a figure that makes no sense is refused, with its place" {
 test "a missing reading isn't taken for a failed device" {
   expect refusal(`, "reading": "failed"`, "")
     == `"apartments[0].rooms[0].radiators[1].reading": is needed`
+}
+
+const meter = `{ "start": 0, "end": 12.345 }`
+
+test "any meter may be listed as failed, and is written back that way" {
+  building = Building.from_json(source.replace(meter, `"failed", ` + meter + `, "failed"`))
+  expect building.apartments[0].hot_water_meters == [:failed, working(12.345), :failed]
+  expect json.encode(building).contains(`["failed",{"start":0.000,"end":12.345},"failed"]`)
+}
+
+test "nothing but that word is taken for a failed meter" {
+  place = `"apartments[0].hot_water_meters[0]": `
+  expect refusal(meter, json.quote(each("broken", "Failed", "failed ", "working", "")))
+    == place + `must be "failed", or have a start and an end`
+  expect refusal(meter, each("null", "0", "false", `["failed"]`, `{ "failed": true }`))
+    .starts_with(place)
+  expect refusal(`"end": 12.345`, `"end": 12.345, "failed": true`)
+    == place + "line 6: the name at column 55 isn't allowed here"
 }
 
 test "nothing that's left out is guessed" {

@@ -1,8 +1,8 @@
 // Small buildings for tests to draw at random. Their rooms are often alike, and none is refused.
 
 import ./building {
-  Amount, Apartment, Building, CubicMeters, Meter, Percent, Radiator, Reading, Room, RoomKind,
-  Rules, SquareMeters,
+  Amount, Apartment, Building, CubicMeters, Meter, MeterEntry, Percent, Radiator, Reading, Room,
+  RoomKind, Rules, SquareMeters,
 }
 import ./samples { building_of }
 
@@ -46,10 +46,10 @@ pub fn Drawn.building(self) -> Building {
       name,
       floor_area: SquareMeters.units(home.area),
       advance_payments: Amount.units(home.advance),
-      hot_water_meters: home.taps.map(tap => Meter {
+      hot_water_meters: home.taps.map(tap => MeterEntry.working(Meter {
         start: CubicMeters.units(tap.start),
         end: CubicMeters.units(Int(tap.start) + tap.liters),
-      }),
+      })),
       rooms: List.filled_by(home.spaces.size, i => @room("{name}/{i}", home.spaces[i])),
     })
   }
@@ -76,9 +76,11 @@ pub fn Drawn.huge_building(self, watts_bits: u8) -> Building {
   for edit apartment in building.apartments {
     apartment.floor_area = SquareMeters.units(apartment.floor_area.units * area_scale)
     apartment.advance_payments = Amount.units(apartment.advance_payments.units * advance_scale)
-    for edit meter in apartment.hot_water_meters {
+    for edit entry in apartment.hot_water_meters {
+      :working(meter) = entry else continue
       used = (meter.end.units - meter.start.units) * water_scale
-      meter = Meter { start: CubicMeters.units(most - used), end: CubicMeters.units(most) }
+      entry =
+        :working(Meter { start: CubicMeters.units(most - used), end: CubicMeters.units(most) })
     }
 
     for edit room in apartment.rooms {

@@ -54,6 +54,17 @@ test "a mistake in the building exits with 1, and prints no statement" with scen
   })
 }
 
+test "another word in place of a meter is a mistake in the building" with scenarios {
+  with_example(() => {
+    write_file("broken.json", example.replace(`{ "start": 212.4, "end": 243.15 }`, `"broken"`))
+    expect run_command("summary broken.json") == CommandResult {
+      exit_code: 1,
+      stderr: `heating: "apartments[0].hot_water_meters[0]": must be "failed", or have a start and an end`
+        + "\n",
+    }
+  })
+}
+
 test "a mistake on the command line exits with 2" with scenarios {
   with_example(() => {
     expect run_command("summary missing.json") == CommandResult {

@@ -52,6 +52,15 @@ fn Model.thousandths(self, device: Device) -> Int {
 
 fn two_counted(working: [Device]) -> Bool { working.count(device => device.count != 0) >= 2 }
 
+fn metered_liters(apartment: Apartment) -> Int {
+  var liters = 0
+  for entry in apartment.hot_water_meters {
+    if entry is :working(meter) { liters += meter.end.units - meter.start.units }
+  }
+
+  liters
+}
+
 // Rounds each share down, and then hands out the øre that are left, one at a time.
 fn split(cost: Int, weights: [Int]) -> List<Int> {
   whole = weights.sum()
@@ -75,9 +84,7 @@ fn Model.expected(self) -> List<[Int; 4]> {
   apartments = @building.apartments
   rules = @building.rules
   areas = apartments.map(apartment => apartment.floor_area.units)
-  liters = apartments.map(
-    apartment => apartment.hot_water_meters.sum(meter => meter.end.units - meter.start.units)
-  )
+  liters = apartments.map(metered_liters)
   units = apartments.map(apartment => devices_in(apartment).sum(device => @thousandths(device)))
   failed = @devices.filter(device => device.count is none).sum(device => device.watts)
   watts = @devices.sum(device => device.watts)

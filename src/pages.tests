@@ -176,7 +176,9 @@ test "every page says how much failed, and why any part goes by floor area" (dra
   is_too_much = failed * 100_00 > limit * watts
   has_units = settlement.totals.units > 0
   has_water = building.apartments.any(
-    apartment => apartment.hot_water_meters.any(meter => meter.end > meter.start)
+    apartment => apartment.hot_water_meters.any(
+      entry => entry is :working(meter) and meter.end > meter.start
+    )
   )
 
   pages = pages_of(settlement)

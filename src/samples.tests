@@ -1,8 +1,8 @@
 // Short ways for tests to write a building.
 
 import ./building {
-  Amount, Apartment, Building, CubicMeters, Meter, Radiator, Reading, Room, RoomKind, Rules,
-  SquareMeters, Watts,
+  Amount, Apartment, Building, CubicMeters, Meter, MeterEntry, Radiator, Reading, Room, RoomKind,
+  Rules, SquareMeters, Watts,
 }
 
 // A bill of 10,000 kr: 3,000 fixed, 2,000 for hot water and 5,000 for heating.
@@ -23,8 +23,16 @@ pub fn apartment(
   hot_water: CubicMeters = 10,
   advance_payments: Amount = 0,
 ) -> Apartment {
-  hot_water_meters: List<Meter> = [Meter { start: 0, end: hot_water }]
-  Apartment { name, floor_area, advance_payments, hot_water_meters, rooms }
+  Apartment { name, floor_area, advance_payments, hot_water_meters: [working(hot_water)], rooms }
+}
+
+// An apartment with these hot water meters, and no rooms.
+pub fn metered(name: Str, floor_area: SquareMeters, take meters: List<MeterEntry>) -> Apartment {
+  Apartment { name, floor_area, advance_payments: 0, hot_water_meters: meters, rooms: [] }
+}
+
+pub fn working(hot_water: CubicMeters) -> MeterEntry {
+  :working(Meter { start: 0, end: hot_water })
 }
 
 pub fn room(kind: RoomKind, outside_walls: u8, take radiators: List<Radiator>) -> Room {

@@ -5,6 +5,9 @@ import unicode
 import ./building {
   Amount, Apartment, Building, CubicMeters, Kroner, Name, Percent, Room, Rules, SquareMeters,
 }
+import ./meters {
+  MeterFailure, WaterSample, liters_billed, meter_failure_of, total_liters, water_sample_of,
+}
 import ./radiators {
   RoomUsage, Survey, Units, Usage, Working, are_between, are_failures_between, failures_are_between,
   is_true_to_room, working_devices,
@@ -24,7 +27,8 @@ pub data Settlement {
   statements: List<Statement>,  // in the order of the building's apartments
 }
 
-// What the parts of the bill are divided by, for one apartment or for the whole building.
+// What the parts of the bill are divided by, for one apartment or for the whole building. Hot
+// water and units include any estimates.
 pub data Quantities { floor_area: SquareMeters, hot_water: CubicMeters, units: Units }
 
 // Whether a part was divided by its readings, or else why it was divided by floor area.
@@ -38,6 +42,7 @@ pub data Statement {
   advance_payments: Amount,
   balance: Kroner,  // what's left to pay, or a refund if it's negative
   rooms: List<RoomUsage>,
+  meter_failure: MeterFailure?,  // none unless one of its hot water meters failed
 }
 
 pub Settlement is Json
@@ -83,6 +88,8 @@ pub fn settle(building: Building) -> Settlement {
           building.rules,
           working_devices(building),
         )
+          and result.statements[i].quantities.hot_water.units
+            == liters_billed(apartment, building.apartments)
       }
   }
 
@@ -129,7 +136,10 @@ pub fn settle(building: Building) -> Settlement {
   if building.problem() is some(problem) { fail problem }
 
   survey = Survey(building)
-  households = building.apartments.map(apartment => household_of(apartment, survey, building.rules))
+  water_sample = water_sample_of(building.apartments)
+  households = building.apartments.map(
+    apartment => household_of(apartment, survey, water_sample, building.rules)
+  )
   areas = households.map(household => household.quantities.floor_area.units)
   volumes = households.map(household => household.quantities.hot_water.units)
   units = households.map(household => household.quantities.units.units)
@@ -197,21 +207,24 @@ fn heating_basis_for(units: Units, estimated_percent: Percent, rules: Rules) -> 
 }
 
 // What an apartment used, before any money is divided.
-type Household { quantities: Quantities, rooms: List<RoomUsage> }
+type Household { quantities: Quantities, rooms: List<RoomUsage>, meter_failure: MeterFailure? }
 
-fn household_of(apartment: Apartment, survey: Survey, rules: Rules) -> Household {
+fn household_of(
+  apartment: Apartment,
+  survey: Survey,
+  water_sample: WaterSample?,
+  rules: Rules,
+) -> Household {
   claim is_use_of(result.quantities, result.rooms, apartment, rules, survey.devices)
 
   rooms = apartment.rooms.map(room => survey.room_usage(room, rules))
   quantities = Quantities {
     floor_area: apartment.floor_area,
-    hot_water: CubicMeters.units(
-      apartment.hot_water_meters.sum(meter => meter.end.units - meter.start.units)
-    ),
+    hot_water: CubicMeters.units(Int(total_liters(apartment, water_sample))),
     units: Units.units(rooms.sum(room => room.radiators.sum(line => line.usage.units().units))),
   }
 
-  Household { quantities, rooms }
+  Household { quantities, rooms, meter_failure: meter_failure_of(apartment, water_sample) }
 }
 
 fn statement_of(apartment: Apartment, household: Household, shares: Parts) -> Statement {
@@ -224,6 +237,7 @@ fn statement_of(apartment: Apartment, household: Household, shares: Parts) -> St
     advance_payments: apartment.advance_payments,
     balance: total - apartment.advance_payments,
     rooms: household.rooms,
+    meter_failure: household.meter_failure,
   }
 }
 
@@ -279,8 +293,6 @@ spec fn is_use_of(
   devices: [Working],
 ) -> Bool {
   quantities.floor_area == apartment.floor_area
-    and quantities.hot_water.units
-      == apartment.hot_water_meters.sum(meter => meter.end.units - meter.start.units)
     and quantities.units.units
       == rooms.sum(room => room.radiators.sum(line => billed_units(line.usage)))
     and rooms.size == apartment.rooms.size

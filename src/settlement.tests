@@ -43,7 +43,7 @@ test "an estimate is billed like a reading" {
 
 test "an apartment's hot water meters are added up" {
   var building = building_of([apartment("A", [], hot_water: 4), apartment("B", [], hot_water: 10)])
-  building.apartments[0].hot_water_meters.push(Meter { start: 100.5, end: 126.5 })
+  building.apartments[0].hot_water_meters.push(:working(Meter { start: 100.5, end: 126.5 }))
   expect settle(building).statements.map(statement => statement.shares.hot_water) == [1500, 500]
 }
 
