@@ -51,6 +51,7 @@ pub type Settlement = outcome.Settlement
 pub type Statement = outcome.Statement
 pub type Quantities = outcome.Quantities
 pub type Basis = outcome.Basis
+pub type WaterBasis = outcome.WaterBasis
 pub type Parts = shares.Parts
 pub type RoomUsage = radiators.RoomUsage
 pub type RadiatorUsage = radiators.RadiatorUsage

@@ -26,7 +26,7 @@ pub data Rules {
   fixed_percent: Percent,
   hot_water_percent: Percent,
   discount_percent_per_wall: Percent = 5,
-  max_estimated_percent: Percent = 25,  // of the building's radiator size
+  max_estimated_percent: Percent = 25,  // of the radiator size, and for hot water of the floor area
 }
   where fixed_percent.units + hot_water_percent.units <= 100_00,
     "fixed_percent and hot_water_percent add up to more than 100"

@@ -1,7 +1,7 @@
 // The owner's own cases, each with the exact text that it must give.
 
 import ./building { Apartment, Building, Count, Reading, Room, Watts }
-import ./report { statement_text }
+import ./report { statement_text, summary_text }
 import ./samples { apartment, building_of, radiator }
 import ./settlement { settle }
 
@@ -91,6 +91,29 @@ test "an estimate is from all rooms when only one kitchen counted heat" {
 
     Device A2 is estimated from 7 working devices in rooms of any kind, since too few counted heat in kitchens:
       4,560.000 units after discounts × 500 W / 7,500 W.
+
+    """
+}
+
+test "st. tv.'s failed meter is in too much of the floor area" {
+  building = example_with(`{ "start": 212.4, "end": 243.15 }`, `"failed"`)
+  expect summary_text(settle(building)) == """
+    Heating summary
+    Lærkevej 12, 2026. Amounts are in kroner.
+
+    Apartment      Fixed  Hot water    Heating      Total  Paid in advance    Balance
+    st. tv.     4,269.55   2,846.37   7,767.65  14,883.57        14,400.00     483.57
+    st. th.     3,415.64   2,277.09   4,999.24  10,691.97        10,800.00    -108.03  includes an estimate
+    1. tv.      4,269.54   2,846.36   9,575.10  16,691.00        14,400.00   2,291.00
+    1. th.      3,415.64   2,277.09   3,275.30   8,968.03        10,800.00  -1,831.97
+    Building   15,370.37  10,246.91  25,617.29  51,234.57        50,400.00     834.57
+
+    A negative balance is a refund.
+    The bill is 30% fixed and 20% hot water, and the rest is heating.
+    Hot water meters failed in 27.78% of the building, by floor area. Up to 25% may be estimated.
+    That is too much, so hot water is divided by floor area.
+    Devices failed on 5.93% of the building's radiators, by size. Up to 25% may be estimated.
+    The building's units include those estimates.
 
     """
 }

@@ -111,10 +111,7 @@ fn basis_notes(settlement: Settlement) -> Text {
     "The bill is {percent(rules.fixed_percent)} fixed and {percent(rules.hot_water_percent)} hot water, and the rest is heating."
   )
 
-  if settlement.hot_water_basis is not :readings {
-    notes += line("No hot water was measured, so its cost is divided by floor area.")
-  }
-
+  notes += hot_water_notes(settlement)
   if settlement.estimated_percent > 0 {
     notes += line(
       "Devices failed on {percent(settlement.estimated_percent)} of the building's radiators, by size. Up to {percent(rules.max_estimated_percent)} may be estimated."
@@ -130,6 +127,28 @@ fn basis_notes(settlement: Settlement) -> Text {
     :nothing_used => line("No heat was measured, so heating is divided by floor area.")
     :too_much_estimated =>
       line("That is too much, so heating is divided by floor area, and not by the units.")
+  }
+}
+
+fn hot_water_notes(settlement: Settlement) -> Text {
+  failed = settlement.failed_meters_percent
+  var notes = ""
+  if failed > 0 {
+    notes += line(
+      "Hot water meters failed in {percent(failed)} of the building, by floor area. Up to {percent(settlement.rules.max_estimated_percent)} may be estimated."
+    )
+  }
+
+  notes + match settlement.hot_water_basis {
+    :readings => if failed > 0 {
+      line("The building's hot water includes those estimates.")
+    } else {
+      ""
+    }
+    :nothing_used => line("No hot water was measured, so its cost is divided by floor area.")
+    :too_much_estimated => line("That is too much, so hot water is divided by floor area.")
+    :nothing_to_estimate_from =>
+      line("There is no apartment to estimate from, so hot water is divided by floor area.")
   }
 }
 

@@ -1,5 +1,5 @@
-import ./building { Building }
-import ./samples { apartment, building_of, radiator, room }
+import ./building { Building, MeterEntry }
+import ./samples { apartment, building_of, metered, radiator, room, working }
 import ./settlement { settle }
 
 // A's bedroom device failed, which is a fifth of the building's radiator size.
@@ -103,6 +103,38 @@ test "a building without hot water meters isn't told that it used no hot water" 
     == "No hot water was measured, so its cost is divided by floor area."
 }
 
+test "the summary and the pages say how many meters failed, and what follows from it" {
+  cases: List<(Building, Text)> = [
+    (beside_failed_meter([working(8)], 25), "The building's hot water includes those estimates."),
+    (
+      beside_failed_meter([working(8)], 12.5),
+      "That is too much, so hot water is divided by floor area.",
+    ),
+    (
+      beside_failed_meter([], 25),
+      "There is no apartment to estimate from, so hot water is divided by floor area.",
+    ),
+    (
+      beside_failed_meter([working(0)], 25),
+      "No hot water was measured, so its cost is divided by floor area.",
+    ),
+  ]
+
+  for (building, outcome) in cases {
+    limit = percent(building.rules.max_estimated_percent)
+    notes = "\nHot water meters failed in 20% of the building, by floor area. Up to {limit} may be estimated.\n{outcome}\n"
+    expect page(building, each(0, 1)).contains(notes)
+      and summary_text(settle(building)).contains(notes)
+  }
+}
+
+// A's meter failed, in a fifth of the floor area, and B has these meters.
+fn beside_failed_meter(take meters: List<MeterEntry>, limit: Percent) -> Building {
+  var building = building_of([metered("A", 20, [:failed]), metered("B", 80, meters)])
+  building.rules.max_estimated_percent = limit
+  building
+}
+
 // A has failed devices on the second radiator of one room, and the last two of another.
 fn several_failures() -> Building {
   a_rooms = [
@@ -140,7 +172,7 @@ test "a household is told where each of its estimates came from" {
 test "a statement says how much failed when no heat was measured" {
   var building = two_apartments()
   building.apartments[0].rooms[0].radiators[0].reading = :count(0)
-  for edit working in building.apartments[1].rooms[0].radiators { working.reading = :count(0) }
+  for edit own in building.apartments[1].rooms[0].radiators { own.reading = :count(0) }
   expect settle(building).heating_basis == :nothing_used
 
   notes = """

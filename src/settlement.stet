@@ -6,7 +6,8 @@ import ./building {
   Amount, Apartment, Building, CubicMeters, Kroner, Name, Percent, Room, Rules, SquareMeters,
 }
 import ./meters {
-  MeterFailure, WaterSample, liters_billed, meter_failure_of, total_liters, water_sample_of,
+  MeterFailure, WaterSample, has_failed_meter, is_meter_failed, liters_billed, meter_failure_of,
+  sources_among, total_liters, water_sample_of,
 }
 import ./radiators {
   RoomUsage, Survey, Units, Usage, Working, are_between, are_failures_between, failures_are_between,
@@ -21,8 +22,9 @@ pub data Settlement {
   rules: Rules,
   costs: Parts,
   totals: Quantities,
-  estimated_percent: Percent,  // of the building's radiator size, rounded up
-  hot_water_basis: Basis,
+  estimated_percent: Percent,          // of the building's radiator size, rounded up
+  failed_meters_percent: Percent = 0,  // of its floor area, rounded up
+  hot_water_basis: WaterBasis,
   heating_basis: Basis,
   statements: List<Statement>,  // in the order of the building's apartments
 }
@@ -31,8 +33,11 @@ pub data Settlement {
 // water and units include any estimates.
 pub data Quantities { floor_area: SquareMeters, hot_water: CubicMeters, units: Units }
 
-// Whether a part was divided by its readings, or else why it was divided by floor area.
+// Whether heating was divided by its readings, or else why it was divided by floor area.
 pub type Basis = readings | nothing_used | too_much_estimated
+
+// The same for hot water, which has one more reason.
+pub type WaterBasis = readings | nothing_used | too_much_estimated | nothing_to_estimate_from
 
 pub data Statement {
   apartment: Name,
@@ -45,7 +50,8 @@ pub data Statement {
   meter_failure: MeterFailure?,  // none unless one of its hot water meters failed
 }
 
-pub Settlement is Json
+// Where no meter failed, the JSON says nothing about failed meters.
+pub Settlement is Json { omits_defaults = true }
 
 // Finds an apartment's statement, ignoring case and spaces around the name.
 pub fn Settlement.statement_for(self, apartment: Str) -> read Statement? {
@@ -107,13 +113,20 @@ pub fn settle(building: Building) -> Settlement {
 
   claim if succeeds {
     (result.heating_basis is :readings)
-        == (result.totals.units > 0 and not is_too_much_estimated(building))
-      and (result.hot_water_basis is :readings) == (result.totals.hot_water > 0)
-      and result.hot_water_basis is not :too_much_estimated
+      == (result.totals.units > 0 and not is_too_much_estimated(building))
   }
 
+  claim if succeeds { is_water_basis_of(result.hot_water_basis, building) }
+
   // The other figures that the pages print are the building's own.
-  claim if succeeds { is_failed_percent(result.estimated_percent, building) }
+  claim if succeeds {
+    is_percent_of(result.estimated_percent, watts_failed(building), watts_in(building))
+  }
+
+  claim if succeeds {
+    is_percent_of(result.failed_meters_percent, area_failed(building), area_of(building))
+  }
+
   claim if succeeds {
     result.building == building.name
       and result.period == building.period
@@ -122,12 +135,12 @@ pub fn settle(building: Building) -> Settlement {
   }
 
   // Whatever the rules say, nobody is charged more than the whole bill, or for hot water that only
-  // the neighbors used.
+  // the neighbors used, unless failed meters have set the readings aside.
   claim if succeeds {
     every statement in result.statements { statement.total <= building.bill }
   }
 
-  claim if succeeds and result.totals.hot_water > 0 {
+  claim if succeeds and result.totals.hot_water > 0 and not are_meters_set_aside(building) {
     every statement in result.statements {
       if statement.quantities.hot_water == 0 { statement.shares.hot_water == 0 }
     }
@@ -149,7 +162,9 @@ pub fn settle(building: Building) -> Settlement {
     units: Units.units(units.sum()),
   }
 
-  hot_water_basis: Basis = if totals.hot_water > 0 { :readings } else { :nothing_used }
+  failed_meters_percent = failed_meters_percent_of(building)
+  hot_water_basis =
+    water_basis_for(totals.hot_water, failed_meters_percent, water_sample, building.rules)
   estimated_percent = estimated_percent_of(building)
   heating_basis = heating_basis_for(totals.units, estimated_percent, building.rules)
 
@@ -179,26 +194,57 @@ pub fn settle(building: Building) -> Settlement {
     costs,
     totals,
     estimated_percent,
+    failed_meters_percent,
     hot_water_basis,
     heating_basis,
     statements,
   }
 }
 
-// Returns how much of the building's radiator size has a failed device. It's rounded up, so that
-// it's over a limit exactly when the true figure is.
+// Returns how much of the building's radiator size has a failed device.
 fn estimated_percent_of(building: Building) -> Percent {
-  claim is_failed_percent(result, building)
+  claim is_percent_of(result, watts_failed(building), watts_in(building))
   claim (result > building.rules.max_estimated_percent) == is_too_much_estimated(building)
 
   watts = building.watts()
   failed = building.failed_watts()
   prove watts == watts_in(building) and failed == watts_failed(building)
   prove 0 <= failed <= watts
-  if failed == 0 { return 0 }
+  percent_of(failed, watts)
+}
+
+// Returns how much of the building's floor area is in apartments with a failed meter.
+fn failed_meters_percent_of(building: Building) -> Percent {
+  claim is_percent_of(result, area_failed(building), area_of(building))
+  claim (result > building.rules.max_estimated_percent) == have_too_many_meters_failed(building)
+
+  area = building.apartments.sum(apartment => apartment.floor_area.units)
+  failed = building.apartments.sum(apartment => if has_failed_meter(apartment) {
+    apartment.floor_area.units
+  } else {
+    0
+  })
+
+  percent_of(failed, area)
+}
+
+// It's rounded up, so that it's over a limit exactly when the true figure is.
+fn percent_of(part: Int, whole: Int) -> Percent {
+  if part == 0 { return 0 }
   Percent.units(
-    failed.mul_div(100_00, watts, :ceiling) else panic("a part is no more than the whole")
+    part.mul_div(100_00, whole, :ceiling) else panic("a part is no more than the whole")
   )
+}
+
+fn water_basis_for(
+  hot_water: CubicMeters,
+  failed_percent: Percent,
+  sample: WaterSample?,
+  rules: Rules,
+) -> WaterBasis {
+  if failed_percent > rules.max_estimated_percent { return :too_much_estimated }
+  if failed_percent > 0 and sample is none { return :nothing_to_estimate_from }
+  if hot_water > 0 { :readings } else { :nothing_used }
 }
 
 fn heating_basis_for(units: Units, estimated_percent: Percent, rules: Rules) -> Basis {
@@ -337,11 +383,42 @@ spec fn is_too_much_estimated(building: Building) -> Bool {
   watts_failed(building) * 100_00 > building.rules.max_estimated_percent.units * watts_in(building)
 }
 
-// Says that `percent` is the failed devices' part of the radiator size, rounded up to a hundredth.
-spec fn is_failed_percent(percent: Percent, building: Building) -> Bool {
-  if watts_failed(building) == 0 { return percent == 0 }
-  whole = watts_in(building)
-  (percent.units - 1) * whole < watts_failed(building) * 100_00 <= percent.units * whole
+spec fn is_water_basis_of(basis: WaterBasis, building: Building) -> Bool {
+  apartments = building.apartments
+  if have_too_many_meters_failed(building) { return basis is :too_much_estimated }
+  if are_meters_set_aside(building) { return basis is :nothing_to_estimate_from }
+  if apartments.sum(apartment => liters_billed(apartment, apartments)) > 0 {
+    basis is :readings
+  } else {
+    basis is :nothing_used
+  }
+}
+
+spec fn are_meters_set_aside(building: Building) -> Bool {
+  have_too_many_meters_failed(building)
+    or (area_failed(building) > 0 and sources_among(building.apartments).size == 0)
+}
+
+spec fn have_too_many_meters_failed(building: Building) -> Bool {
+  area_failed(building) * 100_00 > building.rules.max_estimated_percent.units * area_of(building)
+}
+
+// Says that `percent` is that part of the whole, rounded up to a hundredth.
+spec fn is_percent_of(percent: Percent, part: Int, whole: Int) -> Bool {
+  if part == 0 { return percent == 0 }
+  (percent.units - 1) * whole < part * 100_00 <= percent.units * whole
+}
+
+spec fn area_of(building: Building) -> Int {
+  building.apartments.sum(apartment => apartment.floor_area.units)
+}
+
+spec fn area_failed(building: Building) -> Int {
+  building.apartments.sum(apartment => if is_meter_failed(apartment) {
+    apartment.floor_area.units
+  } else {
+    0
+  })
 }
 
 spec fn watts_in(building: Building) -> Int {

@@ -1,5 +1,5 @@
 import ./building { Meter, Reading, Room, Total, Watts }
-import ./samples { apartment, building_of, radiator, room }
+import ./samples { apartment, building_of, metered, radiator, room, working }
 
 // An apartment's only room, with one radiator and no discount.
 fn studio(device: Str, watts: Watts, reading: Reading) -> List<Room> {
@@ -62,10 +62,10 @@ test "a building with a problem isn't settled" {
 }
 
 // A's device failed and B's works. They have the same floor area.
-fn partly_failed(failed: Watts, working: Watts) -> Building {
+fn partly_failed(failed: Watts, working_watts: Watts) -> Building {
   building_of([
     apartment("A", studio("1", failed, :failed)),
-    apartment("B", studio("2", working, :count(100))),
+    apartment("B", studio("2", working_watts, :count(100))),
   ])
 }
 
@@ -96,6 +96,54 @@ test "heating is divided by floor area when no device works, whatever the limit"
     building_of([apartment("A", studio("1", 900, :failed), 20), apartment("B", [], 80)])
   building.rules.max_estimated_percent = each(0, 25, 100)
   expect heating_shares(settle(building)) == [1000, 4000]
+}
+
+fn hot_water_shares(settlement: Settlement) -> List<Amount> {
+  settlement.statements.map(statement => statement.shares.hot_water)
+}
+
+// A's meter failed. B and C have 1,500 m² each.
+fn failed_meter_in(area: SquareMeters) -> Building {
+  building_of([
+    metered("A", area, [:failed]),
+    metered("B", 1500, [working(10)]),
+    metered("C", 1500, [working(20)]),
+  ])
+}
+
+test "failed meters in exactly the limit of the floor area aren't too much" {
+  settlement = settle(failed_meter_in(1000))
+  expect settlement.failed_meters_percent == 25 and settlement.hot_water_basis == :readings
+  expect hot_water_shares(settlement) == [500, 500, 1000]
+}
+
+test "a hundredth of a m² over the limit, hot water is divided by floor area" {
+  settlement = settle(failed_meter_in(1000.01))
+  expect settlement.failed_meters_percent == 25.01
+    and settlement.hot_water_basis == :too_much_estimated
+  expect hot_water_shares(settlement) == [500, 750, 750]
+}
+
+test "hot water and heating meet the limit separately" {
+  (area, hot_water_basis) = each((1000, WaterBasis.readings), (1001, WaterBasis.too_much_estimated))
+  (watts, heating_basis) = each((1000, Basis.readings), (1001, Basis.too_much_estimated))
+  var building = failed_meter_in(SquareMeters(area))
+  building.apartments[0].rooms = studio("1", watts, :failed)
+  building.apartments[1].rooms = studio("2", 3000, :count(100))
+  settlement = settle(building)
+  expect settlement.hot_water_basis == hot_water_basis and settlement.heating_basis == heating_basis
+}
+
+test "hot water is divided by floor area when there's no apartment to estimate from" {
+  var building = building_of([metered("A", 20, [working(5), :failed]), metered("B", 80, [])])
+  (limit, basis) = each(
+    (19, WaterBasis.too_much_estimated),
+    (20, WaterBasis.nothing_to_estimate_from),
+    (100, WaterBasis.nothing_to_estimate_from),
+  )
+  building.rules.max_estimated_percent = Percent(limit)
+  expect settle(building).hot_water_basis == basis
+  expect hot_water_shares(settle(building)) == [400, 1600]
 }
 
 const most = Int.max_value()
