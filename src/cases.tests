@@ -1,8 +1,8 @@
 // The owner's own cases, each with the exact text that it must give.
 
-import ./building { Apartment, Building, Count, Reading, Room, Watts }
+import ./building { Apartment, Building, Count, MeterEntry, Reading, Room, Watts }
 import ./report { statement_text, summary_text }
-import ./samples { apartment, building_of, radiator }
+import ./samples { apartment, building_of, radiator, working }
 import ./settlement { settle }
 
 const example: Str = embed "../examples/building.json"
@@ -22,6 +22,11 @@ fn with_kitchen(name: Str, count: Count, kitchen_reading: Reading) -> Apartment 
   radiators = [radiator("{name}2", 500, kitchen_reading)]
   kitchen = Room { name: "Køkken", kind: :kitchen, outside_walls: 1, radiators }
   apartment(name, [living_room("{name}1", 1500, count), kitchen], 70, 20, 10_000)
+}
+
+fn with_meters(name: Str, count: Count, take meters: List<MeterEntry>) -> Apartment {
+  rooms = [living_room("{name}1", 1000, count)]
+  Apartment { name, floor_area: 70, advance_payments: 10_000, hot_water_meters: meters, rooms }
 }
 
 fn page(building: Building, name: Str) -> Text {
@@ -114,6 +119,101 @@ test "st. tv.'s failed meter is in too much of the floor area" {
     That is too much, so hot water is divided by floor area.
     Devices failed on 5.93% of the building's radiators, by size. Up to 25% may be estimated.
     The building's units include those estimates.
+
+    """
+}
+
+test "the summary marks the household whose meter failed" {
+  building = example_with(`{ "start": 55.5, "end": 67.625 }`, `"failed"`)
+  expect summary_text(settle(building)) == """
+    Heating summary
+    Lærkevej 12, 2026. Amounts are in kroner.
+
+    Apartment      Fixed  Hot water    Heating      Total  Paid in advance    Balance
+    st. tv.     4,269.55   2,773.56   7,767.65  14,810.76        14,400.00     410.76
+    st. th.     3,415.64   1,522.52   4,999.24   9,937.40        10,800.00    -862.60  includes an estimate
+    1. tv.      4,269.54   3,673.72   9,575.10  17,518.36        14,400.00   3,118.36
+    1. th.      3,415.64   2,277.11   3,275.30   8,968.05        10,800.00  -1,831.95  includes an estimate
+    Building   15,370.37  10,246.91  25,617.29  51,234.57        50,400.00     834.57
+
+    A negative balance is a refund.
+    The bill is 30% fixed and 20% hot water, and the rest is heating.
+    Hot water meters failed in 22.23% of the building, by floor area. Up to 25% may be estimated.
+    The building's hot water includes those estimates.
+    Devices failed on 5.93% of the building's radiators, by size. Up to 25% may be estimated.
+    The building's units include those estimates.
+
+    """
+}
+
+test "a page gives what was measured before a meter failed, and the estimate for the rest" {
+  building = example_with(`"end": 114.9 }`, `"end": 103.02 }, "failed"`)
+  expect page(building, "st. th.") == """
+    Heating statement for st. th.
+    Lærkevej 12, 2026. Amounts are in kroner.
+
+                      Building                      Your part  Your share
+    Fixed            15,370.37             58.00 of 261.00 m²    3,415.64
+    Hot water        10,246.91           23.887 of 107.492 m³    2,277.08  includes an estimate
+    Heating          25,617.29  3,175.412 of 16,271.562 units    4,999.24  includes an estimate
+    Total            51,234.57                                  10,691.96
+    Paid in advance                                             10,800.00
+    To be refunded                                                 108.04
+
+    The bill is 30% fixed and 20% hot water, and the rest is heating.
+    Hot water meters failed in 22.23% of the building, by floor area. Up to 25% may be estimated.
+    The building's hot water includes those estimates.
+    Devices failed on 5.93% of the building's radiators, by size. Up to 25% may be estimated.
+    The building's units include those estimates.
+
+    Room         Device   Count  Watts  Outside walls  Discount      Units
+    Stue         1021     1,390  1,600              1        5%  2,112.800
+    Soveværelse  1022    failed    800              1              370.612  ESTIMATED
+    Bad          1023     1,730    400              0        0%    692.000
+
+    Units are the count × watts / 1,000, less the discount for outside walls.
+
+    Device 1022 is estimated from 2 working devices in bedrooms with 1 outside wall:
+      787.550 units after discounts × 800 W / 1,700 W.
+
+    A hot water meter failed. Your hot water is 5.000 m³ measured and 18.887 m³ ESTIMATED.
+    The estimate is from 3 apartments whose meters all work:
+      83.605 m³ × 58.00 m² / 203.00 m², less what was measured, and never below 0.
+
+    """
+}
+
+test "a hot water estimate of 0 is still marked and explained" {
+  building = birkevej([
+    with_meters("A", 1000, [working(30), :failed]),
+    with_meters("B", 1000, [working(20)]),
+    with_meters("C", 1500, [working(25)]),
+    with_meters("D", 500, [working(5)]),
+  ])
+  expect page(building, "A") == """
+    Heating statement for A
+    Birkevej 4, 2026. Amounts are in kroner.
+
+                      Building                   Your part  Your share
+    Fixed            12,000.00          70.00 of 280.00 m²    3,000.00
+    Hot water         8,000.00         30.000 of 80.000 m³    3,000.00  includes an estimate
+    Heating          20,000.00  950.000 of 3,800.000 units    5,000.00
+    Total            40,000.00                               11,000.00
+    Paid in advance                                          10,000.00
+    Left to pay                                               1,000.00
+
+    The bill is 30% fixed and 20% hot water, and the rest is heating.
+    Hot water meters failed in 25% of the building, by floor area. Up to 25% may be estimated.
+    The building's hot water includes those estimates.
+
+    Room  Device  Count  Watts  Outside walls  Discount    Units
+    Stue  A1      1,000  1,000              1        5%  950.000
+
+    Units are the count × watts / 1,000, less the discount for outside walls.
+
+    A hot water meter failed. Your hot water is 30.000 m³ measured and 0.000 m³ ESTIMATED.
+    The estimate is from 3 apartments whose meters all work:
+      50.000 m³ × 70.00 m² / 210.00 m², less what was measured, and never below 0.
 
     """
 }

@@ -2,7 +2,8 @@
 
 import printf { replace_control_chars }
 import unicode
-import ./building { Kroner, Percent }
+import ./building { Kroner, Percent, SquareMeters }
+import ./meters { MeterFailure }
 import ./radiators { Estimate, RadiatorUsage, RoomUsage }
 import ./settlement { Settlement, Statement }
 import ./shares { Parts }
@@ -15,6 +16,11 @@ pub fn statement_text(settlement: Settlement, statement: Statement) -> Text {
     basis_notes(settlement),
     radiators_table(statement),
     failure_notes(statement),
+    if statement.meter_failure is some(failure) {
+      meter_note(failure, statement.quantities.floor_area)
+    } else {
+      ""
+    },
   ]
 
   sections.filter(section => not section.is_empty()).join("\n")
@@ -29,7 +35,7 @@ pub fn summary_text(settlement: Settlement) -> Text {
     row = summary_row(
       statement.apartment, statement.shares, statement.total, statement.advance_payments,
     )
-    rows.push(row + [estimate_mark(settlement, statement)])
+    rows.push(row + [summary_mark(settlement, statement)])
   }
 
   advance_payments = settlement.statements.sum(statement => Kroner(statement.advance_payments))
@@ -76,13 +82,19 @@ fn shares_table(settlement: Settlement, statement: Statement) -> Text {
     [
       ["", "Building", "Your part", "Your share"],
       ["Fixed", money(costs.fixed), by_area, money(shares.fixed)],
-      ["Hot water", money(costs.hot_water), hot_water_part, money(shares.hot_water)],
+      [
+        "Hot water",
+        money(costs.hot_water),
+        hot_water_part,
+        money(shares.hot_water),
+        hot_water_mark(settlement, statement),
+      ],
       [
         "Heating",
         money(costs.heating),
         heating_part,
         money(shares.heating),
-        estimate_mark(settlement, statement),
+        heating_mark(settlement, statement),
       ],
       ["Total", money(settlement.bill), "", money(statement.total)],
       ["Paid in advance", "", "", money(statement.advance_payments)],
@@ -93,15 +105,33 @@ fn shares_table(settlement: Settlement, statement: Statement) -> Text {
 }
 
 // Marks a heating share that was worked out from one of the household's own estimates.
-fn estimate_mark(settlement: Settlement, statement: Statement) -> Text {
+fn heating_mark(settlement: Settlement, statement: Statement) -> Text {
   claim (result == "includes an estimate")
     == (settlement.heating_basis is :readings and statement.has_estimate())
 
-  if settlement.heating_basis is :readings and statement.has_estimate() {
-    "includes an estimate"
-  } else {
-    ""
-  }
+  mark_if(settlement.heating_basis is :readings and statement.has_estimate())
+}
+
+// The same for a hot water share, even if the estimate is 0.
+fn hot_water_mark(settlement: Settlement, statement: Statement) -> Text {
+  claim (result == "includes an estimate")
+    == (settlement.hot_water_basis is :readings and statement.meter_failure is not none)
+
+  mark_if(settlement.hot_water_basis is :readings and statement.meter_failure is not none)
+}
+
+// A household's line in the summary has one mark, for either share or both.
+fn summary_mark(settlement: Settlement, statement: Statement) -> Text {
+  claim (result == "includes an estimate")
+    == ((settlement.heating_basis is :readings and statement.has_estimate())
+      or (settlement.hot_water_basis is :readings and statement.meter_failure is not none))
+
+  heating = heating_mark(settlement, statement)
+  if heating.is_empty() { hot_water_mark(settlement, statement) } else { heating }
+}
+
+fn mark_if(is_estimated: Bool) -> Text {
+  if is_estimated { "includes an estimate" } else { "" }
 }
 
 // Says how the bill was divided, and why any readings were set aside.
@@ -219,6 +249,21 @@ fn estimate_note(room: RoomUsage, radiator: RadiatorUsage, estimate: Estimate) -
   line("Device {radiator.device} is estimated from {devices} in {rooms}:") + line(
     "  {sample.units.text().with_commas()} units after discounts × {radiator.watts.with_commas()} W / {sample.watts.with_commas()} W."
   )
+}
+
+// Explains what became of the household's failed hot water meters.
+fn meter_note(failure: MeterFailure, floor_area: SquareMeters) -> Text {
+  start = "A hot water meter failed. Your hot water is {failure.measured.text().with_commas()} m³ measured"
+  estimate = failure.estimate else return line("{start}.")
+    + line("There is no apartment whose meters all work to estimate the rest from.")
+
+  sample = estimate.sample
+  apartments = sample.apartments.with_noun("apartment", "apartments")
+  line("{start} and {estimate.hot_water.text().with_commas()} m³ ESTIMATED.")
+    + line("The estimate is from {apartments} whose meters all work:")
+    + line(
+      "  {sample.hot_water.text().with_commas()} m³ × {floor_area.text().with_commas()} m² / {sample.floor_area.text().with_commas()} m², less what was measured, and never below 0."
+    )
 }
 
 // Names come from the input, and mustn't be able to add a line to a statement.

@@ -135,6 +135,35 @@ fn beside_failed_meter(take meters: List<MeterEntry>, limit: Percent) -> Buildin
   building
 }
 
+test "a page ends with its hot water estimate even when hot water goes by floor area" {
+  text = page(beside_failed_meter([working(8000)], 12.5), 0)
+  expect row(text, "Hot water  ") == "Hot water 2,000.00 20.00 of 100.00 m² 400.00"
+  expect text.ends_with("""
+    The apartment has no radiators.
+
+    A hot water meter failed. Your hot water is 0.000 m³ measured and 2,000.000 m³ ESTIMATED.
+    The estimate is from 1 apartment whose meters all work:
+      8,000.000 m³ × 20.00 m² / 80.00 m², less what was measured, and never below 0.
+
+    """)
+}
+
+test "a page says when its failed meter can't be estimated" {
+  expect page(beside_failed_meter([], 25), 0).ends_with("""
+    A hot water meter failed. Your hot water is 0.000 m³ measured.
+    There is no apartment whose meters all work to estimate the rest from.
+
+    """)
+}
+
+test "a household with an estimate of each kind is marked once in the summary" {
+  var building = two_apartments()
+  building.rules.max_estimated_percent = 60
+  building.apartments[0].hot_water_meters = [:failed]
+  expect page(building, 0).count("includes an estimate") == 2
+  expect summary_text(settle(building)).count("includes an estimate") == 1
+}
+
 // A has failed devices on the second radiator of one room, and the last two of another.
 fn several_failures() -> Building {
   a_rooms = [
