@@ -44,10 +44,24 @@ pub fn summary_text(settlement: Settlement) -> Text {
   sections: List<Text> = [
     heading("Heating summary", settlement),
     unicode.format_table(rows, [:left, :right, :right, :right, :right, :right, :right]),
-    line("A negative balance is a refund.") + basis_notes(settlement),
+    line("A negative balance is a refund.") + basis_notes(settlement) + meter_checks(settlement),
   ]
 
   sections.join("\n")
+}
+
+// Points out each apartment that pays nothing for hot water, since its meter may be stuck or left
+// out.
+fn meter_checks(settlement: Settlement) -> Text {
+  if settlement.hot_water_basis is not :readings { return "" }
+  var checks = ""
+  for statement in settlement.statements {
+    if statement.quantities.hot_water == 0 and statement.meter_failure is none {
+      checks += line("Check {statement.apartment}: no hot water was measured.")
+    }
+  }
+
+  checks
 }
 
 fn summary_row(name: Str, parts: Parts, total: Kroner, advance_payments: Kroner) -> List<Text> {

@@ -164,6 +164,27 @@ test "a household with an estimate of each kind is marked once in the summary" {
   expect summary_text(settle(building)).count("includes an estimate") == 1
 }
 
+test "the summary ends by asking to check an apartment without hot water, and no page does" {
+  var building = two_apartments()
+  building.apartments[1].hot_water_meters = []
+  building.apartments[1].name = "B\nCheck A"
+  expect summary_text(settle(building))
+    .ends_with("those estimates.\nCheck B\u{fffd}Check A: no hot water was measured.\n")
+  expect not page(building, each(0, 1)).contains("no hot water")
+}
+
+test "no check is asked for where a meter failed, or when hot water goes by floor area" {
+  var building = building_of([
+    metered("estimated at 0", 0.01, [:failed]),
+    metered("measured none", 50, [working(0)]),
+    metered("C", 50, [working(0.001)]),
+  ])
+  expect summary_text(settle(building))
+    .ends_with("by floor area.\nCheck measured none: no hot water was measured.\n")
+  building.rules.max_estimated_percent = 0
+  expect not summary_text(settle(building)).contains("Check")
+}
+
 // A has failed devices on the second radiator of one room, and the last two of another.
 fn several_failures() -> Building {
   a_rooms = [
