@@ -15,7 +15,10 @@ type RadiatorSize = Int where 1 <= it <= 3000
 // A device has no count if it failed.
 type Device { watts: RadiatorSize, count: u16? }
 type Space { kind: Kind, walls: Walls, devices: List<Device> }
-type Tap { start: u16, liters: u16 }
+type Die = Int where 1 <= it <= 6
+
+// A meter failed if it rolled a 6, so that most buildings have others to estimate it from.
+type Tap { start: u16, liters: u16, roll: Die }
 type Home { area: Area, advance: u32, taps: List<Tap>, spaces: List<Space> }
 
 pub type Drawn {
@@ -46,10 +49,7 @@ pub fn Drawn.building(self) -> Building {
       name,
       floor_area: SquareMeters.units(home.area),
       advance_payments: Amount.units(home.advance),
-      hot_water_meters: home.taps.map(tap => MeterEntry.working(Meter {
-        start: CubicMeters.units(tap.start),
-        end: CubicMeters.units(Int(tap.start) + tap.liters),
-      })),
+      hot_water_meters: home.taps.map(entry_for),
       rooms: List.filled_by(home.spaces.size, i => @room("{name}/{i}", home.spaces[i])),
     })
   }
@@ -68,7 +68,7 @@ pub fn Drawn.huge_building(self, watts_bits: u8) -> Building {
   devices = homes.flat_map(home => home.spaces.flat_map(space => space.devices))
   area_scale = scale_for(homes.sum(home => home.area))
   advance_scale = scale_for(homes.sum(home => Int(home.advance)))
-  water_scale = scale_for(homes.sum(home => home.taps.sum(tap => Int(tap.liters))))
+  water_scale = scale_for(most_liters_in(homes))
   watts = devices.sum(device => device.watts)
   watts_scale = min(1 << (watts_bits % 63), scale_for(watts))
   highest_count = scale_for(watts * watts_scale)
@@ -93,6 +93,35 @@ pub fn Drawn.huge_building(self, watts_bits: u8) -> Building {
   }
 
   building
+}
+
+fn Tap.is_failed(self) -> Bool { @roll == 6 }
+
+fn entry_for(tap: Tap) -> MeterEntry {
+  if tap.is_failed() { return :failed }
+  :working(Meter {
+    start: CubicMeters.units(tap.start),
+    end: CubicMeters.units(Int(tap.start) + tap.liters),
+  })
+}
+
+fn Home.liters(self) -> Int {
+  @taps.sum(tap => if tap.is_failed() { 0 } else { Int(tap.liters) })
+}
+
+fn Home.has_failure(self) -> Bool { @taps.any(tap => tap.is_failed()) }
+
+// Returns the homes' hot water with every estimate rounded up, so that it's still enough once
+// scaled.
+fn most_liters_in(homes: [Home]) -> Int {
+  sources = homes.filter(home => not home.taps.is_empty() and not home.has_failure())
+  homes.sum(home => {
+    if sources.is_empty() or not home.has_failure() { return home.liters() }
+    scaled = (sources.sum(source => source.liters()) * home.area).ceil_div(
+      sources.sum(source => source.area)
+    )
+    max(home.liters(), scaled)
+  })
 }
 
 // Returns the most that a total can be multiplied by.

@@ -61,6 +61,33 @@ fn metered_liters(apartment: Apartment) -> Int {
   liters
 }
 
+fn has_failed_meter(apartment: Apartment) -> Bool { apartment.hot_water_meters.has(:failed) }
+
+fn Model.water_sources(self) -> List<Apartment> {
+  @building.apartments.filter(
+    other => other.hot_water_meters.size > 0 and not has_failed_meter(other)
+  )
+}
+
+fn Model.estimated_liters(self, apartment: Apartment) -> Int {
+  others = @water_sources()
+  if not has_failed_meter(apartment) or others.is_empty() { return 0 }
+  by_area = nearest(
+    i128(others.sum(metered_liters)) * apartment.floor_area.units,
+    others.sum(other => other.floor_area.units),
+  )
+  max(by_area - metered_liters(apartment), 0)
+}
+
+fn Model.is_water_by_area(self) -> Bool {
+  apartments = @building.apartments
+  failed = apartments.filter(has_failed_meter).sum(apartment => apartment.floor_area.units)
+  area = apartments.sum(apartment => apartment.floor_area.units)
+  i128(failed) * 100_00 > i128(area) * @building.rules.max_estimated_percent.units
+    or (failed > 0 and @water_sources().is_empty())
+    or apartments.sum(metered_liters) == 0
+}
+
 // Rounds each share down, and then hands out the øre that are left, one at a time.
 fn split(cost: Int, weights: [Int]) -> List<Int> {
   whole = weights.sum()
@@ -84,7 +111,7 @@ fn Model.expected(self) -> List<[Int; 4]> {
   apartments = @building.apartments
   rules = @building.rules
   areas = apartments.map(apartment => apartment.floor_area.units)
-  liters = apartments.map(metered_liters)
+  liters = apartments.map(apartment => metered_liters(apartment) + @estimated_liters(apartment))
   units = apartments.map(apartment => devices_in(apartment).sum(device => @thousandths(device)))
   failed = @devices.filter(device => device.count is none).sum(device => device.watts)
   watts = @devices.sum(device => device.watts)
@@ -94,7 +121,7 @@ fn Model.expected(self) -> List<[Int; 4]> {
   water_part = rules.hot_water_percent.units
   costs = split(@building.bill.units, [fixed_part, water_part, 100_00 - fixed_part - water_part])
   fixed = split(costs[0], areas)
-  water = split(costs[1], if liters.sum() == 0 { areas } else { liters })
+  water = split(costs[1], if @is_water_by_area() { areas } else { liters })
   heating = split(costs[2], if is_too_much or units.sum() == 0 { areas } else { units })
   List.filled_by(apartments.size, i => [
     fixed[i],
@@ -127,6 +154,21 @@ test "each radiator's units match the model" (drawn: Drawn) {
   for i, statement in settle(building).statements {
     actual = statement.rooms.flat_map(room => room.radiators.map(line => line.usage.units().units))
     expect actual == devices_in(building.apartments[i]).map(device => model.thousandths(device))
+  }
+}
+
+test "each apartment's measured and estimated hot water match the model" (drawn: Drawn) {
+  building = drawn.building()
+  model = Model(building)
+  for i, statement in settle(building).statements {
+    apartment = building.apartments[i]
+    (measured, estimated) = (metered_liters(apartment), model.estimated_liters(apartment))
+    expect statement.quantities.hot_water.units == measured + estimated
+    expect (statement.meter_failure is not none) == has_failed_meter(apartment)
+    failure = statement.meter_failure else continue
+    expect failure.measured.units == measured
+    expect failure.estimate?.hot_water.units
+      == if model.water_sources().is_empty() { none } else { some(estimated) }
   }
 }
 

@@ -37,6 +37,26 @@ fn has_working_device(building: Building) -> Bool {
   building.apartments.flat_map(radiators_in).any(radiator => radiator.reading is :count(_))
 }
 
+fn has_failed_meter(apartment: Apartment) -> Bool { apartment.hot_water_meters.has(:failed) }
+
+fn liters_in(apartment: Apartment) -> Int {
+  apartment.hot_water_meters.sum(entry => if entry is :working(meter) {
+    meter.end.units - meter.start.units
+  } else {
+    0
+  })
+}
+
+fn water_sources(building: Building) -> List<Apartment> {
+  building.apartments.filter(
+    other => other.hot_water_meters.size > 0 and not has_failed_meter(other)
+  )
+}
+
+fn area_of(apartments: [Apartment]) -> Int {
+  apartments.sum(apartment => apartment.floor_area.units)
+}
+
 fn pages_of(settlement: Settlement) -> List<Text> {
   settlement.statements.map(statement => statement_text(settlement, statement))
 }
@@ -113,7 +133,35 @@ fn estimate_explained(page: Str, radiator: Radiator) -> Int {
   Int((2 * i128(figure(units)) * figure(own) + figure(all)) / (2 * figure(all)))
 }
 
-test "a heating share is marked exactly when the household's own estimate is in it" (drawn: Drawn) {
+test "a page ends with its hot water estimate, exactly when its own meter failed" (drawn: Drawn) {
+  building = drawn.building()
+  sources = water_sources(building)
+  for i, page in pages_of(settle(building)) {
+    apartment = building.apartments[i]
+    note = page.cut_text("\n\nA hot water meter failed. Your hot water is ").1
+    expect (note is not none) == has_failed_meter(apartment)
+    lines = (note else continue).lines().map(line => line.words().list())
+    measured = figure(lines[0][0])
+    expect measured == liters_in(apartment)
+    if sources.is_empty() {
+      expect lines.size == 2 and lines[1].join(" ").starts_with("There is no apartment")
+      continue
+    }
+
+    [_, "m³", "measured", "and", estimated, "m³", "ESTIMATED."] = lines[0] else panic("no estimate")
+    [liters, "m³", "×", own, "m²", "/", all, "m²,", ..] = lines[2] else panic("no sum")
+    expect lines.size == 3 and figure(lines[1][4]) == sources.size
+    expect [liters, own, all].map(figure)
+      == [sources.sum(liters_in), apartment.floor_area.units, area_of(sources)]
+    by_area = (2 * figure(liters) * figure(own) + figure(all)) / (2 * figure(all))
+    expect figure(estimated) == max(by_area - measured, 0)
+
+    hot_water = row(page, "Hot water  ")
+    if hot_water[4] == "m³" { expect figure(hot_water[1]) == measured + figure(estimated) }
+  }
+}
+
+test "a share is marked exactly when the household's own estimate is in it" (drawn: Drawn) {
   building = drawn.building()
   settlement = settle(building)
   summary = summary_text(settlement)
@@ -123,7 +171,17 @@ test "a heating share is marked exactly when the household's own estimate is in 
     has_failure = radiators_in(apartment).any(radiator => radiator.reading is :failed)
     mark = if has_failure and heating[4] == "units" { "includes an estimate" } else { "" }
     expect heating[6..].join(" ") == mark
-    expect row(summary, "{apartment.name} ")[6..].join(" ") == mark
+
+    hot_water = row(page, "Hot water  ")
+    water_mark = if has_failed_meter(apartment) and hot_water[4] == "m³" {
+      "includes an estimate"
+    } else {
+      ""
+    }
+
+    expect hot_water[6..].join(" ") == water_mark
+    expect row(summary, "{apartment.name} ")[6..].join(" ")
+      == if mark == "" { water_mark } else { mark }
   }
 }
 
@@ -175,30 +233,48 @@ test "every page says how much failed, and why any part goes by floor area" (dra
   limit = building.rules.max_estimated_percent.units
   is_too_much = failed * 100_00 > limit * watts
   has_units = settlement.totals.units > 0
-  has_water = building.apartments.any(
-    apartment => apartment.hot_water_meters.any(
-      entry => entry is :working(meter) and meter.end > meter.start
-    )
-  )
+  area = area_of(building.apartments)
+  failed_area = area_of(building.apartments.filter(has_failed_meter))
+  are_too_many = failed_area * 100_00 > limit * area
+  has_no_source = not are_too_many and failed_area > 0 and water_sources(building).is_empty()
+  has_no_water = not are_too_many and not has_no_source and building.apartments.sum(liters_in) == 0
+  is_by_water = not (are_too_many or has_no_source or has_no_water)
 
   pages = pages_of(settlement)
   for page in pages {
-    expect row(page, "Hot water  ")[4] == if has_water { "m³" } else { "m²" }
+    expect row(page, "Hot water  ")[4] == if is_by_water { "m³" } else { "m²" }
     expect row(page, "Heating  ")[4] == if has_units and not is_too_much { "units" } else { "m²" }
   }
 
-  for page in pages + [summary_text(settlement)] {
+  // Only the summary asks for checks, and it ends with them.
+  summary = summary_text(settlement)
+  checks = building.apartments
+    .filter(
+      apartment => is_by_water and liters_in(apartment) == 0 and not has_failed_meter(apartment)
+    )
+    .map(apartment => "Check {apartment.name}: no hot water was measured.\n")
+  expect summary.ends_with(checks.join("")) and summary.count("Check") == checks.size
+  expect not pages.any(page => page.contains("Check"))
+
+  for page in pages + [summary] {
     split = row(page, "The bill is ")
     expect hundredths(split[0]) == building.rules.fixed_percent.units
     expect hundredths(split[3]) == building.rules.hot_water_percent.units
     expect rows(page, "Devices failed on ")
         .map(words => (hundredths(words[0]), hundredths(words[9])))
       == if failed > 0 { [((failed * 100_00).ceil_div(watts), limit)] } else { [] }
-    expect page.contains("That is too much") == is_too_much
+    expect page.contains("That is too much, so heating") == is_too_much
     expect page.contains("No heat was measured") == (not has_units and not is_too_much)
     expect page.contains("include those estimates")
       == (failed > 0 and has_units and not is_too_much)
-    expect page.contains("No hot water was measured") == not has_water
+
+    expect rows(page, "Hot water meters failed in ")
+        .map(words => (hundredths(words[0]), hundredths(words[9])))
+      == if failed_area > 0 { [((failed_area * 100_00).ceil_div(area), limit)] } else { [] }
+    expect page.contains("That is too much, so hot water") == are_too_many
+    expect page.contains("no apartment to estimate from, so hot water") == has_no_source
+    expect page.contains("No hot water was measured") == has_no_water
+    expect page.contains("hot water includes those estimates") == (failed_area > 0 and is_by_water)
 
     // The library only knows what was measured, so no page may say what was used.
     expect not page.contains(" was used")

@@ -19,12 +19,17 @@ def room(apartment, kind):
     return {"name": kind, "kind": kind, "outside_walls": rng.randrange(4), "radiators": [radiator]}
 
 
+def meters():
+    working = {"start": 10, "end": rng.randrange(10, 90)}
+    return rng.choices([[working], [working, "failed"], ["failed"]], [18, 1, 1])[0]
+
+
 def apartment(number):
     return {
         "name": f"No.{number}",
         "floor_area": rng.randrange(30, 150),
         "advance_payments": 12000,
-        "hot_water_meters": [{"start": 10, "end": rng.randrange(10, 90)}],
+        "hot_water_meters": meters(),
         "rooms": [room(number, kind) for kind in KINDS],
     }
 
@@ -48,15 +53,17 @@ source = json.dumps({
 })
 with open("building.json", "w") as file:
     file.write(source)
-failed = source.count('"failed"')
+failed = source.count('"reading": "failed"')
+failed_meters = source.count('"failed"]')
 
 output = run("json")
 totals = [statement["total"] for statement in json.loads(output, parse_float=Decimal)["statements"]]
 assert sum(totals) == BILL
 assert output.count('"source": "estimated"') == failed
+assert output.count('"meter_failure"') == failed_meters > 0
 
 assert amounts(run("summary"), "No.", 4) == totals
 
 pages = run("statements")
 assert amounts(pages, "Total", 2) == totals
-assert pages.count("ESTIMATED") == failed
+assert pages.count("ESTIMATED") == failed + failed_meters
