@@ -2,7 +2,7 @@
 
 import json { Json }
 import unicode
-import ./meters { liters_billed, total_liters, water_sample_of }
+import ./meters { building_liters, liters_billed, liters_measured }
 
 pub type Kroner = Decimal(2)
 pub type Amount = Kroner where it >= 0
@@ -210,13 +210,20 @@ fn Building.overflowing_total(self) -> Total? {
     }
   }
 
+  // Readings that are too large by themselves are too large with estimates.
+  prove water == @apartments.sum(apartment => liters_measured(apartment))
+  proof sum_le(
+    @apartments,
+    apartment => liters_measured(apartment),
+    apartment => liters_billed(apartment, @apartments),
+  )
+
   most = Int.max_value()
   if area > most { return :floor_area }
   if water > most { return :hot_water }
 
   // Estimates are made from those two totals, so they can only be worked out now.
-  sample = water_sample_of(@apartments)
-  if @apartments.sum(apartment => total_liters(apartment, sample)) > most { return :hot_water }
+  if building_liters(@apartments) > most { return :hot_water }
   if advances > most { return :advance_payments }
 
   // Any failed device may be estimated at the highest count.

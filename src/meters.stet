@@ -16,20 +16,21 @@ pub data WaterSample { apartments: Int, floor_area: SquareMeters, hot_water: Cub
 
 // Returns none if there's no such apartment. The floor areas and the readings must fit in an Int.
 pub fn water_sample_of(apartments: [Apartment]) -> WaterSample? {
-  count = apartments.count(is_fully_metered)
+  claim is_sample_of(result, apartments)
+
+  var count = 0, area = 0, liters = 0
+  for a, apartment in apartments {
+    invariant count == sources_among(apartments[..a]).size
+    invariant area == sources_among(apartments[..a]).sum(source => source.floor_area.units)
+    invariant liters == sources_among(apartments[..a]).sum(source => liters_measured(source))
+
+    if apartment.hot_water_meters.is_empty() or has_failed_meter(apartment) { continue }
+    count += 1
+    area += apartment.floor_area.units
+    liters += measured_liters(apartment)
+  }
+
   if count == 0 { return none }
-  area = apartments.sum(each_one => if is_fully_metered(each_one) {
-    each_one.floor_area.units
-  } else {
-    0
-  })
-
-  liters = apartments.sum(each_one => if is_fully_metered(each_one) {
-    measured_liters(each_one)
-  } else {
-    0
-  })
-
   WaterSample {
     apartments: count,
     floor_area: SquareMeters.units(area),
@@ -37,16 +38,30 @@ pub fn water_sample_of(apartments: [Apartment]) -> WaterSample? {
   }
 }
 
-fn is_fully_metered(apartment: Apartment) -> Bool {
-  not apartment.hot_water_meters.is_empty() and not has_failed_meter(apartment)
-}
-
 pub fn has_failed_meter(apartment: Apartment) -> Bool {
   apartment.hot_water_meters.any(entry => entry is :failed)
 }
 
 fn measured_liters(apartment: Apartment) -> Int {
+  claim result == liters_measured(apartment)
+
   apartment.hot_water_meters.sum(entry => entry.liters())
+}
+
+// Returns the hot water of all the apartments, with their estimates. The floor areas and the
+// readings must fit in an Int.
+pub fn building_liters(apartments: [Apartment]) -> i128 {
+  claim result == apartments.sum(apartment => liters_billed(apartment, apartments))
+
+  sample = water_sample_of(apartments)
+  var liters: i128 = 0
+  for a, apartment in apartments {
+    invariant liters == apartments[..a].sum(earlier => liters_billed(earlier, apartments))
+
+    liters += total_liters(apartment, sample)
+  }
+
+  liters
 }
 
 // Returns what an apartment measured plus any estimate. That can be too large for an Int, as when a
@@ -106,4 +121,34 @@ pub spec fn liters_billed(apartment: Apartment, apartments: [Apartment]) -> Int 
   scaled = (2 * sources.sum(source => liters_measured(source)) * apartment.floor_area.units + area)
     / (2 * area)
   measured + max(scaled - measured, 0)
+}
+
+spec fn is_sample_of(sample: WaterSample?, apartments: [Apartment]) -> Bool {
+  sources = sources_among(apartments)
+  totals = sample else return sources.size == 0
+  sources.size > 0
+    and totals.apartments == sources.size
+    and totals.floor_area.units == sources.sum(source => source.floor_area.units)
+    and totals.hot_water.units == sources.sum(source => liters_measured(source))
+}
+
+// Says that an apartment has a failure exactly when one of its meters failed. That gives what was
+// measured, and the rest of its hot water as an estimate unless there's nothing to estimate from.
+pub spec fn is_water_of(
+  hot_water: CubicMeters,
+  failure: MeterFailure?,
+  apartment: Apartment,
+  apartments: [Apartment],
+) -> Bool {
+  hot_water.units == liters_billed(apartment, apartments)
+    and (failure is not none) == is_meter_failed(apartment)
+    and if failure is some(failed) {
+      failed.measured.units == liters_measured(apartment)
+        and if failed.estimate is some(estimate) {
+          is_sample_of(estimate.sample, apartments)
+            and failed.measured.units + estimate.hot_water.units == hot_water.units
+        } else {
+          sources_among(apartments).size == 0
+        }
+    }
 }

@@ -70,14 +70,7 @@ type Tally { sample: Sample, counting: Int }
 // Only proofs can read `devices`, so it takes no time or memory.
 pub type Survey { tallies: Map<Group, Tally>, pub readonly devices: ProofOnly<List<Working>> }
   // Each group's tally adds up the devices that are in it.
-  claim every group: Group {
-    if @tallies.get(group) is some(tally) {
-      is_sample_of(tally.sample, members(@devices, group))
-        and tally.counting == counting_among(members(@devices, group))
-    } else {
-      members(@devices, group).size == 0
-    }
-  }
+  claim every group: Group { is_tally_of(@tallies.get(group), members(@devices, group)) }
 
 // The building must have no problem.
 pub fn Survey.new(building: Building) -> Survey {
@@ -128,6 +121,20 @@ fn Survey.add(edit self, room: Room, watts: Watts, count: Count, units: Units) {
     group = group_of(room, likeness)
     @tallies[group] = if @tallies.get(group) is some(had) { had.plus(own) } else { own }
   }
+
+  // The device's three groups have gained it, and the others are as they were.
+  prove every group: Group { is_tally_of(@tallies.get(group), members(@devices, group)) } by {
+    before = (old self).tallies.get(group)
+    had = members(old @devices, group)
+    prove is_tally_of(before, had)
+    if is_member(device, group) {
+      prove members(@devices, group) == had + [device]
+      prove @tallies.get(group) == if before is some(tally) { tally.plus(own) } else { own }
+    } else {
+      prove members(@devices, group) == had
+      prove @tallies.get(group) == before
+    }
+  }
 }
 
 fn Tally.plus(self, other: Tally) -> Tally {
@@ -145,6 +152,11 @@ fn Tally.plus(self, other: Tally) -> Tally {
 fn Survey.estimate(self, room: Room, watts: Watts) -> Estimate? {
   claim (result is none) == (@devices.size == 0)
   claim if result is some(estimate) { is_estimated_from(estimate, watts, room, @devices) }
+
+  // No room speaks alone for a group that's narrower than all rooms.
+  claim if result is some(estimate) and estimate.compared_with is not :any_room {
+    counting_among(comparable(@devices, room, estimate.compared_with)) >= 2
+  }
 
   prove members(@devices, group_of(room, :same_kind_and_walls))
     == comparable(@devices, room, :same_kind_and_walls)
@@ -272,6 +284,11 @@ spec fn is_sample_of(sample: Sample, devices: [Working]) -> Bool {
   sample.devices == devices.size
     and sample.watts == devices.sum(device => device.watts)
     and sample.units.units == devices.sum(device => device.thousandths)
+}
+
+spec fn is_tally_of(found: Tally?, devices: [Working]) -> Bool {
+  tally = found else return devices.size == 0
+  is_sample_of(tally.sample, devices) and tally.counting == counting_among(devices)
 }
 
 // Says that an estimate comes from all the working devices in the closest group of rooms where two

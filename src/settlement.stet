@@ -6,8 +6,8 @@ import ./building {
   Amount, Apartment, Building, CubicMeters, Kroner, Name, Percent, Room, Rules, SquareMeters,
 }
 import ./meters {
-  MeterFailure, WaterSample, has_failed_meter, is_meter_failed, liters_billed, meter_failure_of,
-  sources_among, total_liters, water_sample_of,
+  MeterFailure, WaterSample, has_failed_meter, is_meter_failed, is_water_of, liters_billed,
+  liters_measured, meter_failure_of, sources_among, total_liters, water_sample_of,
 }
 import ./radiators {
   RoomUsage, Survey, Units, Usage, Working, are_between, are_failures_between, failures_are_between,
@@ -94,9 +94,19 @@ pub fn settle(building: Building) -> Settlement {
           building.rules,
           working_devices(building),
         )
-          and result.statements[i].quantities.hot_water.units
-            == liters_billed(apartment, building.apartments)
       }
+  }
+
+  // Its hot water is what its meters measured, plus one estimate if any of them failed.
+  claim if succeeds {
+    every i, apartment in building.apartments {
+      is_water_of(
+        result.statements[i].quantities.hot_water,
+        result.statements[i].meter_failure,
+        apartment,
+        building.apartments,
+      )
+    }
   }
 
   // Each household pays its proportion of each part.
@@ -116,7 +126,9 @@ pub fn settle(building: Building) -> Settlement {
       == (result.totals.units > 0 and not is_too_much_estimated(building))
   }
 
-  claim if succeeds { is_water_basis_of(result.hot_water_basis, building) }
+  claim if succeeds {
+    is_water_basis_of(result.hot_water_basis, result.totals.hot_water, building)
+  }
 
   // The other figures that the pages print are the building's own.
   claim if succeeds {
@@ -143,6 +155,15 @@ pub fn settle(building: Building) -> Settlement {
   claim if succeeds and result.totals.hot_water > 0 and not are_meters_set_aside(building) {
     every statement in result.statements {
       if statement.quantities.hot_water == 0 { statement.shares.hot_water == 0 }
+    }
+  }
+
+  // Nor is anything taken from what a household's meters measured, or added to it unmarked.
+  claim if succeeds {
+    every i, apartment in building.apartments {
+      result.statements[i].quantities.hot_water.units
+          == liters_measured(apartment) + liters_marked(result.statements[i])
+        and liters_marked(result.statements[i]) >= 0
     }
   }
 
@@ -315,6 +336,21 @@ pub proof fn failed_devices_are_billed_like_working_ones(
   }
 }
 
+// A failed meter isn't a bargain. Its household has at least as much hot water for each m² as
+// those whose meters work, to within half a liter.
+pub proof fn failed_meters_give_no_free_water(building: Building, index: Int) {
+  spec sources = sources_among(building.apartments)
+
+  require 0 <= index < building.apartments.size, is_meter_failed(building.apartments[index])
+
+  claim if settle(building) returns settlement {
+    (2 * settlement.statements[index].quantities.hot_water.units + 1)
+        * sources.sum(source => source.floor_area.units)
+      >= 2 * sources.sum(source => liters_measured(source))
+        * building.apartments[index].floor_area.units
+  }
+}
+
 // The terms of `settle`'s claims.
 
 spec fn is_true_to_apartment(
@@ -353,6 +389,10 @@ spec fn billed_units(usage: Usage) -> Int {
   }
 }
 
+spec fn liters_marked(statement: Statement) -> Int {
+  statement.meter_failure?.estimate?.hot_water.units else 0
+}
+
 spec fn are_totals_of(totals: Quantities, statements: [Statement]) -> Bool {
   totals.floor_area.units == statements.sum(statement => statement.quantities.floor_area.units)
     and totals.hot_water.units == statements.sum(statement => statement.quantities.hot_water.units)
@@ -383,15 +423,10 @@ spec fn is_too_much_estimated(building: Building) -> Bool {
   watts_failed(building) * 100_00 > building.rules.max_estimated_percent.units * watts_in(building)
 }
 
-spec fn is_water_basis_of(basis: WaterBasis, building: Building) -> Bool {
-  apartments = building.apartments
+spec fn is_water_basis_of(basis: WaterBasis, hot_water: CubicMeters, building: Building) -> Bool {
   if have_too_many_meters_failed(building) { return basis is :too_much_estimated }
   if are_meters_set_aside(building) { return basis is :nothing_to_estimate_from }
-  if apartments.sum(apartment => liters_billed(apartment, apartments)) > 0 {
-    basis is :readings
-  } else {
-    basis is :nothing_used
-  }
+  if hot_water > 0 { basis is :readings } else { basis is :nothing_used }
 }
 
 spec fn are_meters_set_aside(building: Building) -> Bool {
