@@ -1,24 +1,27 @@
 # Notes
 
 ## Open questions about the spec
-1. **What if a household moves during the period?** The owner has left it unhandled for now: one
-   apartment, one statement. Listing the apartment under two names would count its floor area twice.
-2. **Should a hot water estimate need two apartments that measured something?** A radiator's does,
-   but the ticket takes every apartment whose meters work, even one that's empty or whose meter is
-   stuck. If those all measured 0, so is the estimate. The alternative is to divide by floor area then.
+1. **May a building without moves give `first_day`, `last_day` and `degree_days`?** The ticket only
+   says when they're needed. They're accepted, so that last year's file can be reused, and checked,
+   but they change no output. The alternative is to refuse them.
 
 ## Rules that must always hold
 1. The households' shares add up to the building's bill, to the øre, whichever devices or meters fail.
-2. If my device works, I'm billed on its reading, and never on an estimate.
+2. If my device works, my apartment is billed on its reading, and never on an estimate.
 3. Every estimate, of heat or of hot water, is marked as one.
 4. If too much of the building is estimated, heating is divided by floor area. So is hot water, and
    each meets the limit separately.
-5. I pay my proportion of each part of the bill, to within an øre, and nobody's share is negative.
+5. My apartment pays its proportion of each part of the bill, to within an øre. After a move, I pay
+   my proportion of each of its shares, to within an øre. Nobody's share is negative.
 6. What I owe is my three shares less all that I paid in advance.
 7. If my device fails while any other works, it's estimated, within the range of the working ones.
 8. My device is estimated from a group narrower than all rooms only if at least two of that group's
    devices counted something.
 9. What my working hot water meters measured is never replaced or lowered by an estimate.
+10. A move changes no apartment's shares, and its households' shares add up to each of them to the øre.
+11. What was read when I moved in and out is my use, never an estimate, and every estimated part is
+    marked.
+12. My page never shows another household's name or payments.
 
 ## Other rules
 The owner has confirmed these:
@@ -33,18 +36,25 @@ The owner has confirmed these:
 - An apartment with failed meters gets one estimate: the m³ for each m² of the apartments that list
   meters, none of them failed, times its own area, less what it measured, and never below 0. With no
   such apartment, hot water is divided by floor area.
+- A hot water estimate may rest on one apartment, even one that's empty or whose meter is stuck.
 - When hot water goes by m³, the summary asks for a check of each apartment that measured none and
   has no failed meter. That changes no amount, and no household's page has it.
 - A replaced radiator device is listed once, with its two counts added up by hand.
 - An estimate shows the totals behind it, even if those reveal a single neighbor's reading.
 - A meter's reading of `1.234` is 1.234 m³, and never the Danish for 1,234.
+- After a move, the fixed share goes by days, hot water by each household's m³ and heating by its
+  units. A share that came from floor area goes by days for hot water, and by degree days for heating.
+- Households with no reading between them divide a meter's m³ by days and a radiator's units by
+  degree days, or by days if they have none. Each part is an estimate, even if it's 0, but doesn't
+  count toward the limit.
+- A device or meter that failed after a move is estimated for the whole period, and all share that.
 
 These were chosen here:
 - A building is refused if it has no apartments, lists an apartment or a device twice, gives a room
   a discount of 100% or more, or has figures too large to add up in 64 bits, estimates included.
-- Names of apartments and devices are compared without regard to case or spaces around them. Any
-  other difference counts, even an invisible character. A device's number has to be unique in the
-  whole building.
+- Names of apartments, households and devices are compared without regard to case or spaces around
+  them. Any other difference counts, even an invisible character. A device's number has to be unique
+  in the whole building.
 - A figure is never rounded as it's read. Kroner, m² and percentages may have two decimal places and
   m³ three, and watts and counts are whole. None may be negative, and an area or a size can't be 0.
 - Kroner, m² and percentages with three decimal places are refused even if the last is 0, since in
@@ -58,4 +68,9 @@ These were chosen here:
 - If too many meters failed and there's also no apartment to estimate from, the reason that's given
   for dividing by floor area is that too many failed.
 - With no apartment to estimate from, a failed meter gets no estimate, and its page says so.
+- A `null` doesn't stand for a field that's left out, and nor does an empty `households` or `at_moves`.
+- A meter's number on a household's page is its place in `hot_water_meters`, failed ones included.
+- A failed device or meter that can't be estimated has no row among a household's parts. The rest of
+  the page says that it failed.
+- Degree days are shown to the nearest hundredth, but divided by unrounded.
 - Statements are in English, with amounts written as 1,234.50.
