@@ -9,6 +9,7 @@ pub module
 
 import ./src/building as input
 import ./src/meters
+import ./src/moves
 import ./src/radiators
 import ./src/report
 import ./src/settlement as outcome
@@ -35,6 +36,7 @@ pub fn summary_text(settlement: Settlement) -> Text { report.summary_text(settle
 pub type Building = input.Building
 pub type Rules = input.Rules
 pub type Apartment = input.Apartment
+pub type Household = input.Household
 pub type MeterEntry = input.MeterEntry
 pub type Meter = input.Meter
 pub type Room = input.Room
@@ -44,6 +46,8 @@ pub type Reading = input.Reading
 
 // Why a building is refused.
 pub type Problem = input.Problem
+pub type PeriodMistake = moves.PeriodMistake
+pub type MoveMistake = moves.MoveMistake
 pub type Total = input.Total
 
 // What it gets back.
@@ -73,4 +77,5 @@ pub type SquareMeters = input.SquareMeters
 pub type CubicMeters = input.CubicMeters
 pub type Watts = input.Watts
 pub type Count = input.Count
+pub type DegreeDays = input.DegreeDays
 pub type Units = radiators.Units

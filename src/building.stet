@@ -1,8 +1,10 @@
 // What the housing association supplies: the bill, its rules, and each apartment's readings.
 
 import json { Json }
+import time { Date }
 import unicode
 import ./meters { building_liters, liters_billed, liters_measured }
+import ./moves { MoveMistake, PeriodMistake, move_problem }
 
 pub type Kroner = Decimal(2)
 pub type Amount = Kroner where it >= 0
@@ -11,6 +13,7 @@ pub type SquareMeters = Decimal(2) where it > 0
 pub type CubicMeters = Decimal(3) where it >= 0
 pub type Watts = Int where it >= 1
 pub type Count = Int where it >= 0
+pub type DegreeDays = Int where 0 <= it <= 9999
 pub type Name = Text where not it.is_blank(), "can't be blank"
 
 pub data Building {
@@ -19,6 +22,11 @@ pub data Building {
   bill: Amount,
   rules: Rules,
   apartments: List<Apartment>,
+
+  // These are needed if an apartment lists households. Both days are in the period.
+  first_day: Date? = none,
+  last_day: Date? = none,
+  degree_days: [DegreeDays; 12]? = none,  // for each month, January first
 }
 
 // Heating is the part of the bill that's left after the fixed part and hot water.
@@ -31,12 +39,24 @@ pub data Rules {
   where fixed_percent.units + hot_water_percent.units <= 100_00,
     "fixed_percent and hot_water_percent add up to more than 100"
 
+// It has either `advance_payments` or, if people moved, `households`.
 pub data Apartment {
   name: Name,
   floor_area: SquareMeters,
-  advance_payments: Amount,
+  advance_payments: Amount? = none,
+  households: List<Household>? = none,
   hot_water_meters: List<MeterEntry>,
   rooms: List<Room>,
+}
+
+// All but an apartment's first household have `moved_in`, which is their first day.
+pub data Household { name: Name, moved_in: Date? = none, advance_payments: Amount }
+
+// Returns the øre that were paid in advance for the apartment, by all who lived there.
+internal fn Apartment.paid(self) -> i128 {
+  var paid: i128 = @advance_payments?.units else 0
+  for household in @households else [] { paid += household.advance_payments.units }
+  paid
 }
 
 // What a meter showed at each end of the period. One that was replaced is listed as two.
@@ -83,7 +103,9 @@ pub data Radiator { device: Name, watts: Watts, reading: Reading }
 // A failure has to be stated, so that a count that was left out by mistake is never estimated.
 pub type Reading = count(Count) | failed
 
-pub Building is Json
+pub Building is Json { null_is_none = false }
+pub Apartment is Json { null_is_none = false }
+pub Household is Json { null_is_none = false }
 
 // Reads a building from JSON. An unknown field is refused, since a misspelled rule would otherwise
 // silently take its default.
@@ -96,7 +118,15 @@ pub fn Building.from_json(source: [u8]) -> Building fails json.Error {
   for rule in written.at("rules").entries() { refuse_thousands_point(rule.value) }
   for apartment in written.at("apartments").items() {
     refuse_thousands_point(apartment.at("floor_area"))
-    refuse_thousands_point(apartment.at("advance_payments"))
+    if apartment.get("households") is some(households) {
+      for household in households.items() {
+        refuse_thousands_point(household.at("advance_payments"))
+      }
+    } else {
+      payments = apartment.at("advance_payments")
+      if not payments.has_value() { fail payments.error("is needed") }
+      refuse_thousands_point(payments)
+    }
   }
 
   building
@@ -117,6 +147,8 @@ pub type Problem =
   | repeated_apartment(Text)
   | repeated_device(Text)
   | fully_discounted(apartment: Text, room: Text)
+  | bad_period(PeriodMistake)
+  | bad_move(apartment: Text, mistake: MoveMistake)
   | too_large(Total)
 
 pub table Total    | description: Str {
@@ -133,6 +165,8 @@ pub fn Problem.message(self) -> Text {
     :repeated_device(device) => "device \"{device}\" is listed twice"
     :fully_discounted(apartment, room) =>
       "room \"{room}\" in apartment \"{apartment}\" would get a discount of 100% or more"
+    :bad_period(mistake) => mistake.description
+    :bad_move(apartment, mistake) => "in apartment \"{apartment}\", {mistake.description()}"
     :too_large(total) => "the {total.description} are too large to add up"
   }
 }
@@ -145,6 +179,7 @@ pub fn Building.problem(self) -> Problem? {
       and are_distinct(names_of(@apartments))
       and are_distinct(devices_on(radiators_of(@apartments)))
       and (every apartment in @apartments { are_paid_for(apartment.rooms, @rules) })
+      and move_problem(self) is none
       and totals_fit(@apartments))
 
   if @apartments.is_empty() { return :no_apartments }
@@ -182,7 +217,7 @@ pub fn Building.problem(self) -> Problem? {
     }
   }
 
-  @overflowing_total().map(total => Problem.too_large(total))
+  move_problem(self) else @overflowing_total().map(total => Problem.too_large(total))
 }
 
 // Returns a total that wouldn't fit in an Int. If they all fit, so does every step of a settlement.
@@ -195,7 +230,7 @@ fn Building.overflowing_total(self) -> Total? {
 
     spec earlier = radiators_of(@apartments[..a])
     area += apartment.floor_area.units
-    advances += apartment.advance_payments.units
+    advances += apartment.paid()
     for entry in apartment.hot_water_meters { water += entry.liters() }
     for r, room in apartment.rooms {
       invariant are_totals_of(watts, highest_count, earlier + radiators_in(apartment.rooms[..r]))
@@ -287,12 +322,18 @@ spec fn are_paid_for(rooms: [Room], rules: Rules) -> Bool {
   }
 }
 
+pub spec fn paid_for(apartment: Apartment) -> Int {
+  households = apartment.households else []
+  (apartment.advance_payments?.units else 0)
+    + households.sum(household => household.advance_payments.units)
+}
+
 spec fn totals_fit(apartments: [Apartment]) -> Bool {
   opaque
   most = Int.max_value()
   watts = radiators_of(apartments).sum(radiator => radiator.watts)
   apartments.sum(apartment => apartment.floor_area.units) <= most
-    and apartments.sum(apartment => apartment.advance_payments.units) <= most
+    and apartments.sum(apartment => paid_for(apartment)) <= most
     and apartments.sum(apartment => liters_billed(apartment, apartments)) <= most
     and watts <= most
     and watts * highest_count_on(radiators_of(apartments)) <= most

@@ -159,7 +159,7 @@ test "kroner and areas with up to two decimal places are read exactly" (
   expected = (Int(whole) + 1) * 100 + hundredths
   expect read_with("bill", "10000", written)?.bill.units == expected
   expect read_with("floor_area", "72.5", written)?.apartments[0].floor_area.units == expected
-  expect read_with("advance_payments", "900.25", written)?.apartments[0].advance_payments.units
+  expect read_with("advance_payments", "900.25", written)?.apartments[0].advance_payments?.units
     == expected
 }
 

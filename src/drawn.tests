@@ -75,7 +75,8 @@ pub fn Drawn.huge_building(self, watts_bits: u8) -> Building {
 
   for edit apartment in building.apartments {
     apartment.floor_area = SquareMeters.units(apartment.floor_area.units * area_scale)
-    apartment.advance_payments = Amount.units(apartment.advance_payments.units * advance_scale)
+    apartment.advance_payments =
+      apartment.advance_payments.map(paid => Amount.units(paid.units * advance_scale))
     for edit entry in apartment.hot_water_meters {
       :working(meter) = entry else continue
       used = (meter.end.units - meter.start.units) * water_scale

@@ -88,6 +88,12 @@ fn Model.is_water_by_area(self) -> Bool {
     or apartments.sum(metered_liters) == 0
 }
 
+fn paid_for(apartment: Apartment) -> Int {
+  households = apartment.households else []
+  apartment.advance_payments?.units
+    else households.sum(household => household.advance_payments.units)
+}
+
 // Rounds each share down, and then hands out the øre that are left, one at a time.
 fn split(cost: Int, weights: [Int]) -> List<Int> {
   whole = weights.sum()
@@ -127,7 +133,7 @@ fn Model.expected(self) -> List<[Int; 4]> {
     fixed[i],
     water[i],
     heating[i],
-    fixed[i] + water[i] + heating[i] - apartments[i].advance_payments.units,
+    fixed[i] + water[i] + heating[i] - paid_for(apartments[i]),
   ])
 }
 

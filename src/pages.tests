@@ -208,7 +208,7 @@ fn expect_amounts_to_add_up(building: Building) {
 
     shares = parts.map(words => figure(words[5]))
     total = shares.sum()
-    advance = apartment.advance_payments.units
+    advance = apartment.advance_payments?.units else panic("nobody moved")
     expect parts.sum(words => figure(words[0])) == building.bill.units
     expect row(page, "Total  ").map(figure) == [building.bill.units, total]
     expect row(page, "Paid in advance  ").map(figure) == [advance]

@@ -42,3 +42,15 @@ pub fn room(kind: RoomKind, outside_walls: u8, take radiators: List<Radiator>) -
 pub fn radiator(device: Str, watts: Watts, reading: Reading) -> Radiator {
   Radiator { device, watts, reading }
 }
+
+// Returns the building as if nobody had moved. A first household's payments stand for the rest.
+pub fn without_moves(take building: Building) -> Building {
+  var unmoved = Building { ..building, first_day: none, last_day: none, degree_days: none }
+  for edit home in unmoved.apartments {
+    home.advance_payments =
+      home.advance_payments else home.households?.first()?.advance_payments else 0
+    home.households = none
+  }
+
+  unmoved
+}

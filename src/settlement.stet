@@ -4,6 +4,7 @@ import json { Json }
 import unicode
 import ./building {
   Amount, Apartment, Building, CubicMeters, Kroner, Name, Percent, Room, Rules, SquareMeters,
+  paid_for,
 }
 import ./meters {
   MeterFailure, WaterSample, has_failed_meter, is_meter_failed, is_water_of, liters_billed,
@@ -44,8 +45,8 @@ pub data Statement {
   quantities: Quantities,
   shares: Parts,
   total: Amount,
-  advance_payments: Amount,
-  balance: Kroner,  // what's left to pay, or a refund if it's negative
+  advance_payments: Amount,  // of all its households
+  balance: Kroner,           // what's left to pay, or a refund if it's negative
   rooms: List<RoomUsage>,
   meter_failure: MeterFailure?,  // none unless one of its hot water meters failed
 }
@@ -171,12 +172,11 @@ pub fn settle(building: Building) -> Settlement {
 
   survey = Survey(building)
   water_sample = water_sample_of(building.apartments)
-  households = building.apartments.map(
-    apartment => household_of(apartment, survey, water_sample, building.rules)
-  )
-  areas = households.map(household => household.quantities.floor_area.units)
-  volumes = households.map(household => household.quantities.hot_water.units)
-  units = households.map(household => household.quantities.units.units)
+  used =
+    building.apartments.map(apartment => use_of(apartment, survey, water_sample, building.rules))
+  areas = used.map(own => own.quantities.floor_area.units)
+  volumes = used.map(own => own.quantities.hot_water.units)
+  units = used.map(own => own.quantities.units.units)
   totals = Quantities {
     floor_area: SquareMeters.units(areas.sum()),
     hot_water: CubicMeters.units(volumes.sum()),
@@ -194,9 +194,9 @@ pub fn settle(building: Building) -> Settlement {
   hot_water = divide(costs.hot_water, if hot_water_basis is :readings { volumes } else { areas })
   heating = divide(costs.heating, if heating_basis is :readings { units } else { areas })
 
-  statements = List.filled_by(households.size, i => {
+  statements = List.filled_by(used.size, i => {
     shares = Parts { fixed: fixed[i], hot_water: hot_water[i], heating: heating[i] }
-    statement_of(building.apartments[i], households[i], shares)
+    statement_of(building.apartments[i], used[i], shares)
   })
 
   // The totals were added up before there were statements. These steps keep their proof quick.
@@ -274,14 +274,14 @@ fn heating_basis_for(units: Units, estimated_percent: Percent, rules: Rules) -> 
 }
 
 // What an apartment used, before any money is divided.
-type Household { quantities: Quantities, rooms: List<RoomUsage>, meter_failure: MeterFailure? }
+type ApartmentUse { quantities: Quantities, rooms: List<RoomUsage>, meter_failure: MeterFailure? }
 
-fn household_of(
+fn use_of(
   apartment: Apartment,
   survey: Survey,
   water_sample: WaterSample?,
   rules: Rules,
-) -> Household {
+) -> ApartmentUse {
   claim is_use_of(result.quantities, result.rooms, apartment, rules, survey.devices)
 
   rooms = apartment.rooms.map(room => survey.room_usage(room, rules))
@@ -291,20 +291,21 @@ fn household_of(
     units: Units.units(rooms.sum(room => room.radiators.sum(line => line.usage.units().units))),
   }
 
-  Household { quantities, rooms, meter_failure: meter_failure_of(apartment, water_sample) }
+  ApartmentUse { quantities, rooms, meter_failure: meter_failure_of(apartment, water_sample) }
 }
 
-fn statement_of(apartment: Apartment, household: Household, shares: Parts) -> Statement {
+fn statement_of(apartment: Apartment, used: ApartmentUse, shares: Parts) -> Statement {
   total = shares.fixed + shares.hot_water + shares.heating
+  advance_payments = Amount.units(Int(apartment.paid()))
   Statement {
     apartment: apartment.name,
-    quantities: household.quantities,
+    quantities: used.quantities,
     shares,
     total,
-    advance_payments: apartment.advance_payments,
-    balance: total - apartment.advance_payments,
-    rooms: household.rooms,
-    meter_failure: household.meter_failure,
+    advance_payments,
+    balance: total - advance_payments,
+    rooms: used.rooms,
+    meter_failure: used.meter_failure,
   }
 }
 
@@ -363,8 +364,8 @@ spec fn is_true_to_apartment(
   statement.apartment == apartment.name
     and is_use_of(statement.quantities, statement.rooms, apartment, rules, devices)
     and statement.total.units == shares.fixed.units + shares.hot_water.units + shares.heating.units
-    and statement.advance_payments == apartment.advance_payments
-    and statement.balance.units == statement.total.units - apartment.advance_payments.units
+    and statement.advance_payments.units == paid_for(apartment)
+    and statement.balance.units == statement.total.units - paid_for(apartment)
 }
 
 spec fn is_use_of(

@@ -1,5 +1,5 @@
 import ./building { Meter, Reading, Room, Total, Watts }
-import ./samples { apartment, building_of, metered, radiator, room, working }
+import ./samples { apartment, building_of, metered, radiator, room, without_moves, working }
 
 // An apartment's only room, with one radiator and no discount.
 fn studio(device: Str, watts: Watts, reading: Reading) -> List<Room> {
@@ -176,7 +176,9 @@ test "figures that are too large to add up are refused" {
   }
 }
 
-test "any building is either settled in full or refused" (building: Building) {
+test "any building is either settled in full or refused" (generated: Building) {
+  // Generated moves are nearly always mistakes, so each building is also tried without them.
+  building = if each(true, false) { generated } else { without_moves(generated) }
   settlement = settle(building) catch problem {
     expect building.problem() == problem
     return
