@@ -43,11 +43,13 @@ pub type Room = input.Room
 pub type RoomKind = input.RoomKind
 pub type Radiator = input.Radiator
 pub type Reading = input.Reading
+pub type AtMove<Figure: Plain> = input.AtMove<Figure>
 
 // Why a building is refused.
 pub type Problem = input.Problem
 pub type PeriodMistake = moves.PeriodMistake
 pub type MoveMistake = moves.MoveMistake
+pub type ReadingsMistake = moves.ReadingsMistake
 pub type Total = input.Total
 
 // What it gets back.

@@ -60,7 +60,28 @@ internal fn Apartment.paid(self) -> i128 {
 }
 
 // What a meter showed at each end of the period. One that was replaced is listed as two.
-pub data Meter { start: CubicMeters, end: CubicMeters } where start <= end, "end is below start"
+pub data Meter { start: CubicMeters, end: CubicMeters, at_moves: List<AtMove<CubicMeters>>? = none }
+  where start <= end, "end is below start"
+
+// What a meter showed at a move, or what a radiator's device had counted since the period began.
+// Without `at_moves`, every move is unread.
+pub type AtMove<Figure: Plain> = read(Figure) | unread
+
+// In JSON, that's a number or the word "unread".
+type WrittenAtMove<Figure: Plain> = figure(Figure) | word(UnreadWord)
+type UnreadWord = Text where it == "unread", "must be \"unread\" or a number"
+
+WrittenAtMove<Figure: Plain + Json> is Json { tag = :untagged }
+
+pub AtMove<Figure: Plain> is StandIn {
+  fn stand_in(self) -> WrittenAtMove<Figure> {
+    if self is :read(figure) { :figure(figure) } else { :word("unread") }
+  }
+
+  fn from_stand_in(take written: WrittenAtMove<Figure>) -> AtMove<Figure>? {
+    if written is :figure(figure) { :read(figure) } else { :unread }
+  }
+}
 
 // As with a radiator's device, a failure has to be stated.
 pub type MeterEntry = working(Meter) | failed
@@ -98,7 +119,12 @@ pub table RoomKind | plural: Str {
 }
 
 // `watts` is the radiator's rated output, which stands for its size.
-pub data Radiator { device: Name, watts: Watts, reading: Reading }
+pub data Radiator {
+  device: Name,
+  watts: Watts,
+  reading: Reading,
+  at_moves: List<AtMove<Count>>? = none,
+}
 
 // A failure has to be stated, so that a count that was left out by mistake is never estimated.
 pub type Reading = count(Count) | failed
@@ -106,6 +132,8 @@ pub type Reading = count(Count) | failed
 pub Building is Json { null_is_none = false }
 pub Apartment is Json { null_is_none = false }
 pub Household is Json { null_is_none = false }
+pub Meter is Json { null_is_none = false }
+pub Radiator is Json { null_is_none = false }
 
 // Reads a building from JSON. An unknown field is refused, since a misspelled rule would otherwise
 // silently take its default.

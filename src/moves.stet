@@ -1,8 +1,10 @@
-// Checks what a building says about its moves, so that dividing them can rely on it.
+// Checks what a building says about its moves, and lists what was read at them.
 
 import time { Date }
 import unicode
-import ./building { Apartment, Building, Household, Problem }
+import ./building {
+  Apartment, AtMove, Building, Count, CubicMeters, Household, Meter, Problem, Radiator,
+}
 
 pub table PeriodMistake | description: Str {
   no_first_day          | "first_day is needed, since an apartment lists households"
@@ -22,6 +24,16 @@ pub type MoveMistake =
   | no_moved_in(Text)
   | moved_in_too_early(Text)
   | moved_in_too_late(Text)
+  | meter_readings(number: Int, mistake: ReadingsMistake)  // The first meter is number 1.
+  | device_readings(device: Text, mistake: ReadingsMistake)
+
+// What's wrong with a meter's or a radiator's `at_moves`.
+pub table ReadingsMistake | description: Str {
+  nobody_moved            | "can't be given, since the apartment lists no households"
+  failed                  | "can't be given, since the device failed"
+  wrong_size              | "must have one entry for each move"
+  out_of_order            | "must never fall, and must lie between the period's first and last readings"
+}
 
 pub fn MoveMistake.description(self) -> Text {
   match self {
@@ -34,6 +46,8 @@ pub fn MoveMistake.description(self) -> Text {
     :moved_in_too_early(name) =>
       "moved_in for \"{name}\" must leave the household before at least a day"
     :moved_in_too_late(name) => "moved_in for \"{name}\" is after last_day"
+    :meter_readings(number, mistake) => "at_moves of meter {number} {mistake.description}"
+    :device_readings(device, mistake) => "at_moves of device \"{device}\" {mistake.description}"
   }
 }
 
@@ -41,9 +55,8 @@ pub fn MoveMistake.description(self) -> Text {
 pub fn move_problem(building: Building) -> Problem? {
   if period_mistake(building) is some(mistake) { return :bad_period(mistake) }
   for apartment in building.apartments {
-    if move_mistake(apartment, building) is some(mistake) {
-      return :bad_move(apartment.name, mistake)
-    }
+    found = households_mistake(apartment, building) else at_moves_mistake(apartment)
+    if found is some(mistake) { return :bad_move(apartment.name, mistake) }
   }
 
   none
@@ -60,7 +73,7 @@ fn period_mistake(building: Building) -> PeriodMistake? {
   if days < 1 { :backward } else if days > 731 { :too_long } else { none }
 }
 
-fn move_mistake(apartment: Apartment, building: Building) -> MoveMistake? {
+fn households_mistake(apartment: Apartment, building: Building) -> MoveMistake? {
   households = apartment.households else {
     return if apartment.advance_payments is none { :no_payments } else { none }
   }
@@ -95,4 +108,50 @@ fn date_mistake(households: [Household], first_day: Date, last_day: Date) -> Mov
   }
 
   none
+}
+
+fn at_moves_mistake(apartment: Apartment) -> MoveMistake? {
+  for i, entry in apartment.hot_water_meters {
+    :working(meter) = entry else continue
+    entries = meter.at_moves else continue
+    found =
+      size_mistake(entries.size, apartment) else order_mistake(meter_readings(meter, entries.size))
+    if found is some(mistake) { return :meter_readings(i + 1, mistake) }
+  }
+
+  for room in apartment.rooms {
+    for radiator in room.radiators {
+      entries = radiator.at_moves else continue
+      :count(count) = radiator.reading else return :device_readings(radiator.device, :failed)
+      found = size_mistake(entries.size, apartment)
+        else order_mistake(device_readings(radiator, count, entries.size))
+      if found is some(mistake) { return :device_readings(radiator.device, mistake) }
+    }
+  }
+
+  none
+}
+
+fn size_mistake(entries: Int, apartment: Apartment) -> ReadingsMistake? {
+  households = apartment.households else return :nobody_moved
+  if entries == households.size - 1 { none } else { :wrong_size }
+}
+
+fn order_mistake(readings: [Int?]) -> ReadingsMistake? {
+  if readings.filter_map(reading => reading).is_sorted() { none } else { :out_of_order }
+}
+
+// Returns the liters that a meter showed as the period began, at each move and as it ended. An
+// unread move has none.
+pub fn meter_readings(meter: Meter, moves: Size) -> List<Int?> {
+  entries = meter.at_moves else List.filled(moves, AtMove<CubicMeters>.unread)
+  at_moves = entries.map(entry => if entry is :read(shown) { some(shown.units) } else { none })
+  [some(meter.start.units)] + at_moves + [some(meter.end.units)]
+}
+
+// The same for a working device, which counts from 0 to `count`.
+pub fn device_readings(radiator: Radiator, count: Count, moves: Size) -> List<Int?> {
+  entries = radiator.at_moves else List.filled(moves, AtMove<Count>.unread)
+  at_moves = entries.map(entry => if entry is :read(counted) { some(Int(counted)) } else { none })
+  [some(0)] + at_moves + [some(Int(count))]
 }

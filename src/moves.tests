@@ -144,3 +144,77 @@ test "a building without moves may give its dates, which are checked and change 
     == settle(Building { ..building, first_day: none, last_day: none, degree_days: none })
   expect verdict(unmoved.replace("2026-12-31", "2025-12-31")) == "last_day is before first_day"
 }
+
+fn with_meter(at_moves: Str) -> Text {
+  source.replace(`"end": 40`, "\"end\": 40, \"at_moves\": {at_moves}")
+}
+
+fn with_device(at_moves: Str) -> Text {
+  source.replace(`"watts": 800`, "\"watts\": 800, \"at_moves\": {at_moves}")
+}
+
+test "a move is read or unread, and is written back that way" {
+  metered = Building.from_json(with_meter(`["unread", 12.345]`))
+  expect metered.apartments[0].hot_water_meters[1] is :working(meter)
+    and meter_readings(meter, 2) == [10_000, none, 12_345, 40_000]
+  expect json.encode(metered).contains(`"at_moves":["unread",12.345]`)
+
+  radiator = Building.from_json(with_device(`[7, "unread"]`)).apartments[0].rooms[0].radiators[0]
+  expect device_readings(radiator, 412, 2) == [0, 7, none, 412]
+}
+
+test "without at_moves, every move is unread" {
+  expect meter_readings(Meter { start: 1, end: 2 }, 2) == [1000, none, none, 2000]
+  expect device_readings(Radiator { device: "1", watts: 1, reading: :count(5) }, 5, 1)
+    == [0, none, 5]
+}
+
+test "at_moves has an entry for each move" {
+  wrong = each("[]", "[20]", `[20, 30, "unread"]`)
+  expect verdict(with_meter(wrong)) == in_a("at_moves of meter 2 must have one entry for each move")
+  expect verdict(with_device(wrong))
+    == in_a(`at_moves of device "1" must have one entry for each move`)
+}
+
+const out_of_order = " must never fall, and must lie between the period's first and last readings"
+
+test "a meter's readings never fall, and lie between its start and end" {
+  expect verdict(with_meter(each("[10, 10]", "[10, 40]", `[40, "unread"]`))) == "accepted"
+  expect verdict(
+    with_meter(
+      each("[9.999, 20]", "[20, 19.999]", `["unread", 40.001]`, `["unread", 9]`, `[41, "unread"]`)
+    )
+  ) == in_a("at_moves of meter 2" + out_of_order)
+}
+
+test "a device's counts never fall, and go no higher than its count" {
+  expect verdict(with_device(each("[0, 0]", "[0, 412]", `["unread", 412]`))) == "accepted"
+  expect verdict(with_device(each("[20, 19]", "[0, 413]", `[413, "unread"]`)))
+    == in_a(`at_moves of device "1"` + out_of_order)
+}
+
+test "nothing but a reading or that word is taken for an entry" {
+  wrong = each(`"failed"`, `"Unread"`, "null", "-1", "20.0001", "true", "[20]")
+  expect verdict(with_meter("[10, {wrong}]"))
+    .starts_with(`"apartments[0].hot_water_meters[1].at_moves[1]": `)
+  expect verdict(with_device("[10, {each(wrong, "1.000", "20.5")}]"))
+    .starts_with(`"apartments[0].rooms[0].radiators[0].at_moves[1]": `)
+}
+
+test "at_moves is a list" {
+  wrong = each("null", "20", `"unread"`)
+  expect verdict(with_meter(wrong)).starts_with(`"apartments[0].hot_water_meters[1].at_moves": `)
+  expect verdict(with_device(wrong)).starts_with(`"apartments[0].rooms[0].radiators[0].at_moves": `)
+}
+
+test "a failed device can't have at_moves" {
+  expect refusal(`"watts": 600`, `"watts": 600, "at_moves": ["unread", "unread"]`)
+    == in_a(`at_moves of device "2" can't be given, since the device failed`)
+}
+
+test "an apartment where nobody moved can't have at_moves" {
+  entries = each("[]", "[20]")
+  (text, place) = each((with_meter(entries), "meter 2"), (with_device(entries), "device \"1\""))
+  expect verdict(text.replace("\"households\": {households}", `"advance_payments": 0`))
+    == in_a("at_moves of {place} can't be given, since the apartment lists no households")
+}

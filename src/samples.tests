@@ -50,6 +50,13 @@ pub fn without_moves(take building: Building) -> Building {
     home.advance_payments =
       home.advance_payments else home.households?.first()?.advance_payments else 0
     home.households = none
+    for edit entry in home.hot_water_meters {
+      if edit entry is :working(meter) { meter.at_moves = none }
+    }
+
+    for edit space in home.rooms {
+      for edit device in space.radiators { device.at_moves = none }
+    }
   }
 
   unmoved
