@@ -1,8 +1,9 @@
 // Short ways for tests to write a building.
 
+import time { Date }
 import ./building {
-  Amount, Apartment, Building, CubicMeters, Meter, MeterEntry, Radiator, Reading, Room, RoomKind,
-  Rules, SquareMeters, Watts,
+  Amount, Apartment, Building, CubicMeters, Household, Meter, MeterEntry, Radiator, Reading, Room,
+  RoomKind, Rules, SquareMeters, Watts,
 }
 
 // A bill of 10,000 kr: 3,000 fixed, 2,000 for hot water and 5,000 for heating.
@@ -41,6 +42,22 @@ pub fn room(kind: RoomKind, outside_walls: u8, take radiators: List<Radiator>) -
 
 pub fn radiator(device: Str, watts: Watts, reading: Reading) -> Radiator {
   Radiator { device, watts, reading }
+}
+
+pub fn date(text: Str) -> Date { Date.read(text) else panic("{text} isn't a date") }
+
+// The same building for that period, with 3,000 degree days a year and none in July or August.
+pub fn dated(take building: Building, first_day: Str, last_day: Str) -> Building {
+  Building {
+    ..building,
+    first_day: date(first_day),
+    last_day: date(last_day),
+    degree_days: [520, 480, 450, 300, 120, 20, 0, 0, 60, 220, 360, 470],
+  }
+}
+
+pub fn household(name: Str, advance_payments: Amount, moved_in: Str? = none) -> Household {
+  Household { name, moved_in: moved_in.map(date), advance_payments }
 }
 
 // Returns the building as if nobody had moved. A first household's payments stand for the rest.
