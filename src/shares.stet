@@ -23,6 +23,12 @@ pub fn divide(cost: Amount, weights: [Int]) -> List<Amount> {
   shares.map(share => Amount(share))
 }
 
+// Divides a number of øre or thousandths in the same way. If it's 0, the weights may all be 0.
+pub fn divide_units(amount: Int, weights: [Int]) -> List<Int> {
+  if amount == 0 { return List.filled(weights.size, 0) }
+  divide(Amount.units(amount), weights).map(share => share.units)
+}
+
 // Divides the bill into its three parts, by the building's percentages.
 pub fn parts_of(bill: Amount, rules: Rules) -> Parts {
   claim are_parts_of(result, bill, rules)

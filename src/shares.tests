@@ -12,6 +12,10 @@ test "the largest amount can be divided by the largest weights" {
   expect shares.map(share => share.units) == [1 << 62, (1 << 62) - 1]
 }
 
+test "nothing can be divided among those who used nothing" {
+  expect divide_units(0, [0, 0]) == [0, 0]
+}
+
 test "heating is what's left of the bill" {
   expect parts_of(1000.01, Rules { fixed_percent: 30, hot_water_percent: 12.5 })
     == Parts { fixed: 300, hot_water: 125, heating: 575.01 }
