@@ -8,12 +8,15 @@
 pub module
 
 import ./src/building as input
+import ./src/households
 import ./src/meters
 import ./src/moves
 import ./src/radiators
 import ./src/report
 import ./src/settlement as outcome
 import ./src/shares
+import ./src/stays
+import ./src/stretches
 
 // Builds every household's statement, or fails with the building's problem.
 pub fn settle(building: Building) -> Settlement fails Problem {
@@ -70,6 +73,17 @@ pub type MeterFailure = meters.MeterFailure
 pub type WaterEstimate = meters.WaterEstimate
 pub type WaterSample = meters.WaterSample
 
+// What it gets back for each household of an apartment where people moved.
+pub type HouseholdStatement = households.HouseholdStatement
+pub type MeterPart = stretches.MeterPart
+pub type MeterBasis = stretches.MeterBasis
+pub type MeterReadings = stretches.MeterReadings
+pub type RadiatorPart = stretches.RadiatorPart
+pub type RadiatorBasis = stretches.RadiatorBasis
+pub type Counted = stretches.Counted
+pub type Portion = stays.Portion
+pub type Measure = stays.Measure
+
 // Names and figures.
 pub type Name = input.Name
 pub type Kroner = input.Kroner
@@ -81,3 +95,4 @@ pub type Watts = input.Watts
 pub type Count = input.Count
 pub type DegreeDays = input.DegreeDays
 pub type Units = radiators.Units
+pub type TimeFigure = stays.TimeFigure

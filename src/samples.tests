@@ -60,6 +60,11 @@ pub fn household(name: Str, advance_payments: Amount, moved_in: Str? = none) -> 
   Household { name, moved_in: moved_in.map(date), advance_payments }
 }
 
+// The same apartment, with these households in place of its advance payments.
+pub fn lived_in(take home: Apartment, take households: List<Household>) -> Apartment {
+  Apartment { ..home, advance_payments: none, households }
+}
+
 // Returns the building as if nobody had moved. A first household's payments stand for the rest.
 pub fn without_moves(take building: Building) -> Building {
   var unmoved = Building { ..building, first_day: none, last_day: none, degree_days: none }

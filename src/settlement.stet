@@ -6,6 +6,7 @@ import ./building {
   Amount, Apartment, Building, CubicMeters, Kroner, Name, Percent, Room, Rules, SquareMeters,
   paid_for,
 }
+import ./households { HouseholdStatement, household_statements }
 import ./meters {
   MeterFailure, WaterSample, has_failed_meter, is_meter_failed, is_water_of, liters_billed,
   liters_measured, meter_failure_of, sources_among, total_liters, water_sample_of,
@@ -15,6 +16,7 @@ import ./radiators {
   is_true_to_room, working_devices,
 }
 import ./shares { Parts, are_parts_of, divide, is_proportion, parts_of }
+import ./stays { calendar_of }
 
 pub data Settlement {
   building: Name,
@@ -48,11 +50,13 @@ pub data Statement {
   advance_payments: Amount,  // of all its households
   balance: Kroner,           // what's left to pay, or a refund if it's negative
   rooms: List<RoomUsage>,
-  meter_failure: MeterFailure?,  // none unless one of its hot water meters failed
+  meter_failure: MeterFailure?,               // none unless one of its hot water meters failed
+  households: List<HouseholdStatement> = [],  // in order, and empty unless people moved
 }
 
-// Where no meter failed, the JSON says nothing about failed meters.
+// Where no meter failed or nobody moved, the JSON says nothing about that.
 pub Settlement is Json { omits_defaults = true }
+pub Statement is Json { omits_defaults = true }
 
 // Finds an apartment's statement, ignoring case and spaces around the name.
 pub fn Settlement.statement_for(self, apartment: Str) -> read Statement? {
@@ -65,6 +69,18 @@ pub fn Settlement.statement_for(self, apartment: Str) -> read Statement? {
 
   key = unicode.name_key(apartment)
   @statements.first_where(statement => unicode.name_key(statement.apartment) == key)
+}
+
+// Finds the statement of one of the households that the apartment lists, in the same way.
+pub fn Statement.household_named(self, name: Str) -> read HouseholdStatement? {
+  claim if result is some(found) {
+    @households.has(found) and unicode.name_key(found.name) == unicode.name_key(name)
+  }
+
+  claim if any household in @households { household.name == name } { result is not none }
+
+  key = unicode.name_key(name)
+  @households.first_where(household => unicode.name_key(household.name) == key)
 }
 
 // Returns whether any of the apartment's devices is estimated.
@@ -194,9 +210,18 @@ pub fn settle(building: Building) -> Settlement {
   hot_water = divide(costs.hot_water, if hot_water_basis is :readings { volumes } else { areas })
   heating = divide(costs.heating, if heating_basis is :readings { units } else { areas })
 
+  calendar = calendar_of(building)
   statements = List.filled_by(used.size, i => {
     shares = Parts { fixed: fixed[i], hot_water: hot_water[i], heating: heating[i] }
-    statement_of(building.apartments[i], used[i], shares)
+    var statement = statement_of(building.apartments[i], used[i], shares)
+    statement.households = household_statements(
+      building.apartments[i],
+      statement,
+      calendar,
+      hot_water_basis,
+      heating_basis,
+    )
+    statement
   })
 
   // The totals were added up before there were statements. These steps keep their proof quick.

@@ -1,0 +1,108 @@
+import json
+import ./building { Building, Meter, Radiator }
+import ./samples { apartment, building_of, dated, household, lived_in, radiator, room }
+import ./settlement { Settlement, settle }
+
+// Jensen has 120 days and 1,750 degree days, and Holm the rest. A and B have equal shares, which
+// are 1,500 fixed, 1,000 for hot water and 2,500 for heating.
+fn one_move() -> Building {
+  device = Radiator { device: "A1", watts: 1000, reading: :count(100), at_moves: [:read(80)] }
+  var a = apartment("A", [room(:hall, 0, [device])])
+  a.hot_water_meters = [:working(Meter { start: 5, end: 15, at_moves: [:read(6)] })]
+  moved = lived_in(a, [household("Jensen", 3000), household("Holm", 2000, "2026-05-01")])
+  b = apartment("B", [room(:hall, 0, [radiator("B1", 1000, :count(100))])])
+  dated(building_of([moved, b]), "2026-01-01", "2026-12-31")
+}
+
+fn households_of(building: Building) -> List<HouseholdStatement> {
+  settle(building).statements[0].households
+}
+
+test "the fixed share goes by days, hot water by m³ and heating by units" {
+  found = households_of(one_move())
+  expect found.map(own => own.shares) == [
+    Parts { fixed: 493.15, hot_water: 100, heating: 2000 },
+    Parts { fixed: 1006.85, hot_water: 900, heating: 500 },
+  ]
+  expect found.map(own => own.balance) == [-406.85, 406.85]
+}
+
+test "a share that came from floor area goes by days, or for heating by degree days" {
+  var building = one_move()
+  building.apartments[1].hot_water_meters = [:failed]
+  building.apartments[1].rooms[0].radiators[0].reading = :failed
+  expect households_of(building)[0].shares
+    == Parts { fixed: 493.15, hot_water: 328.77, heating: 1458.33 }
+
+  building.degree_days = [0; 12]
+  expect households_of(building)[0].shares.heating == 821.92
+}
+
+test "households of an apartment that used nothing only pay the fixed share" {
+  var building = one_move()
+  building.apartments[0].hot_water_meters = []
+  building.apartments[0].rooms = []
+  expect households_of(building).map(own => own.total) == [493.15, 1006.85]
+}
+
+test "unread moves are estimates for the households, but not for the apartment or the limit" {
+  var building = one_move()
+  building.rules.max_estimated_percent = 0
+  read = settle(building)
+  building.apartments[0].hot_water_meters = [:working(Meter { start: 5, end: 15 })]
+  building.apartments[0].rooms[0].radiators[0].at_moves = none
+
+  var unread = settle(building)
+  expect unread.statements[0].households.all(
+    own => own.has_water_estimate() and own.has_heat_estimate()
+  )
+  unread.statements[0].households = read.statements[0].households
+  expect unread == read
+}
+
+test "a failed meter or device that can't be estimated has no parts" {
+  var building = one_move()
+  for edit home in building.apartments {
+    home.hot_water_meters.insert(0, :failed)
+    home.rooms = [room(:hall, 0, [radiator(home.name, 1000, :failed)])]
+  }
+
+  for own in households_of(building) {
+    expect own.meters.map(part => part.meter) == [2] and own.radiators.is_empty()
+  }
+}
+
+test "a household is found by its name, however it's spelled" {
+  statements = settle(one_move()).statements
+  expect statements[0].household_named(" HOLM")?.name == "Holm"
+  expect statements[0].household_named("Berg") is none
+  expect statements[1].household_named("Holm") is none
+}
+
+test "the JSON has each household's dates, use, estimates, shares, payments and balance" {
+  var building = one_move()
+  building.apartments[0].rooms[0].radiators[0].at_moves = none
+  output = json.encode(settle(building))
+  expect json.decode_strict<Settlement>(output) == settle(building)
+  expect output.count(`"households"`) == 1
+
+  expected = `
+    {
+      "name": "Jensen", "first_day": "2026-01-01", "last_day": "2026-04-30",
+      "days": { "measure": "days", "own": 120.00, "all": 365.00 },
+      "degree_days": { "measure": "degree_days", "own": 1750.00, "all": 3000.00 },
+      "hot_water": 1.000, "units": 58.333,
+      "shares": { "fixed": 493.15, "hot_water": 100.00, "heating": 1458.33 },
+      "total": 2051.48, "advance_payments": 3000.00, "balance": -948.52,
+      "meters": [{
+        "meter": 1, "to_divide": 10.000, "hot_water": 1.000,
+        "basis": { "source": "measured", "from": 5.000, "to": 6.000 }
+      }],
+      "radiators": [{
+        "device": "A1", "to_divide": 100.000, "units": 58.333,
+        "basis": { "source": "estimated", "measure": "degree_days", "own": 1750.00, "all": 3000.00 }
+      }]
+    }
+    `
+  expect output.contains(expected.words().list().join(""))
+}
