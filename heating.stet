@@ -32,7 +32,7 @@ pub fn statement_text(settlement: Settlement, statement: Statement) -> Text {
   report.statement_text(settlement, statement)
 }
 
-// Returns the association's overview, which has a line for each apartment.
+// Returns the association's overview, which has a line for each household.
 pub fn summary_text(settlement: Settlement) -> Text { report.summary_text(settlement) }
 
 // What the association supplies.

@@ -11,7 +11,7 @@ import system
 data Options { command: Command }
 
 type Command =
-  | summary(file: cli.File)                // print a line for each apartment
+  | summary(file: cli.File)                // print a line for each household
   | statements(file: cli.File, Selection)  // print each household's statement
   | json(file: cli.File)                   // print the whole settlement as JSON
 

@@ -3,6 +3,7 @@
 import printf { replace_control_chars }
 import unicode
 import ./building { Kroner, Percent, SquareMeters }
+import ./households { HouseholdStatement }
 import ./meters { MeterFailure }
 import ./radiators { Estimate, RadiatorUsage, RoomUsage }
 import ./settlement { Settlement, Statement }
@@ -26,16 +27,23 @@ pub fn statement_text(settlement: Settlement, statement: Statement) -> Text {
   sections.filter(section => not section.is_empty()).join("\n")
 }
 
-// Returns the association's overview, which has a line for each apartment.
+// Returns the association's overview, which has a line for each household.
 pub fn summary_text(settlement: Settlement) -> Text {
   var rows: List<List<Text>> = [
     ["Apartment", "Fixed", "Hot water", "Heating", "Total", "Paid in advance", "Balance"],
   ]
   for statement in settlement.statements {
-    row = summary_row(
-      statement.apartment, statement.shares, statement.total, statement.advance_payments,
-    )
-    rows.push(row + [summary_mark(settlement, statement)])
+    if statement.households.is_empty() {
+      row = summary_row(
+        statement.apartment, statement.shares, statement.total, statement.advance_payments,
+      )
+      rows.push(row + [summary_mark(settlement, statement)])
+    }
+
+    for own in statement.households {
+      row = summary_row(title_of(statement, own), own.shares, own.total, own.advance_payments)
+      rows.push(row + [household_summary_mark(settlement, own)])
+    }
   }
 
   advance_payments = settlement.statements.sum(statement => Kroner(statement.advance_payments))
@@ -74,6 +82,10 @@ fn summary_row(name: Str, parts: Parts, total: Kroner, advance_payments: Kroner)
     money(advance_payments),
     money(total - advance_payments),
   ]
+}
+
+fn title_of(statement: Statement, household: HouseholdStatement) -> Text {
+  "{statement.apartment} ({household.name})"
 }
 
 fn heading(title: Str, settlement: Settlement) -> Text {
@@ -142,6 +154,21 @@ fn summary_mark(settlement: Settlement, statement: Statement) -> Text {
 
   heating = heating_mark(settlement, statement)
   if heating.is_empty() { hot_water_mark(settlement, statement) } else { heating }
+}
+
+// After a move, a share is marked if it's divided by use and any of the household's own is
+// estimated.
+fn household_heating_mark(settlement: Settlement, household: HouseholdStatement) -> Text {
+  mark_if(settlement.heating_basis is :readings and household.has_heat_estimate())
+}
+
+fn household_water_mark(settlement: Settlement, household: HouseholdStatement) -> Text {
+  mark_if(settlement.hot_water_basis is :readings and household.has_water_estimate())
+}
+
+fn household_summary_mark(settlement: Settlement, household: HouseholdStatement) -> Text {
+  heating = household_heating_mark(settlement, household)
+  if heating.is_empty() { household_water_mark(settlement, household) } else { heating }
 }
 
 fn mark_if(is_estimated: Bool) -> Text {
