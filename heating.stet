@@ -27,9 +27,19 @@ pub fn settle(building: Building) -> Settlement fails Problem {
   outcome.settle(building)
 }
 
-// Returns the page for one of the settlement's households. It names no other apartment.
+// Returns the page for one of the settlement's apartments. It names no other apartment. If people
+// moved, it shows none of their names or payments, and `household_text` gives each its own page.
 pub fn statement_text(settlement: Settlement, statement: Statement) -> Text {
   report.statement_text(settlement, statement)
+}
+
+// Returns the page for one of `statement.households`. It shows no other's name or payments.
+pub fn household_text(
+  settlement: Settlement,
+  statement: Statement,
+  household: HouseholdStatement,
+) -> Text {
+  report.household_text(settlement, statement, household)
 }
 
 // Returns the association's overview, which has a line for each household.

@@ -8,23 +8,74 @@ import ./meters { MeterFailure }
 import ./radiators { Estimate, RadiatorUsage, RoomUsage }
 import ./settlement { Settlement, Statement }
 import ./shares { Parts }
+import ./stays { Portion }
+import ./stretches { MeterPart, RadiatorPart }
 
-// Returns the page for one household. It names no other apartment.
+// Returns the page for one apartment, which names no other. If people moved, it has none of their
+// names or payments, since it could be handed to any of them.
 pub fn statement_text(settlement: Settlement, statement: Statement) -> Text {
-  sections: List<Text> = [
-    heading("Heating statement for {statement.apartment}", settlement),
-    shares_table(settlement, statement),
+  title = heading("Heating statement for {statement.apartment}", settlement)
+  if not statement.households.is_empty() {
+    note = line(
+      "People moved, and each household has its own page. This one is about the whole apartment."
+    )
+    return page_of([title, note] + whole_apartment(settlement, statement))
+  }
+
+  shares = shares_table(
+    ["", "Building", "Your part", "Your share"],
+    apartment_rows(settlement, statement)
+      + payment_rows(statement.advance_payments, statement.balance),
+  )
+  page_of([title, shares] + explanations(settlement, statement, "Your"))
+}
+
+// Returns the page for one of the households that an apartment lists. It names no other household
+// or apartment, and shows no other payments.
+pub fn household_text(
+  settlement: Settlement,
+  statement: Statement,
+  household: HouseholdStatement,
+) -> Text {
+  own: List<Text> = [
+    heading("Heating statement for {title_of(statement, household)}", settlement)
+      + line("Your days are {household.first_day} to {household.last_day}."),
+    shares_table(
+      ["", "Apartment", "Your part", "Your share"],
+      household_rows(settlement, statement, household)
+        + payment_rows(household.advance_payments, household.balance),
+    ),
+    parts_table(household),
+    line("The rest of this page is about the whole apartment, for the whole period."),
+  ]
+
+  page_of(own + whole_apartment(settlement, statement))
+}
+
+fn page_of(sections: [Text]) -> Text {
+  sections.filter(section => not section.is_empty()).join("\n")
+}
+
+// The apartment's payments are left out, since a household could work out the others' from them.
+fn whole_apartment(settlement: Settlement, statement: Statement) -> List<Text> {
+  shares = shares_table(
+    ["", "Building", "Apartment's part", "Its share"],
+    apartment_rows(settlement, statement),
+  )
+  [shares] + explanations(settlement, statement, "The apartment's")
+}
+
+fn explanations(settlement: Settlement, statement: Statement, whose: Str) -> List<Text> {
+  [
     basis_notes(settlement),
     radiators_table(statement),
     failure_notes(statement),
     if statement.meter_failure is some(failure) {
-      meter_note(failure, statement.quantities.floor_area)
+      meter_note(failure, statement.quantities.floor_area, whose)
     } else {
       ""
     },
   ]
-
-  sections.filter(section => not section.is_empty()).join("\n")
 }
 
 // Returns the association's overview, which has a line for each household.
@@ -92,7 +143,12 @@ fn heading(title: Str, settlement: Settlement) -> Text {
   line(title) + line("{settlement.building}, {settlement.period}. Amounts are in kroner.")
 }
 
-fn shares_table(settlement: Settlement, statement: Statement) -> Text {
+fn shares_table(take header: List<Text>, rows: [List<Text>]) -> Text {
+  unicode.format_table([header] + rows, [:left, :right, :right, :right])
+}
+
+// The apartment's shares of the building's bill.
+fn apartment_rows(settlement: Settlement, statement: Statement) -> List<List<Text>> {
   own = statement.quantities
   all = settlement.totals
   by_area = comparison(own.floor_area.text(), all.floor_area.text(), "m²")
@@ -103,31 +159,108 @@ fn shares_table(settlement: Settlement, statement: Statement) -> Text {
 
   costs = settlement.costs
   shares = statement.shares
-  outcome = if statement.balance < 0 { "To be refunded" } else { "Left to pay" }
-  unicode.format_table(
+  [
+    ["Fixed", money(costs.fixed), by_area, money(shares.fixed)],
     [
-      ["", "Building", "Your part", "Your share"],
-      ["Fixed", money(costs.fixed), by_area, money(shares.fixed)],
-      [
-        "Hot water",
-        money(costs.hot_water),
-        hot_water_part,
-        money(shares.hot_water),
-        hot_water_mark(settlement, statement),
-      ],
-      [
-        "Heating",
-        money(costs.heating),
-        heating_part,
-        money(shares.heating),
-        heating_mark(settlement, statement),
-      ],
-      ["Total", money(settlement.bill), "", money(statement.total)],
-      ["Paid in advance", "", "", money(statement.advance_payments)],
-      [outcome, "", "", money(statement.balance.abs())],
+      "Hot water",
+      money(costs.hot_water),
+      hot_water_part,
+      money(shares.hot_water),
+      hot_water_mark(settlement, statement),
     ],
-    [:left, :right, :right, :right],
-  )
+    [
+      "Heating",
+      money(costs.heating),
+      heating_part,
+      money(shares.heating),
+      heating_mark(settlement, statement),
+    ],
+    ["Total", money(settlement.bill), "", money(statement.total)],
+  ]
+}
+
+// A household's shares of its apartment's.
+fn household_rows(
+  settlement: Settlement,
+  statement: Statement,
+  household: HouseholdStatement,
+) -> List<List<Text>> {
+  all = statement.quantities
+  by_days = portion_text(household.days)
+  by_water = comparison(household.hot_water.text(), all.hot_water.text(), "m³")
+  by_units = comparison(household.units.text(), all.units.text(), "units")
+  hot_water_part = if settlement.hot_water_basis is :readings { by_water } else { by_days }
+  heating_part = if settlement.heating_basis is :readings {
+    by_units
+  } else {
+    portion_text(household.degree_days)
+  }
+
+  costs = statement.shares
+  shares = household.shares
+  [
+    ["Fixed", money(costs.fixed), by_days, money(shares.fixed)],
+    [
+      "Hot water",
+      money(costs.hot_water),
+      hot_water_part,
+      money(shares.hot_water),
+      household_water_mark(settlement, household),
+    ],
+    [
+      "Heating",
+      money(costs.heating),
+      heating_part,
+      money(shares.heating),
+      household_heating_mark(settlement, household),
+    ],
+    ["Total", money(statement.total), "", money(household.total)],
+  ]
+}
+
+fn payment_rows(advance_payments: Kroner, balance: Kroner) -> List<List<Text>> {
+  outcome = if balance < 0 { "To be refunded" } else { "Left to pay" }
+  [["Paid in advance", "", "", money(advance_payments)], [outcome, "", "", money(balance.abs())]]
+}
+
+// Shows a household's part of each meter and radiator, if the apartment has any.
+fn parts_table(household: HouseholdStatement) -> Text {
+  rows = household.meters.map(meter_part_row) + household.radiators.map(radiator_part_row)
+  if rows.is_empty() { return "" }
+  shares_table(["", "To divide", "Your part", "Your use"], rows)
+}
+
+fn meter_part_row(part: MeterPart) -> List<Text> {
+  name = if part.meter is some(number) { "Meter {number}" } else { "Failed meter" }
+  all = "{part.to_divide.text().with_commas()} m³"
+  own = "{part.hot_water.text().with_commas()} m³"
+  match part.basis {
+    :measured(read) => [
+      name,
+      all,
+      "from {read.from.text().with_commas()} to {read.to.text().with_commas()}",
+      own,
+    ]
+    :estimated(portion) => [name, all, portion_text(portion), own, "ESTIMATED"]
+  }
+}
+
+fn radiator_part_row(part: RadiatorPart) -> List<Text> {
+  name = "Device {part.device}"
+  all = "{part.to_divide.text().with_commas()} units"
+  own = "{part.units.text().with_commas()} units"
+  match part.basis {
+    :measured(counted) => [name, all, comparison("{counted.own}", "{counted.all}", "counted"), own]
+    :estimated(portion) => [name, all, portion_text(portion), own, "ESTIMATED"]
+  }
+}
+
+fn portion_text(portion: Portion) -> Text {
+  (own, all) = (portion.own.text(), portion.all.text())
+  match portion.measure {
+    :days => comparison(own.without_trailing_zeros(), all.without_trailing_zeros(), "days")
+    :degree_days => comparison(own, all, "degree days")
+  }
 }
 
 // Marks a heating share that was worked out from one of the household's own estimates.
@@ -293,8 +426,8 @@ fn estimate_note(room: RoomUsage, radiator: RadiatorUsage, estimate: Estimate) -
 }
 
 // Explains what became of the household's failed hot water meters.
-fn meter_note(failure: MeterFailure, floor_area: SquareMeters) -> Text {
-  start = "A hot water meter failed. Your hot water is {failure.measured.text().with_commas()} m³ measured"
+fn meter_note(failure: MeterFailure, floor_area: SquareMeters, whose: Str) -> Text {
+  start = "A hot water meter failed. {whose} hot water is {failure.measured.text().with_commas()} m³ measured"
   estimate = failure.estimate else return line("{start}.")
     + line("There is no apartment whose meters all work to estimate the rest from.")
 
