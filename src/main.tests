@@ -3,9 +3,15 @@
 import server/scenarios { CommandResult, run_command, write_file }
 
 const example: Str = embed "../examples/building.json"
+const moves: Str = embed "../examples/moves.json"
 
 fn with_example(scene: fn()) {
-  scenarios.run(main, autostart: false, files: [("building.json", example)], scene)
+  scenarios.run(
+    main,
+    autostart: false,
+    files: [("building.json", example), ("moves.json", moves)],
+    scene,
+  )
 }
 
 fn settled_example() -> Settlement { settle(Building.from_json(example)) }
@@ -83,5 +89,74 @@ test "a damaged file is refused or still settled in full" (position: u16, new_by
   source[Int(position) % source.size] = new_byte
   settlement = settle(Building.from_json(source)) catch _ { return }
   expect settlement.statements.sum(statement => statement.total.units) == settlement.bill.units
-  expect statements_text(settlement, Selection { apartment: none }).count("Your share") == 4
+  expect statements_text(settlement, Selection { apartment: none, household: none })
+      .count("Your share")
+    == 4
+}
+
+fn page_after_move(apartment: Int, household: Int) -> Text {
+  settlement = settle(Building.from_json(moves))
+  statement = settlement.statements[apartment]
+  heating.household_text(settlement, statement, statement.households[household])
+}
+
+test "statements prints a page for each household, in place of its apartment's" with scenarios {
+  with_example(() => {
+    lines = run_command("statements moves.json").stdout.lines()
+    expect lines.filter_map(line => line.strip_prefix("Heating statement for ")) == [
+      "st. tv. (Jensen)", "st. tv. (Holm)", "st. th. (Berg)", "st. th. (Lund)", "1. tv.", "1. th.",
+    ]
+  })
+}
+
+test "--apartment prints all of its pages, and --household picks one" with scenarios {
+  with_example(() => {
+    write_file("moves.json", moves.replace("st. th.", "B"))
+    pages = [0, 1].map(household => page_after_move(1, household).replace("st. th.", "B"))
+    expect run_command("statements moves.json --apartment B")
+      == CommandResult { stdout: pages[0] + "\n" + "=".repeat(80) + "\n\n" + pages[1] }
+    expect run_command("statements moves.json --apartment B --household lund")
+      == CommandResult { stdout: pages[1] }
+  })
+}
+
+test "an unknown household, or --household alone, exits with 2" with scenarios {
+  with_example(() => {
+    write_file("moves.json", moves.replace("st. th.", "B").replace("1. tv.", "C"))
+    for apartment in ["B", "C"] {
+      expect run_command("statements moves.json --apartment {apartment} --household Jensen")
+        == CommandResult {
+          exit_code: 2,
+          stderr: "heating: that apartment has no household Jensen\n",
+        }
+    }
+
+    expect run_command("statements moves.json --household Jensen") == CommandResult {
+      exit_code: 2,
+      stderr: "heating: --household needs --apartment (see --help)\n",
+    }
+  })
+}
+
+test "a mistake in a move exits with 1, and names the field" with scenarios {
+  with_example(() => {
+    write_file("moves.json", moves.replace("2026-10-16", "2027-10-16"))
+    expect run_command("summary moves.json") == CommandResult {
+      exit_code: 1,
+      stderr: `heating: in apartment "st. th.", moved_in for "Lund" is after last_day` + "\n",
+    }
+  })
+}
+
+test "a damaged file with moves is refused or still settled in full" (position: u16, new_byte: u8) {
+  var source = copy moves.bytes
+  source[Int(position) % source.size] = new_byte
+  settlement = settle(Building.from_json(source)) catch _ { return }
+  for statement in settlement.statements[..2] {
+    expect statement.households.sum(household => household.total.units) == statement.total.units
+  }
+
+  expect statements_text(settlement, Selection { apartment: none, household: none })
+      .count("Your share")
+    == 6
 }
