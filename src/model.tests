@@ -95,7 +95,7 @@ fn paid_for(apartment: Apartment) -> Int {
 }
 
 // Rounds each share down, and then hands out the øre that are left, one at a time.
-fn split(cost: Int, weights: [Int]) -> List<Int> {
+pub fn split(cost: Int, weights: [Int]) -> List<Int> {
   whole = weights.sum()
   var shares = weights.map(weight => Int(i128(cost) * weight / whole))
   var lost = weights.map(weight => Int(i128(cost) * weight % whole))
