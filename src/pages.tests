@@ -2,9 +2,10 @@
 // the association supplied. The proofs end before a page is laid out.
 
 import json
-import ./building { Apartment, Building, Radiator, Room }
+import ./building { Amount, Apartment, AtMove, Building, Radiator, Room }
 import ./drawn { Drawn }
-import ./report { statement_text, summary_text }
+import ./drawn_moves { Moves }
+import ./report { household_text, statement_text, summary_text }
 import ./settlement { Settlement, settle }
 
 // Returns the words after `start`, in each line that begins with it.
@@ -301,4 +302,205 @@ test "JSON holds the whole settlement, and says where each device's units are fr
   expect sources
     == building.apartments.flat_map(radiators_in)
       .map(radiator => if radiator.reading is :failed { failure } else { "measured" })
+}
+
+fn household_page(settlement: Settlement, apartment: Int, household: Int) -> Text {
+  statement = settlement.statements[apartment]
+  household_text(settlement, statement, statement.households[household])
+}
+
+// Returns a household's page up to where it turns to the whole apartment.
+fn own_part(page: Str) -> Str { page.cut_text("The rest of this page").0 }
+
+// Returns what was read as a household came and as it left, if both were.
+fn read_for<Figure: Plain>(
+  household: Int,
+  start: Figure,
+  at_moves: List<AtMove<Figure>>?,
+  moves: Size,
+  end: Figure,
+) -> (Figure, Figure)? {
+  all = [AtMove<Figure>.read(start)]
+    + (at_moves else List.filled(moves, AtMove<Figure>.unread))
+    + [AtMove<Figure>.read(end)]
+  if all[household] is :read(from) and all[household + 1] is :read(to) { (from, to) } else { none }
+}
+
+test "a household's page shows what was read for it, and marks all else" (
+  drawn: Drawn,
+  moves: Moves,
+) {
+  building = moves.added_to(drawn.building())
+  settlement = settle(building)
+  summary = summary_text(settlement)
+  for a, apartment in building.apartments {
+    households = apartment.households else continue
+    for i, household in households {
+      page = household_page(settlement, a, i)
+      own = own_part(page)
+      hot_water = expect_meter_rows(own, building, apartment, i, households.size - 1)
+      heating = expect_device_rows(own, building, apartment, i, households.size - 1)
+      expect row(own, "Hot water  ").has("estimate") == hot_water
+      expect row(own, "Heating  ").has("estimate") == heating
+      expect row(summary, "{apartment.name} ({household.name}) ").has("estimate")
+        == (hot_water or heating)
+    }
+  }
+}
+
+// Returns whether the hot water share should be marked.
+fn expect_meter_rows(
+  page: Str,
+  building: Building,
+  apartment: Apartment,
+  household: Int,
+  moves: Size,
+) -> Bool {
+  var liters = 0, is_estimated = false
+  for m, entry in apartment.hot_water_meters {
+    :working(meter) = entry else continue
+    words = row(page, "Meter {m + 1} ")
+    liters += figure(words[6])
+    if read_for(household, meter.start, meter.at_moves, moves, meter.end) is some((from, to)) {
+      expect words.size == 8 and words[2] == "from"
+      expect [words[0], words[3], words[5], words[6]].map(figure)
+        == [meter.end.units - meter.start.units, from.units, to.units, to.units - from.units]
+    } else {
+      expect words[5] == "days" and words[8..] == ["ESTIMATED"]
+      is_estimated = true
+    }
+  }
+
+  failed = rows(page, "Failed meter ")
+  expect failed.size
+    == if has_failed_meter(apartment) and not water_sources(building).is_empty() { 1 } else { 0 }
+  for words in failed {
+    expect words[5] == "days" and words[8..] == ["ESTIMATED"]
+    liters += figure(words[6])
+    is_estimated = true
+  }
+
+  share = row(page, "Hot water  ")
+  if share[4] == "m³" { expect figure(share[1]) == liters }
+  share[4] == "m³" and is_estimated
+}
+
+// Returns whether the heating share should be marked.
+fn expect_device_rows(
+  page: Str,
+  building: Building,
+  apartment: Apartment,
+  household: Int,
+  moves: Size,
+) -> Bool {
+  if not has_working_device(building) {
+    expect rows(page, "Device ").is_empty()
+    return false
+  }
+
+  var units = 0, is_estimated = false
+  for radiator in radiators_in(apartment) {
+    words = row(page, "Device {radiator.device} ")
+    if radiator.reading is :count(count)
+        and read_for(household, 0, radiator.at_moves, moves, count) is some((from, to)) {
+      [all, "units", counted, "of", total, "counted", own, "units"] =
+        words else panic("not a reading")
+      expect figure(counted) == to - from and figure(total) == count
+      expect (figure(own) * count - figure(all) * (to - from)).abs() < max(count, 1)
+      units += figure(own)
+    } else {
+      [.., "days", own, "units", "ESTIMATED"] = words else panic("not an estimate")
+      units += figure(own)
+      is_estimated = true
+    }
+  }
+
+  share = row(page, "Heating  ")
+  if share[4] == "units" { expect figure(share[1]) == units }
+  share[4] == "units" and is_estimated
+}
+
+test "the households' pages and lines add up to their apartment's" (
+  drawn: Drawn,
+  watts_bits: u8,
+  moves: Moves,
+) {
+  unmoved = if each(true, false) { drawn.building() } else { drawn.huge_building(watts_bits) }
+  building = moves.added_to(unmoved)
+  settlement = settle(building)
+  (summary, summary_before) = (summary_text(settlement), summary_text(settle(unmoved)))
+  for a, apartment in building.apartments {
+    households = apartment.households else continue
+    before = row(summary_before, "{apartment.name} ")[..6].map(figure)
+    var columns = [0; 6]
+    for i, household in households {
+      page = household_page(settlement, a, i)
+      own = own_part(page)
+      parts =
+        ["Fixed  ", "Hot water  ", "Heating  ", "Total  "].map(start => amounts_in(row(own, start)))
+      expect parts.map(amounts => amounts.0) == before[..4]
+
+      (total, advance) = (parts[3].1, household.advance_payments.units)
+      expect row(own, "Paid in advance  ").map(figure) == [advance]
+      expect row(own, if total < advance { "To be refunded  " } else { "Left to pay  " })
+          .map(figure)
+        == [(total - advance).abs()]
+
+      amounts = parts.map(pair => pair.1) + [advance, total - advance]
+      expect row(summary, "{apartment.name} ({household.name}) ")[..6].map(figure) == amounts
+      for column, amount in amounts { columns[column] += amount }
+    }
+
+    expect columns[..] == before and rows(summary, "{apartment.name} ").size == households.size
+  }
+
+  expect row(summary, "Building ") == row(summary_before, "Building ")
+  expect summary.cut_text("A negative").1 == summary_before.cut_text("A negative").1
+}
+
+// Returns the apartment's amount and the household's, from a row of shares.
+fn amounts_in(words: [Str]) -> (Int, Int) {
+  end = words.find("includes") else words.size
+  (figure(words[0]), figure(words[end - 1]))
+}
+
+test "my page is the same whatever the other households are called, and whatever they paid" (
+  drawn: Drawn,
+  moves: Moves,
+) {
+  building = moves.added_to(drawn.building())
+  settlement = settle(building)
+  for a, apartment in building.apartments {
+    for i, household in apartment.households else [] {
+      changed = settle(with_strangers(building, household.name))
+      expect household_page(changed, a, i) == household_page(settlement, a, i)
+      expect statement_text(changed, changed.statements[a])
+        == statement_text(settlement, settlement.statements[a])
+      for word in household_page(settlement, a, i).words() {
+        if word.starts_with("Flat") { expect word.cut('/').0 == apartment.name }
+      }
+    }
+  }
+}
+
+// Changes the name and the payments of every household but one.
+fn with_strangers(take building: Building, kept: Str) -> Building {
+  var changed = building
+  for edit apartment in changed.apartments {
+    apartment.advance_payments = apartment.advance_payments.map(paid => Amount(paid + 1000))
+    if edit apartment.households is some(households) {
+      for edit household in households {
+        if household.name == kept { continue }
+        household.name = "Not{household.name}"
+        household.advance_payments += 1000
+      }
+    }
+  }
+
+  changed
+}
+
+test "JSON holds every household's statement" (drawn: Drawn, moves: Moves) {
+  settlement = settle(moves.added_to(drawn.building()))
+  expect json.decode_strict<Settlement>(json.encode(settlement)) == settlement
 }
