@@ -1,6 +1,7 @@
 #!/usr/bin/env python3
 """Runs each command on a building far larger than any real one, and adds up what it prints."""
 
+import datetime
 import json
 import os
 import random
@@ -38,9 +39,9 @@ def run(command):
     return subprocess.check_output([os.environ["PROGRAM"], command, "building.json"], encoding="utf-8")
 
 
-def amounts(text, start, column):
+def amounts(text, start, column, expected=APARTMENTS):
     lines = [line for line in text.splitlines() if line.startswith(start)]
-    assert len(lines) == APARTMENTS
+    assert len(lines) == expected
     return [Decimal(line.split()[column].replace(",", "")) for line in lines]
 
 
@@ -67,3 +68,47 @@ assert amounts(run("summary"), "No.", 4) == totals
 pages = run("statements")
 assert amounts(pages, "Total", 2) == totals
 assert pages.count("ESTIMATED") == failed + failed_meters
+
+# The same building over the longest period. People move once in every tenth apartment, and every
+# day in ten others.
+FIRST_DAY = datetime.date(2027, 1, 1)
+
+
+def at_moves(low, high, moves):
+    readings = sorted(rng.randint(low, high) for _ in range(moves))
+    return [rng.choice([reading, "unread"]) for reading in readings]
+
+
+def move(home, days):
+    del home["advance_payments"]
+    home["households"] = [{"name": "H0", "advance_payments": 10}] + [
+        {"name": f"H{day}", "moved_in": str(FIRST_DAY + datetime.timedelta(day)), "advance_payments": 10}
+        for day in days
+    ]
+    for meter in home["hot_water_meters"]:
+        if meter != "failed":
+            meter["at_moves"] = at_moves(meter["start"], meter["end"], len(days))
+    for [radiator] in (space["radiators"] for space in home["rooms"]):
+        if radiator["reading"] != "failed":
+            radiator["at_moves"] = at_moves(0, radiator["reading"]["count"], len(days))
+
+
+building = json.loads(source)
+building.update(first_day=str(FIRST_DAY), last_day="2028-12-31", degree_days=[9999] * 6 + [0] * 6)
+for home in building["apartments"][::10]:
+    move(home, [rng.randint(1, 730)])
+for home in building["apartments"][1::APARTMENTS // 10]:
+    move(home, range(1, 731))
+with open("building.json", "w") as file:
+    json.dump(building, file)
+
+statements = json.loads(run("json"), parse_float=Decimal)["statements"]
+assert [statement["total"] for statement in statements] == totals
+payers = [statement.get("households", [statement]) for statement in statements]
+assert [sum(payer["total"] for payer in group) for group in payers] == totals
+
+paid = [payer["total"] for group in payers for payer in group]
+assert len(paid) == APARTMENTS + APARTMENTS // 10 + 10 * 730
+assert amounts(run("summary").replace(" (", "("), "No.", 4, len(paid)) == paid
+own_parts = [page.split("The rest of this page")[0] for page in run("statements").split("=" * 80)]
+assert amounts("".join(own_parts), "Total", 2, len(paid)) == paid

@@ -1,20 +1,26 @@
 #!/bin/sh
-# Adds the library to another project, as a user would, and settles the example building there.
+# Adds the library to another project, as a user would, and settles the example with moves there.
 set -eu
 
 library=$(cd "$(dirname "$0")/.." && pwd)
 mkdir src
 head -n 1 "$library/package.stet" > package.stet
-cp "$library/examples/building.json" src/
+cp "$library/examples/moves.json" src/
 cat > src/main.stet <<'END'
 import example/heating { Building }
 
-const source: [u8] = embed "building.json"
+const source: [u8] = embed "moves.json"
 
 fn main() {
   settlement = heating.settle(Building.from_json(source))
-  statement = settlement.statement_for("st. th.") else panic("the example has that apartment")
-  Console.print(heating.summary_text(settlement) + heating.statement_text(settlement, statement))
+  statement = settlement.statement_for("1. th.") else panic("the example has that apartment")
+  moved = settlement.statement_for("st. th.") else panic("the example has that apartment")
+  household = moved.household_named("Lund") else panic("the example has that household")
+  Console.print(
+    heating.summary_text(settlement)
+      + heating.statement_text(settlement, statement)
+      + heating.household_text(settlement, moved, household)
+  )
 }
 END
 
@@ -22,7 +28,8 @@ stet add "$library" example/heating
 stet run > printed.txt
 
 {
-  "$PROGRAM" summary src/building.json
-  "$PROGRAM" statements src/building.json --apartment "st. th."
+  "$PROGRAM" summary src/moves.json
+  "$PROGRAM" statements src/moves.json --apartment "1. th."
+  "$PROGRAM" statements src/moves.json --apartment "st. th." --household Lund
   echo
 } | diff - printed.txt
