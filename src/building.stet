@@ -4,7 +4,7 @@ import json { Json }
 import time { Date }
 import unicode
 import ./meters { building_liters, liters_billed, liters_measured }
-import ./moves { MoveMistake, PeriodMistake, move_problem }
+import ./moves { MoveMistake, PeriodMistake, are_moves_valid, move_problem }
 
 pub type Kroner = Decimal(2)
 pub type Amount = Kroner where it >= 0
@@ -54,6 +54,8 @@ pub data Household { name: Name, moved_in: Date? = none, advance_payments: Amoun
 
 // Returns the øre that were paid in advance for the apartment, by all who lived there.
 internal fn Apartment.paid(self) -> i128 {
+  claim result == paid_for(self)
+
   var paid: i128 = @advance_payments?.units else 0
   for household in @households else [] { paid += household.advance_payments.units }
   paid
@@ -207,7 +209,7 @@ pub fn Building.problem(self) -> Problem? {
       and are_distinct(names_of(@apartments))
       and are_distinct(devices_on(radiators_of(@apartments)))
       and (every apartment in @apartments { are_paid_for(apartment.rooms, @rules) })
-      and move_problem(self) is none
+      and are_moves_valid(self)
       and totals_fit(@apartments))
 
   if @apartments.is_empty() { return :no_apartments }
@@ -330,13 +332,13 @@ spec fn highest_count_on(radiators: [Radiator]) -> Int {
   if last.reading is :count(count) { max(earlier, count) } else { earlier }
 }
 
-spec fn are_distinct(names: [Name]) -> Bool {
+pub spec fn are_distinct(names: [Name]) -> Bool {
   every j in 0..names.size {
     every i in 0..j { unicode.name_key(names[i]) != unicode.name_key(names[j]) }
   }
 }
 
-spec fn are_keys_of(keys: Set<Text>, names: [Name]) -> Bool {
+pub spec fn are_keys_of(keys: Set<Text>, names: [Name]) -> Bool {
   are_distinct(names)
     and (every name in names { keys.has(unicode.name_key(name)) })
     and every key in keys {

@@ -10,6 +10,11 @@ pub spec fn is_proportion(share: Amount, cost: Amount, weight: Int, whole: Int) 
   -whole < share.units * whole - cost.units * weight < whole
 }
 
+// The same for any whole number of øre or thousandths. Where there's nothing to divide, it's 0.
+pub spec fn is_part(part: Int, amount: Int, weight: Int, whole: Int) -> Bool {
+  if amount == 0 { part == 0 } else { -whole < part * whole - amount * weight < whole }
+}
+
 // Divides a cost in proportion to the weights. The øre that are left after rounding down go to
 // those who lost most by it, and in a tie to the earlier.
 pub fn divide(cost: Amount, weights: [Int]) -> List<Amount> {
@@ -25,6 +30,14 @@ pub fn divide(cost: Amount, weights: [Int]) -> List<Amount> {
 
 // Divides a number of øre or thousandths in the same way. If it's 0, the weights may all be 0.
 pub fn divide_units(amount: Int, weights: [Int]) -> List<Int> {
+  require weights.all(weight => weight >= 0)
+
+  claim result.size == weights.size and result.sum() == amount
+  claim every i in 0..weights.size { is_part(result[i], amount, weights[i], weights.sum()) }
+  claim if amount == weights.sum() {
+    every i in 0..weights.size { result[i] == weights[i] }
+  }
+
   if amount == 0 { return List.filled(weights.size, 0) }
   divide(Amount.units(amount), weights).map(share => share.units)
 }
