@@ -6,7 +6,10 @@ import ./building {
   Amount, Apartment, Building, CubicMeters, Kroner, Name, Percent, Room, Rules, SquareMeters,
   paid_for,
 }
-import ./households { HouseholdStatement, household_statements }
+import ./households {
+  HouseholdStatement, are_households_of, are_shares_by_use, are_uses_of, household_statements,
+  shares_add_up,
+}
 import ./meters {
   MeterFailure, WaterSample, has_failed_meter, is_meter_failed, is_water_of, liters_billed,
   liters_measured, meter_failure_of, sources_among, total_liters, water_sample_of,
@@ -181,6 +184,35 @@ pub fn settle(building: Building) -> Settlement {
       result.statements[i].quantities.hot_water.units
           == liters_measured(apartment) + liters_marked(result.statements[i])
         and liters_marked(result.statements[i]) >= 0
+    }
+  }
+
+  // After a move, each household has a statement, and their shares add up to each of the
+  // apartment's.
+  claim if succeeds {
+    every i, apartment in building.apartments {
+      are_households_of(result.statements[i].households, apartment)
+    }
+  }
+
+  claim if succeeds {
+    every statement in result.statements {
+      shares_add_up(statement.households, statement.shares)
+        and are_shares_by_use(
+          statement.households, statement.shares, result.hot_water_basis, result.heating_basis,
+        )
+    }
+  }
+
+  // What was read as a household came and left is its use, and any other part is an estimate.
+  claim if succeeds {
+    every i, statement in result.statements {
+      are_uses_of(
+        statement.households,
+        building.apartments[i],
+        statement.rooms,
+        statement.meter_failure,
+      )
     }
   }
 
