@@ -31,10 +31,14 @@ pub data HouseholdStatement {
 }
 
 pub fn HouseholdStatement.has_water_estimate(self) -> Bool {
+  claim result == any part in @meters { part.basis is :estimated(_) }
+
   @meters.any(part => part.basis is :estimated(_))
 }
 
 pub fn HouseholdStatement.has_heat_estimate(self) -> Bool {
+  claim result == any part in @radiators { part.basis is :estimated(_) }
+
   @radiators.any(part => part.basis is :estimated(_))
 }
 

@@ -52,6 +52,20 @@ pub fn household_text(
   page_of(own + whole_apartment(settlement, statement))
 }
 
+// A household's page is the same without any other statement, and without the apartment's
+// households, payments and balance. So it can't give away another's name or payments.
+pub proof fn pages_are_private(
+  settlement: Settlement,
+  statement: Statement,
+  household: HouseholdStatement,
+) {
+  claim household_text(settlement, statement, household) == household_text(
+    Settlement { ..settlement, statements: [] },
+    Statement { ..statement, households: [], advance_payments: 0, balance: 0 },
+    household,
+  )
+}
+
 fn page_of(sections: [Text]) -> Text {
   sections.filter(section => not section.is_empty()).join("\n")
 }
@@ -68,8 +82,8 @@ fn whole_apartment(settlement: Settlement, statement: Statement) -> List<Text> {
 fn explanations(settlement: Settlement, statement: Statement, whose: Str) -> List<Text> {
   [
     basis_notes(settlement),
-    radiators_table(statement),
-    failure_notes(statement),
+    radiators_table(statement.rooms),
+    failure_notes(statement.rooms),
     if statement.meter_failure is some(failure) {
       meter_note(failure, statement.quantities.floor_area, whose)
     } else {
@@ -231,6 +245,8 @@ fn parts_table(household: HouseholdStatement) -> Text {
 }
 
 fn meter_part_row(part: MeterPart) -> List<Text> {
+  claim result[4..] == if part.basis is :estimated(_) { ["ESTIMATED"] } else { [] }
+
   name = if part.meter is some(number) { "Meter {number}" } else { "Failed meter" }
   all = "{part.to_divide.text().with_commas()} m³"
   own = "{part.hot_water.text().with_commas()} m³"
@@ -246,6 +262,8 @@ fn meter_part_row(part: MeterPart) -> List<Text> {
 }
 
 fn radiator_part_row(part: RadiatorPart) -> List<Text> {
+  claim result[4..] == if part.basis is :estimated(_) { ["ESTIMATED"] } else { [] }
+
   name = "Device {part.device}"
   all = "{part.to_divide.text().with_commas()} units"
   own = "{part.units.text().with_commas()} units"
@@ -292,14 +310,24 @@ fn summary_mark(settlement: Settlement, statement: Statement) -> Text {
 // After a move, a share is marked if it's divided by use and any of the household's own is
 // estimated.
 fn household_heating_mark(settlement: Settlement, household: HouseholdStatement) -> Text {
+  claim (result == "includes an estimate")
+    == (settlement.heating_basis is :readings and household.has_heat_estimate())
+
   mark_if(settlement.heating_basis is :readings and household.has_heat_estimate())
 }
 
 fn household_water_mark(settlement: Settlement, household: HouseholdStatement) -> Text {
+  claim (result == "includes an estimate")
+    == (settlement.hot_water_basis is :readings and household.has_water_estimate())
+
   mark_if(settlement.hot_water_basis is :readings and household.has_water_estimate())
 }
 
 fn household_summary_mark(settlement: Settlement, household: HouseholdStatement) -> Text {
+  claim (result == "includes an estimate")
+    == ((settlement.heating_basis is :readings and household.has_heat_estimate())
+      or (settlement.hot_water_basis is :readings and household.has_water_estimate()))
+
   heating = household_heating_mark(settlement, household)
   if heating.is_empty() { household_water_mark(settlement, household) } else { heating }
 }
@@ -356,11 +384,11 @@ fn hot_water_notes(settlement: Settlement) -> Text {
   }
 }
 
-fn radiators_table(statement: Statement) -> Text {
+fn radiators_table(rooms: [RoomUsage]) -> Text {
   var rows: List<List<Text>> = [
     ["Room", "Device", "Count", "Watts", "Outside walls", "Discount", "Units"],
   ]
-  for room in statement.rooms {
+  for room in rooms {
     for radiator in room.radiators { rows.push(radiator_row(room, radiator)) }
   }
 
@@ -393,9 +421,9 @@ fn radiator_row(room: RoomUsage, radiator: RadiatorUsage) -> List<Text> {
 }
 
 // Explains what became of each of the household's failed devices.
-fn failure_notes(statement: Statement) -> Text {
+fn failure_notes(rooms: [RoomUsage]) -> Text {
   var notes = ""
-  for room in statement.rooms {
+  for room in rooms {
     for radiator in room.radiators {
       match radiator.usage {
         :measured(_) => {}
