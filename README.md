@@ -9,11 +9,13 @@ and radiator readings, and a small command that drives it.
     tmp/heating summary examples/building.json
     tmp/heating statements examples/building.json
     tmp/heating statements examples/building.json --apartment "st. th."
+    tmp/heating statements examples/moves.json --apartment "st. th." --household Lund
     tmp/heating json examples/building.json
 
 `summary` is the association's overview, `statements` are the households' pages, and `json` is the
-whole settlement. The exit code is 1 for a mistake in the building, and 2 for a wrong command line
-or a file that can't be read.
+whole settlement. `--apartment` prints all of one apartment's pages, and adding `--household` picks
+one of those that it lists. The exit code is 1 for a mistake in the building, and 2 for a wrong
+command line or a file that can't be read.
 
 To call it from another Stet project, run `stet add DIR example/heating` there, where DIR is this
 folder. [heating.stet](heating.stet) lists all that a caller can use.
@@ -21,10 +23,12 @@ folder. [heating.stet](heating.stet) lists all that a caller can use.
 ```stet
 import example/heating { Building }
 
-// Returns the page for one household, or none if there's no such apartment.
-pub fn page_for(source: [u8], apartment: Str) -> Text? {
+// Returns the page for one household, or none if it isn't found. Its name only matters after a move.
+pub fn page_for(source: [u8], apartment: Str, name: Str) -> Text? {
   settlement = heating.settle(Building.from_json(source))
-  heating.statement_text(settlement, try settlement.statement_for(apartment))
+  statement = try settlement.statement_for(apartment)
+  if statement.households.is_empty() { return heating.statement_text(settlement, statement) }
+  heating.household_text(settlement, statement, try statement.household_named(name))
 }
 ```
 
@@ -37,6 +41,12 @@ and an `estimate`, with the m³ that it adds (`hot_water`) and the `sample` that
 `estimate` if there's no apartment to estimate from. The settlement's `failed_meters_percent` is left
 out of the JSON when it's 0.
 
+Where people moved, the statement is still the whole apartment's, with their payments added up, and
+`statement_text` gives a page about the apartment with no names or payments. The statement's
+`households`, which the JSON otherwise leaves out, has each one's dates, use, shares, payments and
+balance. Their `meters` and `radiators` give each part of that use, with a `basis` that's `measured`
+or `estimated`.
+
 ## The building
 
 [examples/building.json](examples/building.json) is one to start from. Amounts are in kroner. Write
@@ -45,15 +55,21 @@ every figure with a decimal point and no thousands separator, as in `14400.50`.
 | In | Field | Meaning |
 |-|-|-|
 | the building | `name`, `period`, `bill`, `rules`, `apartments` | The name and period are printed as given |
+| | `first_day`, `last_day` | Needed after a move, and written 2026-05-01. Both are included, in at most 731 days |
+| | `degree_days` | Needed after a move. Twelve whole numbers from 0 to 9,999, January first |
 | `rules` | `fixed_percent`, `hot_water_percent` | Those parts of the bill. Heating is the rest |
 | | `discount_percent_per_wall` | 5 if left out |
 | | `max_estimated_percent` | 25 if left out. Heating and hot water meet it separately |
 | an apartment | `name`, `floor_area`, `advance_payments`, `rooms` | The area is in m², and the payments are one total |
 | | `hot_water_meters` | Each has a `start` and an `end`, in m³, or is `"failed"`. List a replaced meter as two |
+| | `households` | After a move, two or more in order, in place of `advance_payments`. List an empty spell as one |
+| a household | `name`, `advance_payments` | The name is unique in its apartment |
+| | `moved_in` | Its first day, for all but the first. Everyone stays at least a day |
 | a room | `name`, `outside_walls`, `radiators` | |
 | | `kind` | `living_room`, `bedroom`, `kitchen`, `bathroom`, `hall` or `other` |
 | a radiator | `device`, `watts` | The device's number, and the radiator's rated output |
 | | `reading` | `{ "count": 412 }` for the period, or `"failed"`. If the device was replaced, add up its counts |
+| a working meter or radiator | `at_moves` | For each move, `"unread"`, or what the meter showed, or the count since the period began. They never fall. If it's left out, every move is unread |
 
 ## How the bill is divided
 
@@ -75,6 +91,42 @@ every figure with a decimal point and no thousands separator, as in `14400.50`.
 6. Shares are rounded down to the øre. The øre that are left go to those who lost most by that, and
    in a tie to whoever is listed first.
 
+## When people move
+
+In [examples/moves.json](examples/moves.json), Holm took over from Jensen on the first of May, and the
+meter and the devices were read that day. These are some of the lines that say so:
+
+    "first_day": "2026-01-01",
+    "last_day": "2026-12-31",
+    "degree_days": [520, 480, 450, 300, 120, 20, 0, 0, 60, 220, 360, 470],
+    …
+    "households": [
+      { "name": "Jensen", "advance_payments": 4800 },
+      { "name": "Holm", "moved_in": "2026-05-01", "advance_payments": 9600 }
+    ],
+    "hot_water_meters": [{ "start": 212.4, "end": 243.15, "at_moves": [224.9] }],
+    …
+    { "device": "1011", "watts": 1400, "reading": { "count": 1820 }, "at_moves": [1100] },
+
+Each gets its own page, and its own line in the summary:
+
+    Apartment             Fixed  Hot water    Heating      Total  Paid in advance    Balance
+    st. tv. (Jensen)   1,403.69   1,191.59   4,517.78   7,113.06         4,800.00   2,313.06
+    st. tv. (Holm)     2,865.86   1,739.72   3,249.87   7,855.45         9,600.00  -1,744.55
+
+The apartments are settled as above. Then, within one:
+
+7. Each meter's or device's readings cut the period into stretches. A meter's stretch has the m³
+   between its readings, and a radiator's units are divided by what was counted in each.
+8. Households that share a stretch divide its m³ by days and its units by degree days. Each part is
+   marked ESTIMATED, even if it's 0, but doesn't count toward the limit in rule 5. An estimate for a
+   failed device or meter is one stretch that all share.
+9. The fixed share is divided by days, hot water by the households' m³, and heating by their units.
+   A share that came from floor area goes by days for hot water, and by degree days for heating.
+
+A month's degree days are spread evenly over its days. If none of those who share has any, days are
+used. Every division rounds as in rule 6, to the øre or the thousandth.
+
 ## Limits
 
 - **An estimate may still be far from what was used.** It only knows what other rooms or apartments
@@ -91,16 +143,22 @@ every figure with a decimal point and no thousands separator, as in `14400.50`.
 - A meter's reading of `1.234` is 1.234 m³. It can't be told from the Danish for 1,234.
 - The fixed and hot water percentages aren't checked against Danish law, and a single room can't be
   given its own discount.
-- A move during the period isn't handled. Listing the apartment twice would count its area twice.
+- **A device or meter that failed after a move is estimated for the whole period.** What it showed at
+  the move can't be given, so a household that had left by then shares the estimate too.
+- If a meter was replaced in an apartment where people moved, give both meters a reading at each move:
+  the old one's `end` once it was gone, and the new one's `start` before it came. Otherwise households
+  share a meter that wasn't there in their time.
+- A household's page shows the whole apartment's use and shares, so with one move it can work out the
+  other household's. It can't work out what the other paid in advance.
 
 ## What's proved, and what's tested
 
 Proved, for every settlement that `settle` returns:
 
-- The households' totals add up to the bill, to the øre, and no share is negative.
+- The apartments' totals add up to the bill, to the øre, and no share is negative.
 - Each apartment has one statement, whose balance is its three shares less its advance payments.
 - Each part of the bill is less than an øre from its percentage, and each share is less than an øre
-  from the household's proportion of that part.
+  from the apartment's proportion of that part.
 - A working device keeps its own count, and its units follow rule 2.
 - A failed device is labeled as estimated, and its estimate follows rule 3: which rooms it's from,
   their devices' totals, and its size to the nearest thousandth. So it's from fewer than all rooms only
@@ -109,40 +167,56 @@ Proved, for every settlement that `settle` returns:
 - If every working device's count, after its discount, is between two whole numbers, each failed
   device is billed as if its count were too. That doesn't rule out an estimate of 0, if a working
   device counted next to nothing.
-- A household's hot water is what its working meters measured, plus the estimate in its statement,
+- An apartment's hot water is what its working meters measured, plus the estimate in its statement,
   which is never negative. The statement has a `meter_failure` exactly when one of its meters failed.
   Its estimate and the figures behind it follow rule 4, and it has none only if there's no apartment
   to estimate from.
-- A household whose meter failed has at least as much hot water for each m² as the apartments that
+- An apartment whose meter failed has at least as much hot water for each m² as the apartments that
   it's estimated from have together, to within half a liter.
 - Heating is divided by floor area exactly when too much is estimated or there are no units. Hot
   water is exactly when too many meters failed, a failed one can't be estimated, or there are no m³.
 - The percentages that failed are the failed devices' part of the radiator watts, and the part of the
   floor area that has a failed meter, each rounded up to a hundredth.
 - The bill, the rules, the names and the rooms are those that were supplied.
+- After a move, each listed household has one statement, whose balance is its three shares less its
+  own advance payments. The households' shares add up to each of the apartment's, to the øre.
+- A household has one part of each working meter, of each radiator whose units are known, and of any
+  hot water estimate, and its use is their sum. A part is measured exactly when it was read as the
+  household came and as it left. It's then the m³ between those readings, or less than a thousandth
+  from its count's proportion of the radiator's units. Every other part is labeled as estimated.
+- An apartment's share that came from readings is divided by its households' m³ or units, each to
+  within an øre.
 
 Also proved:
 
 - `settle` refuses a building exactly when it has no apartments, repeats an apartment's name or a
-  device's number, discounts a room by 100% or more, or has totals too large for 64 bits, hot water
-  estimates included. Names are compared by `unicode.name_key`, and it's only tested that this ignores
-  case and outer spaces.
+  device's number, discounts a room by 100% or more, has totals too large for 64 bits (hot water
+  estimates included), or breaks a rule above on its dates, `households` or `at_moves`. Names are
+  compared by `unicode.name_key`, and it's only tested that this ignores case and outer spaces.
 - `statement_for` finds each apartment by its name, and never returns a statement with another name.
+  So does `household_named`.
+- A household's page is the same whatever the other statements hold, and whatever its apartment's
+  statement says of households, payments and balance. So it can't show another's name or payments.
 - A radiator's row gets the cell ESTIMATED exactly when it's an estimate. The words "includes an
-  estimate" are chosen for heating exactly when it goes by units and any of the household's devices
+  estimate" are chosen for heating exactly when it goes by units and any of the apartment's devices
   is estimated, for hot water exactly when it goes by m³ and one of its meters failed, and for the
-  summary exactly when either is so. Putting those on the page is only tested.
+  summary exactly when either is so. After a move, the same holds of each household's own parts.
+  Putting those on the page is only tested.
 
-The proofs are about calls that return, and they start at a `Building` and end before any text is
-laid out. These are only tested:
+The proofs are about calls that return, and they start at a `Building`. Apart from that one on a
+household's page, they end before any text is laid out. These are only tested:
 
 - That a building which isn't refused settles without overflow, on random buildings with figures near
   the limits. Arithmetic is also checked at run time, so an overflow would stop the program.
 - Who gets the øre that are left over (rule 6). src/model.tests compares random buildings with a
   plain model, to the øre.
+- Each household's dates, days and degree days, all that's divided by those, and that the households'
+  use adds up to the apartment's. Also that a move doesn't shift even a spare øre between apartments.
+  src/move_model.tests checks these on random moves.
 - The printed pages and the JSON that's written. src/pages.tests reads them back for random
   buildings, and checks the amounts, each estimate's mark and note, the summary's "Check" lines, and
-  that a page names no other apartment. src/cases.tests has the owner's exact texts.
+  that a page names no other apartment. src/cases.tests and src/move_cases.tests have the owner's
+  exact texts.
 - Reading JSON, which reason a refusal gives, and the command. A figure's range is checked as it's
-  read. test/large.py adds up what the command prints for 10,000 apartments, and test/library.sh
-  calls the library from another project.
+  read. test/large.py adds up what the command prints for 10,000 apartments, some with a move every
+  day, and test/library.sh calls the library from another project.
