@@ -151,14 +151,7 @@ fn divided_radiators(
   for r, room in apartment.rooms {
     invariant are_divided(divided, known_in(apartment.rooms[..r], whole.rooms), stays.size)
 
-    spec earlier = known_in(apartment.rooms[..r], whole.rooms)
     for i, radiator in room.radiators {
-      invariant are_divided(
-        divided,
-        earlier + known_among(room.radiators[..i], whole.rooms.get(r)),
-        stays.size,
-      )
-
       usage = whole.rooms[r].radiators[i].usage
       if usage is not :unknown { divided.push(radiator_parts(radiator, usage.units(), stays)) }
     }

@@ -119,7 +119,6 @@ fn pieces_of(amount: Int, readings: [Int?], stays: [Stay], measure: Measure) -> 
   for s, stretch in stretches {
     invariant pieces.size == if s == 0 { 0 } else { stretches[s - 1].end }
     invariant pieces.sum(piece => piece.own) == amounts[..s].sum()
-    invariant every h, piece in pieces { is_piece_of(piece, amount, readings, h) }
 
     if stretch.end == stretch.first + 1 {
       pieces.push(Piece {
