@@ -157,8 +157,9 @@ fn heading(title: Str, settlement: Settlement) -> Text {
   line(title) + line("{settlement.building}, {settlement.period}. Amounts are in kroner.")
 }
 
-fn shares_table(take header: List<Text>, rows: [List<Text>]) -> Text {
-  unicode.format_table([header] + rows, [:left, :right, :right, :right])
+fn shares_table(take header: List<Text>, take rows: List<List<Text>>) -> Text {
+  rows.insert(0, header)
+  unicode.format_table(rows, [:left, :right, :right, :right])
 }
 
 // The apartment's shares of the building's bill.
