@@ -1,9 +1,13 @@
 # Notes
 
 ## Open questions about the spec
-1. **May a building without moves give `first_day`, `last_day` and `degree_days`?** The ticket only
-   says when they're needed. They're accepted, so that last year's file can be reused, and checked,
-   but they change no output. The alternative is to refuse them.
+1. **What about a count in an apartment with `no_access`?** The ticket has all of its radiators
+   estimated, but rule 2 and SPEC.md never let an estimate replace a reading. So a radiator that has
+   a count is billed on it, and only the others are estimated. The page shows that count, but still
+   says that the devices "count as failed". The alternative is to refuse such a building.
+2. **What about counts from a move, if there was no access at the end?** `at_moves` on a radiator with
+   no `reading` is refused, as on a failed one, since rule 11 doesn't let it be ignored. So a household
+   that left earlier shares the estimate. Billing it on its counts needs a rule for estimating the rest.
 
 ## Rules that must always hold
 1. The households' shares add up to the building's bill, to the øre, whichever devices or meters fail.
@@ -22,6 +26,10 @@
 11. What was read when I moved in and out is my use, never an estimate, and every estimated part is
     marked.
 12. My page never shows another household's name or payments.
+13. A radiator that has no reading because of no access is billed exactly as one that's listed as
+    "failed".
+14. Only the summary and my own page say that there was no access to my apartment. A neighbor's page
+    never does.
 
 ## Other rules
 The owner has confirmed these:
@@ -48,6 +56,9 @@ The owner has confirmed these:
   degree days, or by days if they have none. Each part is an estimate, even if it's 0, but doesn't
   count toward the limit.
 - A device or meter that failed after a move is estimated for the whole period, and all share that.
+- A building without moves may give its dates and degree days. They're checked, and change no output.
+- In an apartment with `no_access`, a radiator with no count says "no access" on its pages, even if
+  it's listed as "failed". The summary asks for a check of the apartment, however heating is divided.
 
 These were chosen here:
 - A building is refused if it has no apartments, lists an apartment or a device twice, gives a room
@@ -59,8 +70,9 @@ These were chosen here:
   m³ three, and watts and counts are whole. None may be negative, and an area or a size can't be 0.
 - Kroner, m² and percentages with three decimal places are refused even if the last is 0, since in
   Danish 14.400 means 14,400.
-- An unknown or repeated field is refused, and so is a missing reading. It isn't taken for a failed
-  device or meter.
+- An unknown or repeated field is refused, and so is a missing reading, except a radiator's in an
+  apartment with `no_access`. It isn't taken for a failed device or meter.
+- An apartment with `no_access` gets its note and its check even if it has no radiators.
 - A count of 0 is a working device's reading. A device that counted more has counted something, even
   if its units round to 0.
 - An apartment may have an empty list of meters or radiators, and then counts as having used none.
