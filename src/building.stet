@@ -47,6 +47,21 @@ pub data Apartment {
   households: List<Household>? = none,
   hot_water_meters: List<MeterEntry>,
   rooms: List<Room>,
+  no_access: Bool = false,  // Nobody could get in, so its radiators needn't have a reading.
+}
+
+// Returns the places of a room and of its radiator, for the first that lacks a reading it needs.
+fn Apartment.missing_reading(self) -> (Int, Int)? {
+  claim (result is none) == has_needed_readings(self)
+
+  if @no_access { return none }
+  for r, room in @rooms {
+    for i, radiator in room.radiators {
+      if radiator.reading is none { return (r, i) }
+    }
+  }
+
+  none
 }
 
 // All but an apartment's first household have `moved_in`, which is their first day.
@@ -124,8 +139,13 @@ pub table RoomKind | plural: Str {
 pub data Radiator {
   device: Name,
   watts: Watts,
-  reading: Reading,
+  reading: Reading? = none,  // needed unless there was no access to the apartment
   at_moves: List<AtMove<Count>>? = none,
+}
+
+// Returns none if the device failed or wasn't read, and those two are billed alike.
+internal fn Radiator.count(self) -> Count? {
+  if @reading is some(:count(count)) { count } else { none }
 }
 
 // A failure has to be stated, so that a count that was left out by mistake is never estimated.
@@ -141,9 +161,14 @@ pub Radiator is Json { null_is_none = false }
 // silently take its default.
 pub fn Building.from_json(source: [u8]) -> Building fails json.Error {
   building = json.decode_strict<Building>(source)
+  written = json.parse(source)
+  for a, apartment in building.apartments {
+    (r, i) = apartment.missing_reading() else continue
+    radiator = written.at("apartments").item(a).at("rooms").item(r).at("radiators").item(i)
+    fail radiator.at("reading").error("is needed")
+  }
 
   // These are the figures with two decimal places.
-  written = json.parse(source)
   refuse_thousands_point(written.at("bill"))
   for rule in written.at("rules").entries() { refuse_thousands_point(rule.value) }
   for apartment in written.at("apartments").items() {
@@ -176,6 +201,7 @@ pub type Problem =
   | no_apartments
   | repeated_apartment(Text)
   | repeated_device(Text)
+  | no_reading(device: Text)
   | fully_discounted(apartment: Text, room: Text)
   | bad_period(PeriodMistake)
   | bad_move(apartment: Text, mistake: MoveMistake)
@@ -193,6 +219,7 @@ pub fn Problem.message(self) -> Text {
     :no_apartments => "the building has no apartments"
     :repeated_apartment(name) => "apartment \"{name}\" is listed twice"
     :repeated_device(device) => "device \"{device}\" is listed twice"
+    :no_reading(device) => "reading is needed for device \"{device}\""
     :fully_discounted(apartment, room) =>
       "room \"{room}\" in apartment \"{apartment}\" would get a discount of 100% or more"
     :bad_period(mistake) => mistake.description
@@ -209,6 +236,7 @@ pub fn Building.problem(self) -> Problem? {
       and are_distinct(names_of(@apartments))
       and are_distinct(devices_on(radiators_of(@apartments)))
       and (every apartment in @apartments { are_paid_for(apartment.rooms, @rules) })
+      and (every apartment in @apartments { has_needed_readings(apartment) })
       and are_moves_valid(self)
       and totals_fit(@apartments))
 
@@ -247,6 +275,11 @@ pub fn Building.problem(self) -> Problem? {
     }
   }
 
+  for apartment in @apartments {
+    (r, i) = apartment.missing_reading() else continue
+    return :no_reading(apartment.rooms[r].radiators[i].device)
+  }
+
   move_problem(self) else @overflowing_total().map(total => Problem.too_large(total))
 }
 
@@ -270,7 +303,7 @@ fn Building.overflowing_total(self) -> Total? {
         invariant are_totals_of(watts, highest_count, before_room + room.radiators[..i])
 
         watts += radiator.watts
-        if radiator.reading is :count(count) { highest_count = max(highest_count, count) }
+        if radiator.count() is some(count) { highest_count = max(highest_count, count) }
       }
     }
   }
@@ -305,9 +338,9 @@ internal fn Rules.discount_for(self, room: Room) -> Percent? {
 // Returns the size of all the building's radiators.
 internal fn Building.watts(self) -> Int { @sum_radiators(radiator => radiator.watts) }
 
-// Returns the size of the radiators whose devices failed.
+// Returns the size of the radiators whose devices failed or weren't read.
 internal fn Building.failed_watts(self) -> Int {
-  @sum_radiators(radiator => if radiator.reading is :failed { radiator.watts } else { 0 })
+  @sum_radiators(radiator => if radiator.count() is none { radiator.watts } else { 0 })
 }
 
 fn Building.sum_radiators(self, amount: pure fn(Radiator) -> Int) -> Int {
@@ -329,7 +362,7 @@ spec fn devices_on(radiators: [Radiator]) -> [Name] { radiators.map(radiator => 
 spec fn highest_count_on(radiators: [Radiator]) -> Int {
   last = radiators.last() else return 0
   earlier = highest_count_on(radiators[..radiators.size - 1])
-  if last.reading is :count(count) { max(earlier, count) } else { earlier }
+  if last.reading is some(:count(count)) { max(earlier, count) } else { earlier }
 }
 
 pub spec fn are_distinct(names: [Name]) -> Bool {
@@ -349,6 +382,12 @@ pub spec fn are_keys_of(keys: Set<Text>, names: [Name]) -> Bool {
 spec fn are_paid_for(rooms: [Room], rules: Rules) -> Bool {
   every room in rooms {
     rules.discount_percent_per_wall.units * room.outside_walls < 100_00
+  }
+}
+
+spec fn has_needed_readings(apartment: Apartment) -> Bool {
+  apartment.no_access or every room in apartment.rooms {
+    every radiator in room.radiators { radiator.reading is not none }
   }
 }
 

@@ -12,14 +12,16 @@ type Walls = u8 where it < 4
 type WallDiscount = Percent where it <= 33.33
 type RadiatorSize = Int where 1 <= it <= 3000
 
-// A device has no count if it failed.
-type Device { watts: RadiatorSize, count: u16? }
+// A device has no count if it failed. Where there was no access, it may be left without a reading.
+type Device { watts: RadiatorSize, count: u16?, is_unread: Bool }
 type Space { kind: Kind, walls: Walls, devices: List<Device> }
 type Die = Int where 1 <= it <= 6
 
 // A meter failed if it rolled a 6, so that most buildings have others to estimate it from.
 type Tap { start: u16, liters: u16, roll: Die }
-type Home { area: Area, advance: u32, taps: List<Tap>, spaces: List<Space> }
+
+// There was no access to a home that rolled a 6.
+type Home { area: Area, advance: u32, taps: List<Tap>, spaces: List<Space>, roll: Die }
 
 pub type Drawn {
   bill: u32,
@@ -45,12 +47,14 @@ pub fn Drawn.building(self) -> Building {
 
   for home in @homes[..] + @more_homes {
     name = "Flat{building.apartments.size}"
+    no_access = home.roll == 6
     building.apartments.push(Apartment {
       name,
       floor_area: SquareMeters.units(home.area),
       advance_payments: Amount.units(home.advance),
       hot_water_meters: home.taps.map(entry_for),
-      rooms: List.filled_by(home.spaces.size, i => @room("{name}/{i}", home.spaces[i])),
+      rooms: List.filled_by(home.spaces.size, i => @room("{name}/{i}", home.spaces[i], no_access)),
+      no_access,
     })
   }
 
@@ -87,7 +91,7 @@ pub fn Drawn.huge_building(self, watts_bits: u8) -> Building {
     for edit room in apartment.rooms {
       for edit radiator in room.radiators {
         radiator.watts *= watts_scale
-        :count(count) = radiator.reading else continue
+        some(:count(count)) = radiator.reading else continue
         radiator.reading = :count(max(highest_count - count, 0))
       }
     }
@@ -128,11 +132,15 @@ fn most_liters_in(homes: [Home]) -> Int {
 // Returns the most that a total can be multiplied by.
 fn scale_for(total: Int) -> Int { Int.max_value() / max(total, 1) }
 
-fn Drawn.room(self, name: Str, space: Space) -> Room {
+fn Drawn.room(self, name: Str, space: Space, no_access: Bool) -> Room {
   radiators = List.filled_by(space.devices.size, i => {
     device = space.devices[i]
     reading: Reading = if device.count is some(count) { :count(count) } else { :failed }
-    Radiator { device: "{name}/{i}", watts: device.watts, reading }
+    Radiator {
+      device: "{name}/{i}",
+      watts: device.watts,
+      reading: if no_access and device.is_unread { none } else { reading },
+    }
   })
 
   kind = RoomKind.all[(Int(@first_kind) + space.kind) % RoomKind.all.size]

@@ -48,7 +48,7 @@ pub fn Moves.added_to(self, take unmoved: Building) -> Building {
 
     for edit room in apartment.rooms {
       for edit radiator in room.radiators {
-        if radiator.reading is :count(count) and rng.below(4) > 0 {
+        if radiator.reading is some(:count(count)) and rng.below(4) > 0 {
           counts = rising(0, count, days.size, edit rng)
           radiator.at_moves = counts.map(counted => maybe_read(Count(counted), edit rng))
         }

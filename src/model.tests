@@ -5,7 +5,8 @@ import ./building { Apartment, Building, RoomKind }
 import ./drawn { Drawn }
 import ./settlement { Settlement, settle }
 
-// A radiator, with what the rules need to know of its room. It has no count if its device failed.
+// A radiator, with what the rules need to know of its room. It has no count if its device failed,
+// or if it has no reading because there was no access.
 type Device { kind: RoomKind, walls: Int, watts: Int, count: Int? }
 type Model { building: Building, devices: List<Device> }
 
@@ -18,7 +19,7 @@ fn devices_in(apartment: Apartment) -> List<Device> {
     kind: room.kind,
     walls: room.outside_walls,
     watts: radiator.watts,
-    count: if radiator.reading is :count(count) { count } else { none },
+    count: if radiator.reading is some(:count(count)) { count } else { none },
   }))
 }
 

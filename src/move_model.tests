@@ -169,3 +169,19 @@ test "moves change nothing about any apartment or the building" (drawn: Drawn, m
   for edit statement in moved.statements { statement.households = [] }
   expect moved == settle(drawn.building())
 }
+
+test "no access is billed exactly as if its devices were listed as failed" (
+  drawn: Drawn,
+  moves: Moves,
+) {
+  building = moves.added_to(drawn.building())
+  var listed = copy building
+  for edit apartment in listed.apartments {
+    apartment.no_access = false
+    for edit room in apartment.rooms {
+      for edit radiator in room.radiators { radiator.reading = radiator.reading else :failed }
+    }
+  }
+
+  expect settle(building) == settle(listed)
+}

@@ -32,6 +32,7 @@ pub type MoveMistake =
 pub table ReadingsMistake | description: Str {
   nobody_moved            | "can't be given, since the apartment lists no households"
   failed                  | "can't be given, since the device failed"
+  no_reading              | "can't be given, since the device has no reading"
   wrong_size              | "must have one entry for each move"
   out_of_order            | "must never fall, and must lie between the period's first and last readings"
 }
@@ -137,7 +138,8 @@ fn at_moves_mistake(apartment: Apartment) -> MoveMistake? {
   for room in apartment.rooms {
     for radiator in room.radiators {
       entries = radiator.at_moves else continue
-      :count(count) = radiator.reading else return :device_readings(radiator.device, :failed)
+      reading = radiator.reading else return :device_readings(radiator.device, :no_reading)
+      :count(count) = reading else return :device_readings(radiator.device, :failed)
       found = size_mistake(entries.size, apartment)
         else order_mistake(device_readings(radiator, count, entries.size))
       if found is some(mistake) { return :device_readings(radiator.device, mistake) }
@@ -237,7 +239,7 @@ spec fn is_radiator_valid(radiator: Radiator, apartment: Apartment) -> Bool {
   entries = radiator.at_moves else return true
   apartment.households is some(households)
     and entries.size == households.size - 1
-    and radiator.reading is :count(count)
+    and radiator.reading is some(:count(count))
     and never_fall(counted_by(radiator, count, entries.size))
 }
 

@@ -212,6 +212,12 @@ test "a failed device can't have at_moves" {
     == in_a(`at_moves of device "2" can't be given, since the device failed`)
 }
 
+test "counts from a move are refused, and not ignored, on a device that has no reading" {
+  unread = source.replace(`"name": "A"`, `"name": "A", "no_access": true`)
+  expect verdict(unread.replace(`"reading": "failed"`, `"at_moves": [20, 30]`))
+    == in_a(`at_moves of device "2" can't be given, since the device has no reading`)
+}
+
 test "an apartment where nobody moved can't have at_moves" {
   entries = each("[]", "[20]")
   (text, place) = each((with_meter(entries), "meter 2"), (with_device(entries), "device \"1\""))

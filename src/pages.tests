@@ -34,8 +34,10 @@ fn radiators_in(apartment: Apartment) -> List<Radiator> {
   apartment.rooms.flat_map(room => room.radiators)
 }
 
+fn is_uncounted(radiator: Radiator) -> Bool { radiator.reading is some(:failed) | none }
+
 fn has_working_device(building: Building) -> Bool {
-  building.apartments.flat_map(radiators_in).any(radiator => radiator.reading is :count(_))
+  building.apartments.flat_map(radiators_in).any(radiator => radiator.reading is some(:count(_)))
 }
 
 fn has_failed_meter(apartment: Apartment) -> Bool { apartment.hot_water_meters.has(:failed) }
@@ -75,7 +77,7 @@ test "a page shows each count, and marks and explains each estimate" (drawn: Dra
         notes = rows(page, "Device {radiator.device} ")
         expect figure(words[2]) == radiator.watts and figure(words[3]) == room.outside_walls
 
-        if radiator.reading is :count(count) {
+        if radiator.reading is some(:count(count)) {
           discount = building.rules.discount_percent_per_wall.units * room.outside_walls
           expect words.size == 6 and notes.is_empty()
           expect figure(words[1]) == count and hundredths(words[4]) == discount
@@ -116,8 +118,9 @@ fn source_for(room: Room, building: Building) -> Text {
 
   for (rooms, needed, description) in groups {
     radiators = rooms.flat_map(other => other.radiators)
-    working = radiators.count(radiator => radiator.reading is :count(_))
-    if radiators.count(radiator => radiator.reading is :count(count) and count > 0) >= needed {
+    working = radiators.count(radiator => radiator.reading is some(:count(_)))
+    if radiators.count(radiator => radiator.reading is some(:count(count)) and count > 0)
+        >= needed {
       return "{working.with_noun("working device", "working devices")} in {description}"
     }
   }
@@ -169,7 +172,7 @@ test "a share is marked exactly when the household's own estimate is in it" (dra
   for i, page in pages_of(settlement) {
     apartment = building.apartments[i]
     heating = row(page, "Heating  ")
-    has_failure = radiators_in(apartment).any(radiator => radiator.reading is :failed)
+    has_failure = radiators_in(apartment).any(is_uncounted)
     mark = if has_failure and heating[4] == "units" { "includes an estimate" } else { "" }
     expect heating[6..].join(" ") == mark
 
@@ -230,7 +233,7 @@ test "every page says how much failed, and why any part goes by floor area" (dra
   settlement = settle(building)
   radiators = building.apartments.flat_map(radiators_in)
   watts = radiators.sum(radiator => radiator.watts)
-  failed = radiators.filter(radiator => radiator.reading is :failed).sum(radiator => radiator.watts)
+  failed = radiators.filter(is_uncounted).sum(radiator => radiator.watts)
   limit = building.rules.max_estimated_percent.units
   is_too_much = failed * 100_00 > limit * watts
   has_units = settlement.totals.units > 0
@@ -301,7 +304,7 @@ test "JSON holds the whole settlement, and says where each device's units are fr
   sources = output.split_text(`"source":"`).list()[1..].map(rest => rest.cut('"').0)
   expect sources
     == building.apartments.flat_map(radiators_in)
-      .map(radiator => if radiator.reading is :failed { failure } else { "measured" })
+      .map(radiator => if is_uncounted(radiator) { failure } else { "measured" })
 }
 
 fn household_page(settlement: Settlement, apartment: Int, household: Int) -> Text {
@@ -401,7 +404,7 @@ fn expect_device_rows(
   var units = 0, is_estimated = false
   for radiator in radiators_in(apartment) {
     words = row(page, "Device {radiator.device} ")
-    if radiator.reading is :count(count)
+    if radiator.reading is some(:count(count))
         and read_for(household, 0, radiator.at_moves, moves, count) is some((from, to)) {
       [all, "units", counted, "of", total, "counted", own, "units"] =
         words else panic("not a reading")

@@ -1,5 +1,5 @@
 // Turns the radiators' counts into units of heat that can be compared across the building, and
-// estimates the units of devices that failed.
+// estimates the units of devices that failed. One that has no reading counts as failed.
 
 import json { Json }
 import ./building {
@@ -91,7 +91,7 @@ pub fn Survey.new(building: Building) -> Survey {
       for i, radiator in room.radiators {
         invariant survey.devices == before_room + working_among(room.radiators[..i], room, rules)
 
-        :count(count) = radiator.reading else continue
+        count = radiator.count() else continue
         survey.add(room, radiator.watts, count, corrected_units(count, radiator.watts, discount))
       }
     }
@@ -196,14 +196,9 @@ fn Survey.radiator_usage(self, radiator: Radiator, room: Room, discount: Percent
   claim is_true_to_radiator(result, radiator, room, discount, @devices)
 
   watts = radiator.watts
-  usage: Usage = match radiator.reading {
-    :count(count) =>
-      :measured(Measurement { count, units: corrected_units(count, watts, discount) })
-    :failed => if @estimate(room, watts) is some(estimate) {
-      :estimated(estimate)
-    } else {
-      :unknown
-    }
+  usage: Usage = match radiator.count() {
+    some(count) => :measured(Measurement { count, units: corrected_units(count, watts, discount) })
+    none => if @estimate(room, watts) is some(estimate) { :estimated(estimate) } else { :unknown }
   }
 
   RadiatorUsage { device: radiator.device, watts, usage }
@@ -247,7 +242,7 @@ spec fn working_among(radiators: [Radiator], room: Room, rules: Rules) -> [Worki
 }
 
 spec fn as_working(radiator: Radiator, room: Room, rules: Rules) -> [Working] {
-  :count(count) = radiator.reading else return []
+  some(:count(count)) = radiator.reading else return []
   kept = 100_00 - rules.discount_percent_per_wall.units * room.outside_walls
   thousandths = (count * radiator.watts * kept + 50_00) / 100_00
   [
@@ -307,8 +302,8 @@ spec fn is_estimated_from(
     and -sample.watts < 2 * error <= sample.watts
 }
 
-// Says that a working device is billed on its own count, and that a failed one is estimated unless
-// no device works.
+// Says that a working device is billed on its own count, and that a failed or unread one is
+// estimated unless no device works.
 pub spec fn is_true_to_radiator(
   line: RadiatorUsage,
   radiator: Radiator,
@@ -317,10 +312,10 @@ pub spec fn is_true_to_radiator(
   devices: [Working],
 ) -> Bool {
   line.device == radiator.device and line.watts == radiator.watts and match radiator.reading {
-    :count(count) => line.usage is :measured(measured)
+    some(:count(count)) => line.usage is :measured(measured)
       and measured.count == count
       and is_corrected(measured.units, count, radiator.watts, discount)
-    :failed => if devices.size == 0 {
+    some(:failed) | none => if devices.size == 0 {
       line.usage is :unknown
     } else {
       line.usage is :estimated(estimate)
@@ -368,7 +363,7 @@ pub spec fn are_between(devices: [Working], lowest: Int, highest: Int) -> Bool {
 // Says the same of what each of a room's failed devices is billed.
 pub spec fn are_failures_between(usage: RoomUsage, room: Room, lowest: Int, highest: Int) -> Bool {
   usage.radiators.size == room.radiators.size and every i, radiator in room.radiators {
-    if radiator.reading is :failed {
+    if radiator.reading is some(:failed) | none {
       usage.radiators[i].usage is :estimated(estimate)
         and lowest * radiator.watts <= estimate.units.units <= highest * radiator.watts
     }
@@ -388,7 +383,8 @@ pub proof fn failures_are_between(
   claim are_failures_between(usage, room, lowest, highest)
 
   prove every i, radiator in room.radiators {
-    if radiator.reading is :failed and usage.radiators[i].usage is :estimated(estimate) {
+    if radiator.reading is some(:failed) | none
+        and usage.radiators[i].usage is :estimated(estimate) {
       lowest * radiator.watts <= estimate.units.units <= highest * radiator.watts
     }
   } by {

@@ -40,7 +40,7 @@ pub fn room(kind: RoomKind, outside_walls: u8, take radiators: List<Radiator>) -
   Room { name: kind.name, kind, outside_walls, radiators }
 }
 
-pub fn radiator(device: Str, watts: Watts, reading: Reading) -> Radiator {
+pub fn radiator(device: Str, watts: Watts, reading: Reading?) -> Radiator {
   Radiator { device, watts, reading }
 }
 

@@ -523,7 +523,7 @@ spec fn watts_in(building: Building) -> Int {
 spec fn watts_failed(building: Building) -> Int {
   building.apartments.sum(
     apartment => apartment.rooms.sum(
-      room => room.radiators.sum(radiator => if radiator.reading is :failed {
+      room => room.radiators.sum(radiator => if radiator.reading is some(:failed) | none {
         radiator.watts
       } else {
         0

@@ -2,7 +2,7 @@ import ./building { Meter, Reading, Room, Total, Watts }
 import ./samples { apartment, building_of, metered, radiator, room, without_moves, working }
 
 // An apartment's only room, with one radiator and no discount.
-fn studio(device: Str, watts: Watts, reading: Reading) -> List<Room> {
+fn studio(device: Str, watts: Watts, reading: Reading?) -> List<Room> {
   [room(:living_room, 0, [radiator(device, watts, reading)])]
 }
 
@@ -39,6 +39,26 @@ test "an estimate is billed like a reading" {
   ]))
 
   expect heating_shares(settlement) == [1000, 4000]
+}
+
+test "a radiator that wasn't read is estimated, and counts toward the limit" {
+  (watts, basis, share) = each((1000, Basis.readings, 1250), (1001, Basis.too_much_estimated, 2500))
+  settlement = settle(building_of([
+    Apartment { ..apartment("A", studio("1", watts, none)), no_access: true },
+    apartment("B", studio("2", 3000, :count(100))),
+  ]))
+
+  expect settlement.statements[0].has_estimate() and settlement.heating_basis == basis
+  expect settlement.statements[0].shares.heating.units == share * 100
+}
+
+test "a count is billed, and never estimated, even if there was no access" {
+  settlement = settle(building_of([
+    Apartment { ..apartment("A", studio("1", 1000, :count(600))), no_access: true },
+    apartment("B", studio("2", 4000, :count(100))),
+  ]))
+
+  expect settlement.estimated_percent == 0 and heating_shares(settlement) == [3000, 2000]
 }
 
 test "an apartment's hot water meters are added up" {

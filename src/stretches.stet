@@ -54,20 +54,20 @@ pub fn estimate_parts(estimate: CubicMeters, stays: [Stay]) -> List<MeterPart> {
   shared_pieces(estimate.units, stays, :days).map(piece => piece.of_meter(none))
 }
 
-// Returns each household's part of a radiator's units, which are an estimate if its device failed.
+// Returns each household's part of a radiator's units, which are an estimate if it has no count.
 pub fn radiator_parts(radiator: Radiator, units: Units, stays: [Stay]) -> List<RadiatorPart> {
   claim result.size == stays.size and result.sum(part => part.units.units) == units.units
   claim every h, part in result {
     is_part_of_radiator(part, radiator, units.units, h, stays.size - 1)
   }
 
-  match radiator.reading {
-    :count(count) => {
+  match radiator.count() {
+    some(count) => {
       readings = device_readings(radiator, count, stays.size - 1)
       pieces_of(units.units, readings, stays, :degree_days)
         .map(piece => piece.of_radiator(radiator.device))
     }
-    :failed => shared_pieces(units.units, stays, :degree_days)
+    none => shared_pieces(units.units, stays, :degree_days)
       .map(piece => piece.of_radiator(radiator.device))
   }
 }
@@ -197,7 +197,7 @@ pub spec fn is_part_of_radiator(
   moves: Int,
 ) -> Bool {
   if part.device != radiator.device { return false }
-  :count(count) = radiator.reading else return part.basis is :estimated(_)
+  some(:count(count)) = radiator.reading else return part.basis is :estimated(_)
   counts = counted_by(radiator, count, moves)
   if counts.get(household) is some(some(from)) and counts.get(household + 1) is some(some(to)) {
     part.basis is :measured(counted)
