@@ -71,6 +71,23 @@ test "another word in place of a meter is a mistake in the building" with scenar
   })
 }
 
+test "a missing reading or a wrong no_access exits with 1, and names the field" with scenarios {
+  with_example(() => {
+    shut = example.replace(`"name": "st. tv.",`, `"name": "st. tv.", "no_access": true,`)
+    write_file("unread.json", shut.replace(`, "reading": { "count": 2480 }`, ""))
+    expect run_command("summary unread.json") == CommandResult {
+      exit_code: 1,
+      stderr: `heating: "apartments[2].rooms[2].radiators[0].reading": is needed` + "\n",
+    }
+
+    write_file("yes.json", shut.replace("true", `"yes"`))
+    expect run_command("summary yes.json") == CommandResult {
+      exit_code: 1,
+      stderr: `heating: "apartments[0].no_access": must be true or false` + "\n",
+    }
+  })
+}
+
 test "a mistake on the command line exits with 2" with scenarios {
   with_example(() => {
     expect run_command("summary missing.json") == CommandResult {

@@ -183,5 +183,11 @@ test "no access is billed exactly as if its devices were listed as failed" (
     }
   }
 
-  expect settle(building) == settle(listed)
+  var settlement = settle(building)
+  for a, edit statement in settlement.statements {
+    expect statement.no_access == building.apartments[a].no_access
+    statement.no_access = false
+  }
+
+  expect settlement == settle(listed)
 }

@@ -252,11 +252,15 @@ test "every page says how much failed, and why any part goes by floor area" (dra
 
   // Only the summary asks for checks, and it ends with them.
   summary = summary_text(settlement)
-  checks = building.apartments
+  water_checks = building.apartments
     .filter(
       apartment => is_by_water and liters_in(apartment) == 0 and not has_failed_meter(apartment)
     )
     .map(apartment => "Check {apartment.name}: no hot water was measured.\n")
+  access_checks = building.apartments
+    .filter(apartment => apartment.no_access)
+    .map(apartment => "Check {apartment.name}: there was no access to read its devices.\n")
+  checks = water_checks + access_checks
   expect summary.ends_with(checks.join("")) and summary.count("Check") == checks.size
   expect not pages.any(page => page.contains("Check"))
 
@@ -305,6 +309,15 @@ test "JSON holds the whole settlement, and says where each device's units are fr
   expect sources
     == building.apartments.flat_map(radiators_in)
       .map(radiator => if is_uncounted(radiator) { failure } else { "measured" })
+}
+
+test "JSON gives no_access only where it's true" (drawn: Drawn) {
+  building = drawn.building()
+  written = json.parse(json.encode(settle(building)))
+  for a, apartment in building.apartments {
+    expect written.at("statements").item(a).at("no_access").opt_bool()
+      == if apartment.no_access { some(true) } else { none }
+  }
 }
 
 fn household_page(settlement: Settlement, apartment: Int, household: Int) -> Text {

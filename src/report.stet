@@ -117,7 +117,10 @@ pub fn summary_text(settlement: Settlement) -> Text {
   sections: List<Text> = [
     heading("Heating summary", settlement),
     unicode.format_table(rows, [:left, :right, :right, :right, :right, :right, :right]),
-    line("A negative balance is a refund.") + basis_notes(settlement) + meter_checks(settlement),
+    line("A negative balance is a refund.")
+      + basis_notes(settlement)
+      + meter_checks(settlement)
+      + access_checks(settlement),
   ]
 
   sections.join("\n")
@@ -131,6 +134,18 @@ fn meter_checks(settlement: Settlement) -> Text {
   for statement in settlement.statements {
     if statement.quantities.hot_water == 0 and statement.meter_failure is none {
       checks += line("Check {statement.apartment}: no hot water was measured.")
+    }
+  }
+
+  checks
+}
+
+// Lists the apartments to visit again.
+fn access_checks(settlement: Settlement) -> Text {
+  var checks = ""
+  for statement in settlement.statements {
+    if statement.no_access {
+      checks += line("Check {statement.apartment}: there was no access to read its devices.")
     }
   }
 

@@ -55,9 +55,10 @@ pub data Statement {
   rooms: List<RoomUsage>,
   meter_failure: MeterFailure?,               // none unless one of its hot water meters failed
   households: List<HouseholdStatement> = [],  // in order, and empty unless people moved
+  no_access: Bool = false,                    // to read its devices
 }
 
-// Where no meter failed or nobody moved, the JSON says nothing about that.
+// Where no meter failed, nobody moved or there was access, the JSON says nothing about that.
 pub Settlement is Json { omits_defaults = true }
 pub Statement is Json { omits_defaults = true }
 
@@ -363,6 +364,7 @@ fn statement_of(apartment: Apartment, used: ApartmentUse, shares: Parts) -> Stat
     balance: total - advance_payments,
     rooms: used.rooms,
     meter_failure: used.meter_failure,
+    no_access: apartment.no_access,
   }
 }
 
@@ -419,6 +421,7 @@ spec fn is_true_to_apartment(
 ) -> Bool {
   shares = statement.shares
   statement.apartment == apartment.name
+    and statement.no_access == apartment.no_access
     and is_use_of(statement.quantities, statement.rooms, apartment, rules, devices)
     and statement.total.units == shares.fixed.units + shares.hot_water.units + shares.heating.units
     and statement.advance_payments.units == paid_for(apartment)
