@@ -1,8 +1,8 @@
 // The owner's own cases of no access, each with the exact text that it must give.
 
 import ./building { Apartment, Building, CubicMeters, Meter, Reading, Room }
-import ./report { summary_text }
-import ./samples { apartment, building_of, radiator }
+import ./report { household_text, statement_text, summary_text }
+import ./samples { apartment, building_of, dated, household, lived_in, radiator }
 import ./settlement { settle }
 
 // Its devices are `number` and the next, and its meter starts at 100.
@@ -82,6 +82,123 @@ test "the summary asks for the visit when heating goes by floor area too" {
     That is too much, so heating is divided by floor area, and not by the units.
     Check 1. tv.: no hot water was measured.
     Check st. tv.: there was no access to read its devices.
+
+    """
+}
+
+fn page(building: Building, index: Int) -> Text {
+  settlement = settle(building)
+  statement_text(settlement, settlement.statements[index])
+}
+
+test "the apartment's own page says that there was no access" {
+  expect page(number_12(), 0) == """
+    Heating statement for st. tv.
+    Lærkevej 12, 2026. Amounts are in kroner.
+
+                      Building                     Your part  Your share
+    Fixed            12,000.00            60.00 of 240.00 m²    3,000.00
+    Hot water         8,000.00           20.000 of 80.000 m³    2,000.00
+    Heating          20,000.00  2,110.000 of 8,440.000 units    5,000.00  includes an estimate
+    Total            40,000.00                                 10,000.00
+    Paid in advance                                            10,000.00
+    Left to pay                                                     0.00
+
+    The bill is 30% fixed and 20% hot water, and the rest is heating.
+    Devices failed on 25% of the building's radiators, by size. Up to 25% may be estimated.
+    The building's units include those estimates.
+
+    Room  Device      Count  Watts  Outside walls  Discount      Units
+    Stue  101     no access  1,500              1            1,710.000  ESTIMATED
+    Bad   102     no access    500              0              400.000  ESTIMATED
+
+    Units are the count × watts / 1,000, less the discount for outside walls.
+
+    There was no access to read the apartment's devices, so they count as failed.
+    Device 101 is estimated from 3 working devices in living rooms with 1 outside wall:
+      5,130.000 units after discounts × 1,500 W / 4,500 W.
+    Device 102 is estimated from 3 working devices in bathrooms with 0 outside walls:
+      1,200.000 units after discounts × 500 W / 1,500 W.
+
+    """
+}
+
+test "a neighbor's page doesn't" {
+  expect page(number_12(), 1) == """
+    Heating statement for st. th.
+    Lærkevej 12, 2026. Amounts are in kroner.
+
+                      Building                     Your part  Your share
+    Fixed            12,000.00            60.00 of 240.00 m²    3,000.00
+    Hot water         8,000.00           30.000 of 80.000 m³    3,000.00
+    Heating          20,000.00  1,825.000 of 8,440.000 units    4,324.65
+    Total            40,000.00                                 10,324.65
+    Paid in advance                                            10,000.00
+    Left to pay                                                   324.65
+
+    The bill is 30% fixed and 20% hot water, and the rest is heating.
+    Devices failed on 25% of the building's radiators, by size. Up to 25% may be estimated.
+    The building's units include those estimates.
+
+    Room  Device  Count  Watts  Outside walls  Discount      Units
+    Stue  111     1,000  1,500              1        5%  1,425.000
+    Bad   112       800    500              0        0%    400.000
+
+    Units are the count × watts / 1,000, less the discount for outside walls.
+
+    """
+}
+
+test "a household's page says so after a move, also for a device that's listed as failed" {
+  var building = dated(number_12(), "2026-01-01", "2026-12-31")
+  edit shut = building.apartments[0]
+  shut = lived_in(shut, [household("Jensen", 3400), household("Holm", 6600, "2026-05-01")])
+  shut.hot_water_meters = [:working(Meter { start: 100, end: 120, at_moves: [:read(108)] })]
+  shut.rooms[1].radiators[0].reading = :failed
+
+  settlement = settle(building)
+  statement = settlement.statements[0]
+  expect household_text(settlement, statement, statement.households[1]) == """
+    Heating statement for st. tv. (Holm)
+    Lærkevej 12, 2026. Amounts are in kroner.
+    Your days are 2026-05-01 to 2026-12-31.
+
+                     Apartment                   Your part  Your share
+    Fixed             3,000.00             245 of 365 days    2,013.70
+    Hot water         2,000.00         12.000 of 20.000 m³    1,200.00
+    Heating           5,000.00  879.167 of 2,110.000 units    2,083.33  includes an estimate
+    Total            10,000.00                                5,297.03
+    Paid in advance                                           6,600.00
+    To be refunded                                            1,302.97
+
+                      To divide                         Your part       Your use
+    Meter 1           20.000 m³           from 108.000 to 120.000      12.000 m³
+    Device 101  1,710.000 units  1,250.00 of 3,000.00 degree days  712.500 units  ESTIMATED
+    Device 102    400.000 units  1,250.00 of 3,000.00 degree days  166.667 units  ESTIMATED
+
+    The rest of this page is about the whole apartment, for the whole period.
+
+                Building              Apartment's part  Its share
+    Fixed      12,000.00            60.00 of 240.00 m²   3,000.00
+    Hot water   8,000.00           20.000 of 80.000 m³   2,000.00
+    Heating    20,000.00  2,110.000 of 8,440.000 units   5,000.00  includes an estimate
+    Total      40,000.00                                10,000.00
+
+    The bill is 30% fixed and 20% hot water, and the rest is heating.
+    Devices failed on 25% of the building's radiators, by size. Up to 25% may be estimated.
+    The building's units include those estimates.
+
+    Room  Device      Count  Watts  Outside walls  Discount      Units
+    Stue  101     no access  1,500              1            1,710.000  ESTIMATED
+    Bad   102     no access    500              0              400.000  ESTIMATED
+
+    Units are the count × watts / 1,000, less the discount for outside walls.
+
+    There was no access to read the apartment's devices, so they count as failed.
+    Device 101 is estimated from 3 working devices in living rooms with 1 outside wall:
+      5,130.000 units after discounts × 1,500 W / 4,500 W.
+    Device 102 is estimated from 3 working devices in bathrooms with 0 outside walls:
+      1,200.000 units after discounts × 500 W / 1,500 W.
 
     """
 }

@@ -7,6 +7,7 @@ import ./building { Apartment, Building }
 import ./drawn { Drawn }
 import ./drawn_moves { Moves }
 import ./model { split }
+import ./samples { listed_as_failed }
 import ./settlement { Statement, settle }
 
 // Each household's days, and its degree days times 28 × 29 × 30 × 31.
@@ -175,19 +176,11 @@ test "no access is billed exactly as if its devices were listed as failed" (
   moves: Moves,
 ) {
   building = moves.added_to(drawn.building())
-  var listed = copy building
-  for edit apartment in listed.apartments {
-    apartment.no_access = false
-    for edit room in apartment.rooms {
-      for edit radiator in room.radiators { radiator.reading = radiator.reading else :failed }
-    }
-  }
-
   var settlement = settle(building)
   for a, edit statement in settlement.statements {
     expect statement.no_access == building.apartments[a].no_access
     statement.no_access = false
   }
 
-  expect settlement == settle(listed)
+  expect settlement == settle(listed_as_failed(building))
 }

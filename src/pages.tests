@@ -6,6 +6,7 @@ import ./building { Amount, Apartment, AtMove, Building, Radiator, Room }
 import ./drawn { Drawn }
 import ./drawn_moves { Moves }
 import ./report { household_text, statement_text, summary_text }
+import ./samples { listed_as_failed }
 import ./settlement { Settlement, settle }
 
 // Returns the words after `start`, in each line that begins with it.
@@ -68,8 +69,11 @@ test "a page shows each count, and marks and explains each estimate" (drawn: Dra
   building = drawn.building()
   can_estimate = has_working_device(building)
   for i, page in pages_of(settle(building)) {
+    // That keeps the Count column to one word.
+    joined = page.replace(" no access  ", " no-access  ")
+    no_count = if building.apartments[i].no_access { "no-access" } else { "failed" }
     for room in building.apartments[i].rooms {
-      lines = rows(page, "{room.name} ")
+      lines = rows(joined, "{room.name} ")
       expect lines.map(words => words[0]) == room.radiators.map(radiator => radiator.device[..])
 
       for at, radiator in room.radiators {
@@ -83,11 +87,11 @@ test "a page shows each count, and marks and explains each estimate" (drawn: Dra
           expect figure(words[1]) == count and hundredths(words[4]) == discount
           expect figure(words[5]) == (count * radiator.watts * (100_00 - discount) + 50_00) / 100_00
         } else if can_estimate {
-          expect words[1] == "failed" and words[5..] == ["ESTIMATED"] and notes.size == 1
+          expect words[1] == no_count and words[5..] == ["ESTIMATED"] and notes.size == 1
           expect notes[0].join(" ") == "is estimated from {source_for(room, building)}:"
           expect figure(words[4]) == estimate_explained(page, radiator)
         } else {
-          expect words[1] == "failed" and words[4..] == ["unknown"]
+          expect words[1] == no_count and words[4..] == ["unknown"]
           expect notes.map(note => note.join(" "))
             == ["failed, and there is no working device to estimate it from."]
         }
@@ -519,4 +523,44 @@ fn with_strangers(take building: Building, kept: Str) -> Building {
 test "JSON holds every household's statement" (drawn: Drawn, moves: Moves) {
   settlement = settle(moves.added_to(drawn.building()))
   expect json.decode_strict<Settlement>(json.encode(settlement)) == settlement
+}
+
+// Returns the page about a whole apartment, and then each of its households'.
+fn all_pages(settlement: Settlement, apartment: Int) -> List<Text> {
+  statement = settlement.statements[apartment]
+  [statement_text(settlement, statement)]
+    + statement.households.map(household => household_text(settlement, statement, household))
+}
+
+test "every page of an apartment with no access says so, and no other page does" (
+  drawn: Drawn,
+  moves: Moves,
+) {
+  note = "\n\nThere was no access to read the apartment's devices, so they count as failed.\n"
+  building = moves.added_to(drawn.building())
+  settlement = settle(building)
+  for a, apartment in building.apartments {
+    uncounted = radiators_in(apartment).count(is_uncounted)
+    for page in all_pages(settlement, a) {
+      if not apartment.no_access {
+        expect not page.contains("access")
+        continue
+      }
+
+      expect page.count("access") == uncounted + 1 and not page.contains(" failed  ")
+      device_notes = page.cut_text(note).1 else panic("no note")
+      expect rows(device_notes, "Device ").size == uncounted
+    }
+  }
+}
+
+test "my pages are the same whether my neighbors were out or their devices failed" (
+  drawn: Drawn,
+  moves: Moves,
+) {
+  building = moves.added_to(drawn.building())
+  (settlement, failed) = (settle(building), settle(listed_as_failed(building)))
+  for a, apartment in building.apartments {
+    if not apartment.no_access { expect all_pages(settlement, a) == all_pages(failed, a) }
+  }
 }

@@ -82,8 +82,8 @@ fn whole_apartment(settlement: Settlement, statement: Statement) -> List<Text> {
 fn explanations(settlement: Settlement, statement: Statement, whose: Str) -> List<Text> {
   [
     basis_notes(settlement),
-    radiators_table(statement.rooms),
-    failure_notes(statement.rooms),
+    radiators_table(statement.rooms, statement.no_access),
+    access_note(statement) + failure_notes(statement.rooms),
     if statement.meter_failure is some(failure) {
       meter_note(failure, statement.quantities.floor_area, whose)
     } else {
@@ -400,12 +400,12 @@ fn hot_water_notes(settlement: Settlement) -> Text {
   }
 }
 
-fn radiators_table(rooms: [RoomUsage]) -> Text {
+fn radiators_table(rooms: [RoomUsage], no_access: Bool) -> Text {
   var rows: List<List<Text>> = [
     ["Room", "Device", "Count", "Watts", "Outside walls", "Discount", "Units"],
   ]
   for room in rooms {
-    for radiator in room.radiators { rows.push(radiator_row(room, radiator)) }
+    for radiator in room.radiators { rows.push(radiator_row(room, radiator, no_access)) }
   }
 
   if rows.size == 1 { return line("The apartment has no radiators.") }
@@ -414,10 +414,11 @@ fn radiators_table(rooms: [RoomUsage]) -> Text {
     + line("Units are the count × watts / 1,000, less the discount for outside walls.")
 }
 
-fn radiator_row(room: RoomUsage, radiator: RadiatorUsage) -> List<Text> {
+fn radiator_row(room: RoomUsage, radiator: RadiatorUsage, no_access: Bool) -> List<Text> {
   // The cell after the units marks an estimate, and no other row has one.
   claim result[7..] == if radiator.usage is :estimated(_) { ["ESTIMATED"] } else { [] }
 
+  no_count = if no_access { "no access" } else { "failed" }
   watts = radiator.watts.with_commas()
   walls = "{room.outside_walls}"
   units = radiator.usage.units().text().with_commas()
@@ -429,11 +430,16 @@ fn radiator_row(room: RoomUsage, radiator: RadiatorUsage) -> List<Text> {
       percent(room.discount_percent),
       units,
     ]
-    :estimated(_) => ["failed", watts, walls, "", units, "ESTIMATED"]
-    :unknown => ["failed", watts, walls, "", "unknown"]
+    :estimated(_) => [no_count, watts, walls, "", units, "ESTIMATED"]
+    :unknown => [no_count, watts, walls, "", "unknown"]
   }
 
   [room.name, radiator.device] + figures
+}
+
+fn access_note(statement: Statement) -> Text {
+  if not statement.no_access { return "" }
+  line("There was no access to read the apartment's devices, so they count as failed.")
 }
 
 // Explains what became of each of the household's failed devices.

@@ -1,4 +1,4 @@
-import ./building { Building, MeterEntry }
+import ./building { Apartment, Building, MeterEntry }
 import ./samples { apartment, building_of, metered, radiator, room, working }
 import ./settlement { settle }
 
@@ -257,6 +257,26 @@ test "a name can't add a line to a statement" {
   building.apartments[0].rooms[1].name = forged
   building.apartments[0].rooms[1].radiators[0].device = forged
   expect not page(building, 0).contains("\nTo be refunded")
+}
+
+test "a name can't add a line to the summary's checks" {
+  var building = two_apartments()
+  building.apartments[0].name = "x\nCheck B"
+  building.apartments[0].no_access = true
+  expect not summary_text(settle(building)).contains("\nCheck B")
+}
+
+test "with no access and no working device, the page says both" {
+  unread = apartment("A", [room(:hall, 0, [radiator("A1", 500, none)])])
+  expect page(building_of([Apartment { ..unread, no_access: true }]), 0).ends_with("""
+    hall  A1      no access    500              0            unknown
+
+    Units are the count × watts / 1,000, less the discount for outside walls.
+
+    There was no access to read the apartment's devices, so they count as failed.
+    Device A1 failed, and there is no working device to estimate it from.
+
+    """)
 }
 
 test "the summary has every apartment, and marks the one with an estimate" {

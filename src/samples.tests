@@ -83,3 +83,16 @@ pub fn without_moves(take building: Building) -> Building {
 
   unmoved
 }
+
+// Returns the building without `no_access`, and with each unread device listed as failed.
+pub fn listed_as_failed(take building: Building) -> Building {
+  var listed = building
+  for edit home in listed.apartments {
+    home.no_access = false
+    for edit space in home.rooms {
+      for edit device in space.radiators { device.reading = device.reading else :failed }
+    }
+  }
+
+  listed
+}
