@@ -66,6 +66,13 @@ pub proof fn pages_are_private(
   )
 }
 
+// An apartment's page is the same without any other statement too, and only those say where there
+// was no access.
+pub proof fn apartment_pages_are_private(settlement: Settlement, statement: Statement) {
+  claim statement_text(settlement, statement)
+    == statement_text(Settlement { ..settlement, statements: [] }, statement)
+}
+
 fn page_of(sections: [Text]) -> Text {
   sections.filter(section => not section.is_empty()).join("\n")
 }
@@ -417,6 +424,11 @@ fn radiators_table(rooms: [RoomUsage], no_access: Bool) -> Text {
 fn radiator_row(room: RoomUsage, radiator: RadiatorUsage, no_access: Bool) -> List<Text> {
   // The cell after the units marks an estimate, and no other row has one.
   claim result[7..] == if radiator.usage is :estimated(_) { ["ESTIMATED"] } else { [] }
+
+  // A device is never called failed where there was no access, or the other way around.
+  claim if radiator.usage is not :measured(_) {
+    result[2] == if no_access { "no access" } else { "failed" }
+  }
 
   no_count = if no_access { "no access" } else { "failed" }
   watts = radiator.watts.with_commas()
