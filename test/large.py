@@ -112,3 +112,23 @@ assert len(paid) == APARTMENTS + APARTMENTS // 10 + 10 * 730
 assert amounts(run("summary").replace(" (", "("), "No.", 4, len(paid)) == paid
 own_parts = [page.split("The rest of this page")[0] for page in run("statements").split("=" * 80)]
 assert amounts("".join(own_parts), "Total", 2, len(paid)) == paid
+
+# The first building again, with no access wherever a device failed. No amount changes.
+building = json.loads(source)
+for home in building["apartments"]:
+    for [radiator] in (space["radiators"] for space in home["rooms"]):
+        if radiator["reading"] == "failed":
+            del radiator["reading"]
+            home["no_access"] = True
+with open("building.json", "w") as file:
+    json.dump(building, file)
+shut = [home["name"] for home in building["apartments"] if "no_access" in home]
+
+statements = json.loads(run("json"), parse_float=Decimal)["statements"]
+assert [statement["total"] for statement in statements] == totals
+assert [statement["apartment"] for statement in statements if "no_access" in statement] == shut
+checks = [f"Check {name}: there was no access to read its devices.\n" for name in shut]
+assert run("summary").endswith("".join(checks))
+pages = run("statements")
+assert pages.count("There was no access") == len(shut) > 0
+assert pages.count("  no access  ") == failed
