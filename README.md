@@ -41,6 +41,8 @@ and an `estimate`, with the m³ that it adds (`hot_water`) and the `sample` that
 `estimate` if there's no apartment to estimate from. The settlement's `failed_meters_percent` is left
 out of the JSON when it's 0.
 
+A statement's `no_access` is its apartment's, and is left out of the JSON when it's false.
+
 Where people moved, the statement is still the whole apartment's, with their payments added up, and
 `statement_text` gives a page about the apartment with no names or payments. The statement's
 `households`, which the JSON otherwise leaves out, has each one's dates, use, shares, payments and
@@ -63,12 +65,13 @@ every figure with a decimal point and no thousands separator, as in `14400.50`.
 | an apartment | `name`, `floor_area`, `advance_payments`, `rooms` | The area is in m², and the payments are one total |
 | | `hot_water_meters` | Each has a `start` and an `end`, in m³, or is `"failed"`. List a replaced meter as two |
 | | `households` | After a move, two or more in order, in place of `advance_payments`. List an empty spell as one |
+| | `no_access` | `true` if you couldn't get in to read its radiators. `false` if left out |
 | a household | `name`, `advance_payments` | The name is unique in its apartment |
 | | `moved_in` | Its first day, for all but the first. Everyone stays at least a day |
 | a room | `name`, `outside_walls`, `radiators` | |
 | | `kind` | `living_room`, `bedroom`, `kitchen`, `bathroom`, `hall` or `other` |
 | a radiator | `device`, `watts` | The device's number, and the radiator's rated output |
-| | `reading` | `{ "count": 412 }` for the period, or `"failed"`. If the device was replaced, add up its counts |
+| | `reading` | `{ "count": 412 }` for the period, or `"failed"`. If the device was replaced, add up its counts. It may be left out only with `no_access` |
 | a working meter or radiator | `at_moves` | For each move, `"unread"`, or what the meter showed, or the count since the period began. They never fall. If it's left out, every move is unread |
 
 ## How the bill is divided
@@ -90,6 +93,17 @@ every figure with a decimal point and no thousands separator, as in `14400.50`.
    either if none was measured.
 6. Shares are rounded down to the øre. The øre that are left go to those who lost most by that, and
    in a tie to whoever is listed first.
+
+## When you couldn't get in
+
+Give the apartment `"no_access": true`, and leave out its radiators' readings. They're estimated just
+as if their devices had failed, and count toward the limit in rule 5. A radiator that does have a count
+is still billed on it. List a hot water meter that wasn't read as `"failed"`.
+
+The apartment's own pages say "no access" in the Count column, and explain it above the estimates. A
+neighbor's page counts those radiators among the failed ones. The summary ends with whom to visit again:
+
+    Check st. tv.: there was no access to read its devices.
 
 ## When people move
 
@@ -144,7 +158,8 @@ used. Every division rounds as in rule 6, to the øre or the thousandth.
 - The fixed and hot water percentages aren't checked against Danish law, and a single room can't be
   given its own discount.
 - **A device or meter that failed after a move is estimated for the whole period.** What it showed at
-  the move can't be given, so a household that had left by then shares the estimate too.
+  the move can't be given, so a household that had left by then shares the estimate too. The same
+  goes for a radiator that has no reading because there was no access.
 - If a meter was replaced in an apartment where people moved, give both meters a reading at each move:
   the old one's `end` once it was gone, and the new one's `start` before it came. Otherwise households
   share a meter that wasn't there in their time.
@@ -164,6 +179,8 @@ Proved, for every settlement that `settle` returns:
   their devices' totals, and its size to the nearest thousandth. So it's from fewer than all rooms only
   if two of their devices counted something. It's left unknown, with no units, exactly when no device
   in the building works.
+- A radiator that has no reading counts as a failed device in all of these, and one that has a count
+  as a working device, whatever `no_access` says. A statement's `no_access` is its own apartment's.
 - If every working device's count, after its discount, is between two whole numbers, each failed
   device is billed as if its count were too. That doesn't rule out an estimate of 0, if a working
   device counted next to nothing.
@@ -190,21 +207,23 @@ Proved, for every settlement that `settle` returns:
 Also proved:
 
 - `settle` refuses a building exactly when it has no apartments, repeats an apartment's name or a
-  device's number, discounts a room by 100% or more, has totals too large for 64 bits (hot water
-  estimates included), or breaks a rule above on its dates, `households` or `at_moves`. Names are
-  compared by `unicode.name_key`, and it's only tested that this ignores case and outer spaces.
+  device's number, lacks a reading in an apartment without `no_access`, discounts a room by 100% or
+  more, has totals too large for 64 bits (hot water estimates included), or breaks a rule above on
+  its dates, `households` or `at_moves`. Names are compared by `unicode.name_key`, and it's only
+  tested that this ignores case and outer spaces.
 - `statement_for` finds each apartment by its name, and never returns a statement with another name.
   So does `household_named`.
 - A household's page is the same whatever the other statements hold, and whatever its apartment's
   statement says of households, payments and balance. So it can't show another's name or payments.
+  An apartment's page is also the same whatever the other statements hold, their `no_access` included.
 - A radiator's row gets the cell ESTIMATED exactly when it's an estimate. The words "includes an
   estimate" are chosen for heating exactly when it goes by units and any of the apartment's devices
   is estimated, for hot water exactly when it goes by m³ and one of its meters failed, and for the
   summary exactly when either is so. After a move, the same holds of each household's own parts.
   Putting those on the page is only tested.
 
-The proofs are about calls that return, and they start at a `Building`. Apart from that one on a
-household's page, they end before any text is laid out. These are only tested:
+The proofs are about calls that return, and they start at a `Building`. Apart from that one on what
+a page can show, they end before any text is laid out. These are only tested:
 
 - That a building which isn't refused settles without overflow, on random buildings with figures near
   the limits. Arithmetic is also checked at run time, so an overflow would stop the program.
@@ -213,10 +232,13 @@ household's page, they end before any text is laid out. These are only tested:
 - Each household's dates, days and degree days, all that's divided by those, and that the households'
   use adds up to the apartment's. Also that a move doesn't shift even a spare øre between apartments.
   src/move_model.tests checks these on random moves.
+- That the whole settlement is the same, to the øre, with no access as with those devices listed as
+  failed, and so is every page of an apartment that was read. That's checked on random buildings with
+  moves, as is what the pages and the summary say about no access.
 - The printed pages and the JSON that's written. src/pages.tests reads them back for random
   buildings, and checks the amounts, each estimate's mark and note, the summary's "Check" lines, and
-  that a page names no other apartment. src/cases.tests and src/move_cases.tests have the owner's
-  exact texts.
+  that a page names no other apartment. src/cases.tests, src/move_cases.tests and
+  src/access_cases.tests have the owner's exact texts.
 - Reading JSON, which reason a refusal gives, and the command. A figure's range is checked as it's
   read. test/large.py adds up what the command prints for 10,000 apartments, some with a move every
   day, and test/library.sh calls the library from another project.
