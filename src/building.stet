@@ -275,12 +275,20 @@ pub fn Building.problem(self) -> Problem? {
     }
   }
 
+  @reading_problem()
+    else move_problem(self)
+    else @overflowing_total().map(total => Problem.too_large(total))
+}
+
+fn Building.reading_problem(self) -> Problem? {
+  claim (result is none) == every apartment in @apartments { has_needed_readings(apartment) }
+
   for apartment in @apartments {
     (r, i) = apartment.missing_reading() else continue
     return :no_reading(apartment.rooms[r].radiators[i].device)
   }
 
-  move_problem(self) else @overflowing_total().map(total => Problem.too_large(total))
+  none
 }
 
 // Returns a total that wouldn't fit in an Int. If they all fit, so does every step of a settlement.
