@@ -168,62 +168,68 @@ used. Every division rounds as in rule 6, to the øre or the thousandth.
 
 ## What's proved, and what's tested
 
-Proved, for every settlement that `settle` returns:
+The numbered rules are those above. A radiator with no reading counts here as a failed device, and one
+with a count as a working device, whatever `no_access` says.
+
+Proved of the money, in every settlement that `settle` returns:
 
 - The apartments' totals add up to the bill, to the øre, and no share is negative.
 - Each apartment has one statement, whose balance is its three shares less its advance payments.
 - Each part of the bill is less than an øre from its percentage, and each share is less than an øre
   from the apartment's proportion of that part.
+- Heating and hot water are divided by floor area exactly when rule 5 says so. The percentages given
+  for failed devices and meters are the true ones, rounded up to a hundredth.
+- The bill, the rules, the names, the rooms and each apartment's `no_access` are those that were supplied.
+
+Proved of the readings and estimates:
+
 - A working device keeps its own count, and its units follow rule 2.
-- A failed device is labeled as estimated, and its estimate follows rule 3: which rooms it's from,
-  their devices' totals, and its size to the nearest thousandth. So it's from fewer than all rooms only
-  if two of their devices counted something. It's left unknown, with no units, exactly when no device
-  in the building works.
-- A radiator that has no reading counts as a failed device in all of these, and one that has a count
-  as a working device, whatever `no_access` says. A statement's `no_access` is its own apartment's.
-- If every working device's count, after its discount, is between two whole numbers, each failed
-  device is billed as if its count were too. That doesn't rule out an estimate of 0, if a working
-  device counted next to nothing.
+- A failed device is labeled as estimated, and its estimate and the figures behind it follow rule 3.
+  Only when no device in the building works is it left unknown, with no units.
+- For its radiator's size, an estimate lies between the lowest and the highest working device, after
+  their discounts and to within one count. So it can be 0, if a working device counted next to nothing.
 - An apartment's hot water is what its working meters measured, plus the estimate in its statement,
-  which is never negative. The statement has a `meter_failure` exactly when one of its meters failed.
-  Its estimate and the figures behind it follow rule 4, and it has none only if there's no apartment
-  to estimate from.
+  which is never negative.
+- A statement has a `meter_failure` exactly when one of its meters failed. The estimate and the figures
+  behind it follow rule 4, and there's none only if there's no apartment to estimate from.
 - An apartment whose meter failed has at least as much hot water for each m² as the apartments that
   it's estimated from have together, to within half a liter.
-- Heating is divided by floor area exactly when too much is estimated or there are no units. Hot
-  water is exactly when too many meters failed, a failed one can't be estimated, or there are no m³.
-- The percentages that failed are the failed devices' part of the radiator watts, and the part of the
-  floor area that has a failed meter, each rounded up to a hundredth.
-- The bill, the rules, the names and the rooms are those that were supplied.
-- After a move, each listed household has one statement, whose balance is its three shares less its
-  own advance payments. The households' shares add up to each of the apartment's, to the øre.
-- A household has one part of each working meter, of each radiator whose units are known, and of any
-  hot water estimate, and its use is their sum. A part is measured exactly when it was read as the
-  household came and as it left. It's then the m³ between those readings, or less than a thousandth
-  from its count's proportion of the radiator's units. Every other part is labeled as estimated.
-- An apartment's share that came from readings is divided by its households' m³ or units, each to
-  within an øre.
 
-Also proved:
+Proved after a move:
+
+- Each listed household has one statement, whose balance is its three shares less its own advance
+  payments. The households' shares add up to each of the apartment's, to the øre.
+- A household's use is the sum of its parts: one of each working meter, one of each radiator whose
+  units are known, and one of any hot water estimate.
+- If a meter or radiator was read as a household came and as it left, its part follows those readings:
+  the m³ between them, or its count's proportion of the units, to within a thousandth. Every other part
+  is labeled as estimated, and its size is only tested.
+- A share that came from readings is divided by the households' m³ or units, each to within an øre.
+  Dividing the fixed share, or one that came from floor area, fairly by time is only tested.
+
+Proved of refusals and of finding a statement:
 
 - `settle` refuses a building exactly when it has no apartments, repeats an apartment's name or a
   device's number, lacks a reading in an apartment without `no_access`, discounts a room by 100% or
   more, has totals too large for 64 bits (hot water estimates included), or breaks a rule above on
-  its dates, `households` or `at_moves`. Names are compared by `unicode.name_key`, and it's only
-  tested that this ignores case and outer spaces.
+  its dates, `advance_payments`, `households` or `at_moves`.
 - `statement_for` finds each apartment by its name, and never returns a statement with another name.
-  So does `household_named`.
-- A household's page is the same whatever the other statements hold, and whatever its apartment's
-  statement says of households, payments and balance. So it can't show another's name or payments.
-  An apartment's page is also the same whatever the other statements hold, their `no_access` included.
-- A radiator's row gets the cell ESTIMATED exactly when it's an estimate. The words "includes an
-  estimate" are chosen for heating exactly when it goes by units and any of the apartment's devices
-  is estimated, for hot water exactly when it goes by m³ and one of its meters failed, and for the
-  summary exactly when either is so. After a move, the same holds of each household's own parts.
-  Putting those on the page is only tested.
+  `household_named` does the same for households. That names are compared without regard to case or
+  spaces around them is only tested.
 
-The proofs are about calls that return, and they start at a `Building`. Apart from that one on what
-a page can show, they end before any text is laid out. These are only tested:
+Proved of the pages:
+
+- No page uses another apartment's statement, so none can show a neighbor's name, payments or
+  `no_access`. A page does show totals, which can reveal a neighbor's reading (see Limits).
+- After a move, a household's page can't show another household's name or payments. That the page
+  about the whole apartment (`statement_text`) leaves them out is only tested.
+- The right marks are chosen, but putting them on the page is only tested. A radiator's row gets
+  ESTIMATED exactly when it's an estimate, and so does a household's part after a move. A share gets
+  "includes an estimate" exactly when it's divided by use and some of that apartment's or household's
+  own use is estimated. Its line in the summary gets those words exactly when either share does.
+
+The proofs start at a `Building`, after the JSON is read, and say nothing of a call that stops the
+program. These are only tested:
 
 - That a building which isn't refused settles without overflow, on random buildings with figures near
   the limits. Arithmetic is also checked at run time, so an overflow would stop the program.
