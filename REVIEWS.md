@@ -43,3 +43,49 @@ README.md or NOTES.md allows each of these, but each could hurt a household. Amo
 
 The owner has already confirmed two more, and both behave as README.md says: an apartment billed on
 estimates alone, and a hot water estimate that rests on one neighbor and shows that neighbor's reading.
+
+## 2027-01-07, a second look (b08c8bd)
+
+**No bug found.** This one looked where the review above didn't:
+- The working on the pages. For 3,000 random buildings (28,848 pages), a separate script redid each
+  share, part and estimate from the printed figures, and checked those figures, the dates and the
+  summary's lines against the input. Reordering apartments, rooms and meters changed nobody's use, and
+  no apartment's share by more than an øre.
+- 69 odd values in each of 44 places in the JSON, such as tagged forms, exponents, quoted figures and
+  other ways to write a date. None caused a panic. Line breaks and escapes in a name add no line.
+- Other ways to be large: 80,000 rooms, radiators or meters in one apartment, 80,000 equal apartments
+  that all have a move, and 731 households with 300 radiators. The slowest command took 3.4 s.
+- The command line: empty, repeated and misplaced options, a name that begins with a dash, and its own
+  JSON as input, which is refused. A full disk gives a message and exit code 101.
+- The library from another project, with a `Building` inside the caller's own JSON.
+
+### For the owner to decide
+These follow the five above, which are still open. Amounts are in kroner.
+
+6. **Only `Building.from_json` refuses 14.400 kroner.** A caller can also read a `Building` with
+   `json.decode_strict`, as it might for a file of several buildings. In examples/building.json, write
+   each `14400` as `14.400` and read it that way. st. tv. has then paid 14.40, and owes 15,158.52 in
+   place of 772.92. It isn't counted as a bug, since README.md only shows `from_json`. But NOTES.md gives
+   the refusal with no exception, and nothing warns a caller off the other way.
+7. **One missed visit can set every neighbor's readings aside, and reward whoever was out.** In
+   examples/building.json, give 1. tv. `"no_access": true` and no readings. That passes the limit, as the
+   ticket asks, and the pages say so. Its heating falls from 9,575.10 to 7,115.91, while that of 1. th.,
+   which was read, rises from 3,275.30 to 5,692.73.
+8. **A meter that sticks at a move gives the next household free hot water, with no check.** README.md
+   says that a meter which stopped partway can't be spotted, but here the readings show it. In
+   examples/moves.json, set the `end` of st. tv.'s meter to 224.9, as at the move. Holm pays 0.00 for 245
+   days, and Jensen's hot water rises from 1,191.59 to 1,524.33. "Check" lines are only about apartments.
+9. **More slips that move money with no warning.**
+   - Degree days listed from the period's first month, and not from January. In examples/moves.json, use
+     2026-07-01 to 2027-06-30, move Holm in on 2026-11-01, and drop the `at_moves` of st. tv.'s radiators.
+     Jensen's heating is 724.98, but 4,531.13 if the list begins with July. No page shows the months.
+   - A meter listed twice, since meters have no number. In examples/building.json, st. tv.'s hot water is
+     then 4,801.96 in place of 3,135.72. Without a move, no page shows a meter's readings.
+   - A replaced device listed as `"failed"` beside its replacement. The radiator is billed for a whole
+     period's estimate as well as its count: 9,563.53 in place of 7,767.65, with a failed 1,400 W device
+     beside st. tv.'s 1011. README.md's Limits only says that listing one twice lowers estimates.
+
+Two small things, which change no amount:
+- `"fixed_percent": 30.000` is rightly refused, but the message names `"rules.*"` and not the field.
+- `household_text` doesn't check that the household belongs to the statement. Given st. th.'s statement
+  and Jensen of st. tv., it prints "st. th. (Jensen)" with figures from both. The command never does that.
