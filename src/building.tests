@@ -153,6 +153,14 @@ test "14.400 kroner, as a Dane writes 14,400, isn't read as 14.40" {
     == `"apartments[0].advance_payments": must have at most 2 digits after the point, and no thousands separator`
 }
 
+test "nor is it by the general JSON reader, in a file of several buildings" {
+  buildings = "[{source}, {source.replace("900.25", "14.400")}]"
+  expect json.decode_strict<List<Building>>(buildings) fails json.Error {
+    path: "[1].apartments[0].advance_payments",
+    ..,
+  }
+}
+
 // Returns each of the source's fields that holds a number, such as ("bill", "10000").
 fn figures() -> List<(Str, Str)> {
   pieces = source.split_text(`": `).list()
