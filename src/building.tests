@@ -161,6 +161,23 @@ test "nor is it by the general JSON reader, in a file of several buildings" {
   }
 }
 
+test "a percentage with three decimal places is refused by its field's name" {
+  rules = """
+    "fixed_percent": 30, "hot_water_percent": 20,
+    "discount_percent_per_wall": 5, "max_estimated_percent": 25
+    """
+  (field, figure) = each(
+    ("fixed_percent", 30),
+    ("hot_water_percent", 20),
+    ("discount_percent_per_wall", 5),
+    ("max_estimated_percent", 25),
+  )
+  expect refusal(
+    `"fixed_percent": 30, "hot_water_percent": 20`,
+    rules.replace("{field}\": {figure}", "{field}\": {figure}.000"),
+  ) == "\"rules.{field}\": must have at most 2 digits after the point, and no thousands separator"
+}
+
 // Returns each of the source's fields that holds a number, such as ("bill", "10000").
 fn figures() -> List<(Str, Str)> {
   pieces = source.split_text(`": `).list()
