@@ -30,6 +30,7 @@
     "failed".
 14. Only the summary and my own page say that there was no access to my apartment. A neighbor's page
     never does.
+15. A payment that's written 14.400 is never taken for 14.40.
 
 ## Other rules
 The owner has confirmed these:
@@ -49,6 +50,8 @@ The owner has confirmed these:
   has no failed meter. That changes no amount, and no household's page has it.
 - A replaced radiator device is listed once, with its two counts added up by hand.
 - An estimate shows the totals behind it, even if those reveal a single neighbor's reading.
+- Kroner, m² and percentages with three decimal places are refused even if the last is 0, since in
+  Danish 14.400 means 14,400. That holds however a caller reads them, and the refusal names the field.
 - A meter's reading of `1.234` is 1.234 m³, and never the Danish for 1,234.
 - After a move, the fixed share goes by days, hot water by each household's m³ and heating by its
   units. A share that came from floor area goes by days for hot water, and by degree days for heating.
@@ -68,8 +71,6 @@ These were chosen here:
   in the whole building.
 - A figure is never rounded as it's read. Kroner, m² and percentages may have two decimal places and
   m³ three, and watts and counts are whole. None may be negative, and an area or a size can't be 0.
-- Kroner, m² and percentages with three decimal places are refused even if the last is 0, since in
-  Danish 14.400 means 14,400.
 - An unknown or repeated field is refused, and so is a missing reading, except a radiator's in an
   apartment with `no_access`. It isn't taken for a failed device or meter.
 - An apartment with `no_access` gets its note and its check even if it has no radiators.

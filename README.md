@@ -32,6 +32,11 @@ pub fn page_for(source: [u8], apartment: Str, name: Str) -> Text? {
 }
 ```
 
+A `Building` can also be read inside your own JSON. Use `json.decode_strict`, since `json.decode` skips
+a misspelled rule. The library's types for kroner, m² and percentages refuse three decimal places
+however they're read, even in a record of your own, since in Danish 14.400 means 14,400. A `Decimal` or
+a float of your own doesn't, and a literal `14.400` in code is 14.40.
+
 A `Building` is plain data, so it can also be written in code, where a hot water meter is
 `:working(Meter { start, end })` or `:failed`. `settle` fails with a `Problem`, whose `message()`
 says what to mend.
@@ -248,3 +253,5 @@ program. These are only tested:
 - Reading JSON, which reason a refusal gives, and the command. A figure's range is checked as it's
   read. test/large.py adds up what the command prints for 10,000 apartments, some with a move every
   day, and test/library.sh calls the library from another project.
+- That three decimal places are refused. src/figures.tests adds a third to each such figure of random
+  buildings and reads them in seven ways. It also tries a caller's own JSON and CSV.

@@ -106,3 +106,8 @@ pub type Count = input.Count
 pub type DegreeDays = input.DegreeDays
 pub type Units = radiators.Units
 pub type TimeFigure = stays.TimeFigure
+
+// What those with two decimal places measure.
+pub type Money = input.Money
+pub type Proportion = input.Proportion
+pub type Area = input.Area

@@ -3,13 +3,19 @@
 import json { Json }
 import time { Date }
 import unicode
+import ./hundredths { Hundredths }
 import ./meters { building_liters, liters_billed, liters_measured }
 import ./moves { MoveMistake, PeriodMistake, are_moves_valid, move_problem }
 
-pub type Kroner = Decimal(2)
+// What a figure with two decimal places measures.
+pub type Money {}
+pub type Proportion {}
+pub type Area {}
+
+pub type Kroner = Hundredths<Money>
 pub type Amount = Kroner where it >= 0
-pub type Percent = Decimal(2) where 0 <= it <= 100
-pub type SquareMeters = Decimal(2) where it > 0
+pub type Percent = Hundredths<Proportion> where 0 <= it <= 100
+pub type SquareMeters = Hundredths<Area> where it > 0
 pub type CubicMeters = Decimal(3) where it >= 0
 pub type Watts = Int where it >= 1
 pub type Count = Int where it >= 0
@@ -168,32 +174,14 @@ pub fn Building.from_json(source: [u8]) -> Building fails json.Error {
     fail radiator.at("reading").error("is needed")
   }
 
-  // These are the figures with two decimal places.
-  refuse_thousands_point(written.at("bill"))
-  for rule in written.at("rules").entries() { refuse_thousands_point(rule.value) }
   for apartment in written.at("apartments").items() {
-    refuse_thousands_point(apartment.at("floor_area"))
-    if apartment.get("households") is some(households) {
-      for household in households.items() {
-        refuse_thousands_point(household.at("advance_payments"))
-      }
-    } else {
-      payments = apartment.at("advance_payments")
-      if not payments.has_value() { fail payments.error("is needed") }
-      refuse_thousands_point(payments)
+    payments = apartment.at("advance_payments")
+    if apartment.get("households") is none and not payments.has_value() {
+      fail payments.error("is needed")
     }
   }
 
   building
-}
-
-// In Danish 14.400 means 14,400, but decoding drops its last zero and reads 14.40.
-fn refuse_thousands_point(figure: json.Node) {
-  digits = figure.as_text() else figure.as_written()
-  places = digits.cut('.').1 else return
-  if places.size == 3 and places.bytes.all(byte => byte.is_digit()) {
-    fail figure.error("must have at most 2 digits after the point, and no thousands separator")
-  }
 }
 
 // Why a building can't be settled.

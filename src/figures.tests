@@ -1,5 +1,6 @@
 // Kroner, m² and percentages with three decimal places are refused, however a caller reads them.
 
+import bytes { Bytes }
 import csv
 import json { Json }
 import ./building { Amount, Building, Kroner, Percent, SquareMeters }
@@ -89,4 +90,41 @@ test "so is a figure in a caller's own JSON or CSV, or by itself" (units: Figure
   expect record.map(own => [own.balance.units, own.paid.units, own.area.units, own.share.units])
     == if longer < 0 { some([units; 4]) } else { none }
   expect Kroner.read(exact)?.units == units and Kroner.read(exact + "0") is none
+}
+
+type PlainKroner = Decimal(2)
+data PlainPayment is Json { paid: PlainKroner }
+data Payment is Json, Bytes { paid: Kroner }
+
+fn verdict<T: Json + Owned>(text: Str) -> Text {
+  json.encode(json.decode_strict<T>(text) catch e { return "{e}" })
+}
+
+test "any other JSON is read or refused just as a plain Decimal is" {
+  figure = each(
+    "14.4",
+    "-14.40",
+    "14.4000",
+    "1.440e4",
+    "1e0000",
+    `"14.40"`,
+    "14.405",
+    "1e30",
+    "1e-5",
+    "null",
+    "true",
+    "[]",
+    `"kr"`,
+    `"+14"`,
+    `".5"`,
+    `"14."`,
+    `"14,40"`,
+    "14.",
+  )
+  text = "\{\"paid\": {figure}}"
+  expect verdict<Payment>(text) == verdict<PlainPayment>(text)
+}
+
+test "a figure reads back from a caller's bytes" (payment: Payment) {
+  expect bytes.try_decode<Payment>(bytes.encode(payment)) == payment
 }

@@ -324,6 +324,12 @@ test "JSON gives no_access only where it's true" (drawn: Drawn) {
   }
 }
 
+test "JSON gives failed_meters_percent only where a meter failed" (drawn: Drawn) {
+  building = drawn.building()
+  expect json.encode(settle(building)).contains("failed_meters_percent")
+    == building.apartments.any(has_failed_meter)
+}
+
 fn household_page(settlement: Settlement, apartment: Int, household: Int) -> Text {
   statement = settlement.statements[apartment]
   household_text(settlement, statement, statement.households[household])
