@@ -1,0 +1,26 @@
+// The owner's own cases of what the summary asks to have checked.
+
+import ./building { Building }
+import ./report { summary_text }
+import ./settlement { settle }
+
+const example: Str = embed "../examples/building.json"
+
+// Returns the summary's lines from its first check on.
+fn checks(building: Building) -> List<Text> {
+  summary = summary_text(settle(building))
+  rest = summary.cut_text("\nCheck ").1 else return []
+  "Check {rest}".lines().map(line => copy line)
+}
+
+test "an apartment whose counts are 0, or that has no rooms, pays no heating and is checked" {
+  var building = Building.from_json(example)
+  edit cold = building.apartments[2]
+  if each(true, false) { cold.rooms = [] }
+  for edit room in cold.rooms {
+    for edit radiator in room.radiators { radiator.reading = :count(0) }
+  }
+
+  expect settle(building).statements[2].shares.heating == 0
+  expect checks(building) == ["Check 1. tv.: no heat was measured."]
+}
