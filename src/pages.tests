@@ -254,21 +254,7 @@ test "every page says how much failed, and why any part goes by floor area" (dra
     expect row(page, "Heating  ")[4] == if has_units and not is_too_much { "units" } else { "m²" }
   }
 
-  // Only the summary asks for checks, and it ends with them.
-  summary = summary_text(settlement)
-  water_checks = building.apartments
-    .filter(
-      apartment => is_by_water and liters_in(apartment) == 0 and not has_failed_meter(apartment)
-    )
-    .map(apartment => "Check {apartment.name}: no hot water was measured.\n")
-  access_checks = building.apartments
-    .filter(apartment => apartment.no_access)
-    .map(apartment => "Check {apartment.name}: there was no access to read its devices.\n")
-  checks = water_checks + access_checks
-  expect summary.ends_with(checks.join("")) and summary.count("Check") == checks.size
-  expect not pages.any(page => page.contains("Check"))
-
-  for page in pages + [summary] {
+  for page in pages + [summary_text(settlement)] {
     split = row(page, "The bill is ")
     expect hundredths(split[0]) == building.rules.fixed_percent.units
     expect hundredths(split[3]) == building.rules.hot_water_percent.units
@@ -569,4 +555,41 @@ test "my pages are the same whether my neighbors were out or their devices faile
   for a, apartment in building.apartments {
     if not apartment.no_access { expect all_pages(settlement, a) == all_pages(failed, a) }
   }
+}
+
+test "the summary ends with its checks, in order, and no page has one" (
+  drawn: Drawn,
+  moves: Moves,
+) {
+  building = if each(true, false) { drawn.building() } else { moves.added_to(drawn.building()) }
+  settlement = settle(building)
+  var water = List<Text>(), heat = List<Text>(), access = List<Text>()
+  for a, apartment in building.apartments {
+    pages = all_pages(settlement, a)
+    expect not pages.any(page => page.contains("Check"))
+
+    name = apartment.name
+    is_by_meters = row(pages[0], "Hot water  ")[4] == "m³" and not has_failed_meter(apartment)
+    if is_by_meters and liters_in(apartment) == 0 {
+      water.push("Check {name}: no hot water was measured.\n")
+    }
+
+    if is_billed_on_none(pages[0], "Heating  ", "units") {
+      heat.push("Check {name}: no heat was measured.\n")
+    }
+
+    if apartment.no_access {
+      access.push("Check {name}: there was no access to read its devices.\n")
+    }
+  }
+
+  checks = water + heat + access
+  summary = summary_text(settlement)
+  expect summary.ends_with(checks.join("")) and summary.count("Check") == checks.size
+}
+
+// Returns whether a page's share is divided in that unit, and its own part is 0.
+fn is_billed_on_none(page: Str, share: Str, unit: Str) -> Bool {
+  words = row(own_part(page), share)
+  words[4] == unit and figure(words[1]) == 0
 }
