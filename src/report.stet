@@ -127,6 +127,7 @@ pub fn summary_text(settlement: Settlement) -> Text {
     line("A negative balance is a refund.")
       + basis_notes(settlement)
       + meter_checks(settlement)
+      + heat_checks(settlement)
       + access_checks(settlement),
   ]
 
@@ -141,6 +142,20 @@ fn meter_checks(settlement: Settlement) -> Text {
   for statement in settlement.statements {
     if statement.quantities.hot_water == 0 and statement.meter_failure is none {
       checks += line("Check {statement.apartment}: no hot water was measured.")
+    }
+  }
+
+  checks
+}
+
+// Points out each apartment that pays no heating. A single household isn't, since a summer stay
+// may well use no heat.
+fn heat_checks(settlement: Settlement) -> Text {
+  if settlement.heating_basis is not :readings { return "" }
+  var checks = ""
+  for statement in settlement.statements {
+    if statement.quantities.units == 0 {
+      checks += line("Check {statement.apartment}: no heat was measured.")
     }
   }
 
