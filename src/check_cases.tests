@@ -5,6 +5,7 @@ import ./report { summary_text }
 import ./settlement { settle }
 
 const example: Str = embed "../examples/building.json"
+const moves: Str = embed "../examples/moves.json"
 
 // Returns the summary's lines from its first check on.
 fn checks(building: Building) -> List<Text> {
@@ -23,4 +24,10 @@ test "an apartment whose counts are 0, or that has no rooms, pays no heating and
 
   expect settle(building).statements[2].shares.heating == 0
   expect checks(building) == ["Check 1. tv.: no heat was measured."]
+}
+
+test "a household whose meter stuck as it moved in pays for no hot water, and is checked" {
+  building = Building.from_json(moves.replace(`"end": 243.15`, `"end": 224.9`))
+  expect settle(building).statements[0].households[1].shares.hot_water == 0
+  expect checks(building) == ["Check st. tv. (Holm): no hot water was measured."]
 }
