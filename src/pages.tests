@@ -467,7 +467,13 @@ test "the households' pages and lines add up to their apartment's" (
   }
 
   expect row(summary, "Building ") == row(summary_before, "Building ")
-  expect summary.cut_text("A negative").1 == summary_before.cut_text("A negative").1
+  expect notes_on_apartments(summary) == notes_on_apartments(summary_before)
+}
+
+// Returns the lines below the summary's table, less any checks of one household's hot water.
+fn notes_on_apartments(summary: Str) -> List<Str> {
+  notes = summary.cut_text("A negative").1 else panic("no notes")
+  notes.lines().filter(line => not line.ends_with("): no hot water was measured."))
 }
 
 // Returns the apartment's amount and the household's, from a row of shares.
@@ -572,6 +578,12 @@ test "the summary ends with its checks, in order, and no page has one" (
     is_by_meters = row(pages[0], "Hot water  ")[4] == "m³" and not has_failed_meter(apartment)
     if is_by_meters and liters_in(apartment) == 0 {
       water.push("Check {name}: no hot water was measured.\n")
+    } else if is_by_meters {
+      for i, household in apartment.households else [] {
+        if is_billed_on_none(pages[i + 1], "Hot water  ", "m³") {
+          water.push("Check {name} ({household.name}): no hot water was measured.\n")
+        }
+      }
     }
 
     if is_billed_on_none(pages[0], "Heating  ", "units") {
