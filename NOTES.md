@@ -32,6 +32,7 @@
     never does.
 15. A payment that's written 14.400 is never taken for 14.40.
 16. If heating goes by units and readings leave an apartment with none, the summary asks for a check.
+    So it does if hot water goes by m³ and they leave a household with none and no failed meter.
 
 ## Other rules
 The owner has confirmed these:
@@ -48,10 +49,12 @@ The owner has confirmed these:
   such apartment, hot water is divided by floor area.
 - A hot water estimate may rest on one apartment, even one that's empty or whose meter is stuck.
 - When hot water goes by m³, the summary asks for a check of each apartment that measured none and
-  has no failed meter. That changes no amount, and no household's page has it.
-- When heating goes by units, it asks the same of each apartment with 0 units, even if that's an
+  has no failed meter. If such an apartment measured some, it asks about each of its households with
+  0 m³, even an empty spell. That changes no amount, and no household's page has it.
+- When heating goes by units, it asks for a check of each apartment with 0 units, even if that's an
   estimate. After a move that's still the whole apartment, since a summer stay may use no heat.
-- The summary's checks are in this order: hot water, heat, no access. Each kind follows the building's.
+- The summary's checks are in this order: hot water, heat, no access. Each kind follows the building's
+  order, and then the households'.
 - A replaced radiator device is listed once, with its two counts added up by hand.
 - An estimate shows the totals behind it, even if those reveal a single neighbor's reading.
 - Kroner, m² and percentages with three decimal places are refused even if the last is 0, since in

@@ -31,3 +31,13 @@ test "a household whose meter stuck as it moved in pays for no hot water, and is
   expect settle(building).statements[0].households[1].shares.hot_water == 0
   expect checks(building) == ["Check st. tv. (Holm): no hot water was measured."]
 }
+
+test "a name can't add a line to either of those checks" {
+  stuck = moves.replace(`"end": 243.15`, `"end": 224.9`)
+  var building = Building.from_json(stuck.replace("Holm", `A\nB`).replace("1. tv.", `C\nD`))
+  building.apartments[2].rooms = []
+  expect checks(building) == [
+    "Check st. tv. (A\u{fffd}B): no hot water was measured.",
+    "Check C\u{fffd}D: no heat was measured.",
+  ]
+}

@@ -134,15 +134,20 @@ pub fn summary_text(settlement: Settlement) -> Text {
   sections.join("\n")
 }
 
-// Points out each apartment that pays nothing for hot water, since its meter may be stuck or left
-// out.
+// Points out each apartment that pays nothing for hot water, or else each such household of it,
+// since its meter may be stuck or left out.
 fn meter_checks(settlement: Settlement) -> Text {
   if settlement.hot_water_basis is not :readings { return "" }
   var checks = ""
   for statement in settlement.statements {
-    if statement.quantities.hot_water == 0 and statement.meter_failure is none {
-      checks += line("Check {statement.apartment}: no hot water was measured.")
+    if statement.meter_failure is not none { continue }
+    unmeasured: List<Text> = if statement.quantities.hot_water == 0 {
+      [statement.apartment]
+    } else {
+      statement.households.filter(own => own.hot_water == 0).map(own => title_of(statement, own))
     }
+
+    for name in unmeasured { checks += line("Check {name}: no hot water was measured.") }
   }
 
   checks
