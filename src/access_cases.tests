@@ -202,3 +202,38 @@ test "a household's page says so after a move, also for a device that's listed a
 
     """
 }
+
+const example: Str = embed "../examples/building.json"
+const moves: Str = embed "../examples/moves.json"
+
+test "where every radiator has a count, the page is as usual and the summary doubts the counts" {
+  var building = Building.from_json(example)
+  building.apartments[0].no_access = true
+  usual = Building.from_json(example)
+  expect page(building, 0) == page(usual, 0)
+  expect summary_text(settle(building))
+    == summary_text(settle(usual)) + "Check st. tv.: it's listed as no access, but has counts.\n"
+}
+
+test "where only some have a count, the page says that the others count as failed" {
+  var building = Building.from_json(moves)
+  building.apartments[0].no_access = true
+  building.apartments[0].rooms[1].radiators[0] = radiator("1013", 900, none)
+
+  settlement = settle(building)
+  statement = settlement.statements[0]
+  expect household_text(settlement, statement, statement.households[1]).ends_with("""
+    Room         Device      Count  Watts  Outside walls  Discount      Units
+    Stue         1011        1,820  1,400              2       10%  2,293.200
+    Stue         1012        1,510    900              2       10%  1,223.100
+    Soveværelse  1013    no access    900              1              556.000  ESTIMATED
+    Bad          1014        2,240    400              0        0%    896.000
+
+    Units are the count × watts / 1,000, less the discount for outside walls.
+
+    There was no access to read some of the apartment's devices, so those count as failed.
+    Device 1013 is estimated from 2 working devices in bedrooms with any number of outside walls:
+      1,112.000 units after discounts × 900 W / 1,800 W.
+
+    """)
+}
