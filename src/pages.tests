@@ -530,23 +530,40 @@ fn all_pages(settlement: Settlement, apartment: Int) -> List<Text> {
     + statement.households.map(household => household_text(settlement, statement, household))
 }
 
-test "every page of an apartment with no access says so, and no other page does" (
+// Few drawn apartments have both `no_access` and counts, so this also tries it on all of them.
+fn with_more_shut(take building: Building) -> Building {
+  var shut = building
+  if each(false, true) {
+    for edit apartment in shut.apartments { apartment.no_access = true }
+  }
+
+  shut
+}
+
+test "a page says which of its own devices had no access, and never one that has a count" (
   drawn: Drawn,
   moves: Moves,
 ) {
-  note = "\n\nThere was no access to read the apartment's devices, so they count as failed.\n"
-  building = moves.added_to(drawn.building())
+  building = with_more_shut(moves.added_to(drawn.building()))
   settlement = settle(building)
   for a, apartment in building.apartments {
     uncounted = radiators_in(apartment).count(is_uncounted)
+    is_all = uncounted == radiators_in(apartment).size
     for page in all_pages(settlement, a) {
-      if not apartment.no_access {
-        expect not page.contains("access")
+      if not apartment.no_access or (uncounted == 0 and not is_all) {
+        expect not page.contains("access") and not page.contains("as failed")
         continue
       }
 
+      note = if is_all {
+        "There was no access to read the apartment's devices, so they count as failed."
+      } else {
+        "There was no access to read some of the apartment's devices, so those count as failed."
+      }
+
       expect page.count("access") == uncounted + 1 and not page.contains(" failed  ")
-      device_notes = page.cut_text(note).1 else panic("no note")
+      expect page.count("as failed") == 1
+      device_notes = page.cut_text("\n\n{note}\n").1 else panic("no note")
       expect rows(device_notes, "Device ").size == uncounted
     }
   }
@@ -567,7 +584,8 @@ test "the summary ends with its checks, in order, and no page has one" (
   drawn: Drawn,
   moves: Moves,
 ) {
-  building = if each(true, false) { drawn.building() } else { moves.added_to(drawn.building()) }
+  unmoved = with_more_shut(drawn.building())
+  building = if each(true, false) { unmoved } else { moves.added_to(unmoved) }
   settlement = settle(building)
   var water = List<Text>(), heat = List<Text>(), access = List<Text>()
   for a, apartment in building.apartments {
@@ -590,9 +608,14 @@ test "the summary ends with its checks, in order, and no page has one" (
       heat.push("Check {name}: no heat was measured.\n")
     }
 
-    if apartment.no_access {
-      access.push("Check {name}: there was no access to read its devices.\n")
-    }
+    if not apartment.no_access { continue }
+    access.push(
+      if radiators_in(apartment).all(is_uncounted) {
+        "Check {name}: there was no access to read its devices.\n"
+      } else {
+        "Check {name}: it's listed as no access, but has counts.\n"
+      }
+    )
   }
 
   checks = water + heat + access
