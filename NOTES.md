@@ -1,13 +1,7 @@
 # Notes
 
 ## Open questions about the spec
-1. **What about a count in an apartment with `no_access`?** The ticket has all of its radiators
-   estimated, but rule 2 and SPEC.md never let an estimate replace a reading. So a radiator that has
-   a count is billed on it, and only the others are estimated. The page shows that count, but still
-   says that the devices "count as failed". The alternative is to refuse such a building.
-2. **What about counts from a move, if there was no access at the end?** `at_moves` on a radiator with
-   no `reading` is refused, as on a failed one, since rule 11 doesn't let it be ignored. So a household
-   that left earlier shares the estimate. Billing it on its counts needs a rule for estimating the rest.
+None.
 
 ## Rules that must always hold
 1. The households' shares add up to the building's bill, to the øre, whichever devices or meters fail.
@@ -33,6 +27,7 @@
 15. A payment that's written 14.400 is never taken for 14.40.
 16. If heating goes by units and readings leave an apartment with none, the summary asks for a check.
     So it does if hot water goes by m³ and they leave a household with none and no failed meter.
+17. My page never says that a device which has a count counts as failed.
 
 ## Other rules
 The owner has confirmed these:
@@ -68,7 +63,12 @@ The owner has confirmed these:
 - A device or meter that failed after a move is estimated for the whole period, and all share that.
 - A building without moves may give its dates and degree days. They're checked, and change no output.
 - In an apartment with `no_access`, a radiator with no count says "no access" on its pages, even if
-  it's listed as "failed". The summary asks for a check of the apartment, however heating is divided.
+  it's listed as "failed". One that has a count is billed on it, and the building isn't refused.
+- Its pages say that its devices count as failed if none has a count, that some do if only some have
+  one, and nothing if all have one. The summary asks for a check, however heating is divided: of the
+  counts if there are any, since they may be last year's, and otherwise of the missed visit.
+- `at_moves` on a radiator with no reading is refused, as on a failed one. So a household that left
+  earlier shares the estimate.
 
 These were chosen here:
 - A building is refused if it has no apartments, lists an apartment or a device twice, gives a room
@@ -80,7 +80,8 @@ These were chosen here:
   m³ three, and watts and counts are whole. None may be negative, and an area or a size can't be 0.
 - An unknown or repeated field is refused, and so is a missing reading, except a radiator's in an
   apartment with `no_access`. It isn't taken for a failed device or meter.
-- An apartment with `no_access` gets its note and its check even if it has no radiators.
+- An apartment with `no_access` gets its note and its check even if it has no radiators. A count of 0
+  is a count there too.
 - A count of 0 is a working device's reading. A device that counted more has counted something, even
   if its units round to 0.
 - An apartment may have an empty list of meters or radiators, and then counts as having used none.

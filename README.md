@@ -110,6 +110,11 @@ neighbor's page counts those radiators among the failed ones. The summary ends w
 
     Check st. tv.: there was no access to read its devices.
 
+If some radiators have a count, the pages say that only the others count as failed, and if all have one,
+they say nothing about access. Any count may be last year's, so the summary's line is then:
+
+    Check st. tv.: it's listed as no access, but has counts.
+
 ## When people move
 
 In [examples/moves.json](examples/moves.json), Holm took over from Jensen on the first of May, and the

@@ -167,13 +167,18 @@ fn heat_checks(settlement: Settlement) -> Text {
   checks
 }
 
-// Lists the apartments to visit again.
+// Lists the apartments to visit again. Any count in one of those may be last year's.
 fn access_checks(settlement: Settlement) -> Text {
   var checks = ""
   for statement in settlement.statements {
-    if statement.no_access {
-      checks += line("Check {statement.apartment}: there was no access to read its devices.")
-    }
+    if not statement.no_access { continue }
+    checks += line(
+      if has_any_count(statement.rooms) {
+        "Check {statement.apartment}: it's listed as no access, but has counts."
+      } else {
+        "Check {statement.apartment}: there was no access to read its devices."
+      }
+    )
   }
 
   checks
@@ -469,9 +474,23 @@ fn radiator_row(room: RoomUsage, radiator: RadiatorUsage, no_access: Bool) -> Li
   [room.name, radiator.device] + figures
 }
 
+// A device that has a count is billed on it, so the note is only about the others.
 fn access_note(statement: Statement) -> Text {
   if not statement.no_access { return "" }
-  line("There was no access to read the apartment's devices, so they count as failed.")
+  if not has_any_count(statement.rooms) {
+    return line("There was no access to read the apartment's devices, so they count as failed.")
+  }
+
+  if has_every_count(statement.rooms) { return "" }
+  line("There was no access to read some of the apartment's devices, so those count as failed.")
+}
+
+fn has_any_count(rooms: [RoomUsage]) -> Bool {
+  rooms.any(room => room.radiators.any(radiator => radiator.usage is :measured(_)))
+}
+
+fn has_every_count(rooms: [RoomUsage]) -> Bool {
+  rooms.all(room => room.radiators.all(radiator => radiator.usage is :measured(_)))
 }
 
 // Explains what became of each of the household's failed devices.

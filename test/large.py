@@ -127,8 +127,15 @@ shut = [home["name"] for home in building["apartments"] if "no_access" in home]
 statements = json.loads(run("json"), parse_float=Decimal)["statements"]
 assert [statement["total"] for statement in statements] == totals
 assert [statement["apartment"] for statement in statements if "no_access" in statement] == shut
-checks = [f"Check {name}: there was no access to read its devices.\n" for name in shut]
+counted = {home["name"] for home in building["apartments"] if '"count"' in json.dumps(home)}
+checks = [
+    f"Check {name}: it's listed as no access, but has counts.\n"
+    if name in counted
+    else f"Check {name}: there was no access to read its devices.\n"
+    for name in shut
+]
 assert run("summary").endswith("".join(checks))
 pages = run("statements")
 assert pages.count("There was no access") == len(shut) > 0
+assert pages.count("no access to read some of") == len(counted.intersection(shut)) > 0
 assert pages.count("  no access  ") == failed
