@@ -1,5 +1,6 @@
 #!/bin/sh
 # Adds the library to another project, as a user would, and settles the example with moves there.
+# That project's own JSON has to refuse 14.400 too.
 set -eu
 
 library=$(cd "$(dirname "$0")/.." && pwd)
@@ -8,10 +9,18 @@ head -n 1 "$library/package.stet" > package.stet
 cp "$library/examples/moves.json" src/
 cat > src/main.stet <<'END'
 import example/heating { Building }
+import json { Json }
 
-const source: [u8] = embed "moves.json"
+const source: Str = embed "moves.json"
+
+data Estate is Json { buildings: List<Building> }
+
+fn read_estate(building: Str) -> Estate? { json.try_decode<Estate>("\{\"buildings\": [{building}]}") }
 
 fn main() {
+  if read_estate(source) is none { panic("the example was refused") }
+  if read_estate(source.replace("14400", "14.400")) is not none { panic("14.400 was read") }
+
   settlement = heating.settle(Building.from_json(source))
   statement = settlement.statement_for("1. th.") else panic("the example has that apartment")
   moved = settlement.statement_for("st. th.") else panic("the example has that apartment")
