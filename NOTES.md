@@ -1,7 +1,9 @@
 # Notes
 
 ## Open questions about the spec
-None.
+1. **Should the summary ask for a check if the whole building measured no heat, or no hot water?** That
+   part then goes by floor area, so nobody gets it free. The summary says that none was measured, but has
+   no "Check" line, since the owner asked for those when it goes by units or m³.
 
 ## Rules that must always hold
 1. The households' shares add up to the building's bill, to the øre, whichever devices or meters fail.

@@ -151,17 +151,38 @@ The apartments are settled as above. Then, within one:
 A month's degree days are spread evenly over its days. If none of those who share has any, days are
 used. Every division rounds as in rule 6, to the øre or the thousandth.
 
+## What the summary asks you to check
+
+It ends with these lines, in this order, and no household's page has them. They change no amount.
+
+| Line | When |
+|-|-|
+| `Check st. tv.: no hot water was measured.` | Hot water goes by m³, and the apartment has 0 m³ and no failed meter |
+| `Check st. tv. (Holm): no hot water was measured.` | The same for a household, even an empty spell, unless its apartment has that line |
+| `Check 1. tv.: no heat was measured.` | Heating goes by units, and the whole apartment has 0 |
+| One of the two lines about no access, above | The apartment has `no_access` |
+
+The first two are listed together. Each kind follows the building's order, and then the households'.
+
 ## Limits
 
 - **An estimate may still be far from what was used.** It only knows what other rooms or apartments
   measured, and it can be 0. A hot water estimate can rest on a single apartment, even an empty one.
-- A meter that's stuck or left out, and not listed as `"failed"`, counts as no hot water. When hot
-  water goes by m³, the summary asks you to check each apartment that measured none and has no failed
-  meter. It can't spot a meter that stopped partway, or one beside another that works.
+- A meter that's stuck or left out, and not listed as `"failed"`, counts as no hot water. The summary
+  only asks for a check if that leaves an apartment or a household with none. It can't otherwise spot a
+  meter that stopped partway, or one beside another that works. The same goes for a radiator's device,
+  where only a whole apartment with no heat is checked.
+- A meter that's listed twice is billed twice, since meters have no number. Without a move, no page
+  shows a meter's readings.
+- A device that's listed twice is billed twice if the two numbers differ by an invisible character, such
+  as a zero-width space.
 - The limit on estimates is for the whole building. In a large one, a household whose devices or
   meters all fail is billed like its neighbors, whatever it used.
+- In a small building, one missed visit can pass that limit. Heating then goes by floor area, which sets
+  every neighbor's readings aside and rewards a heavy user who was out.
 - If a radiator's device was replaced, add up its counts by hand. Listed twice, the radiator's watts
-  count twice, which lowers the estimates that are made from it.
+  count twice, which lowers the estimates that are made from it. If the old device is listed as
+  `"failed"`, the radiator is billed for a whole period's estimate as well as its count.
 - A page names no other apartment, but it shows the totals behind an estimate, and those can reveal a
   single neighbor's reading.
 - A meter's reading of `1.234` is 1.234 m³. It can't be told from the Danish for 1,234.
@@ -170,11 +191,17 @@ used. Every division rounds as in rule 6, to the øre or the thousandth.
 - **A device or meter that failed after a move is estimated for the whole period.** What it showed at
   the move can't be given, so a household that had left by then shares the estimate too. The same
   goes for a radiator that has no reading because there was no access.
+- The input can't say when a meter failed. So a household also shares the estimate for one that failed
+  and was replaced before it came, even if all of its own hot water was read.
+- `degree_days` always begins with January. A list that begins with the period's first month moves
+  heating between households with no warning, and no page shows the months.
 - If a meter was replaced in an apartment where people moved, give both meters a reading at each move:
   the old one's `end` once it was gone, and the new one's `start` before it came. Otherwise households
   share a meter that wasn't there in their time.
 - A household's page shows the whole apartment's use and shares, so with one move it can work out the
   other household's. It can't work out what the other paid in advance.
+- `household_text` doesn't check that the household is one of that statement's. Given another
+  apartment's, it prints figures from both. The command never does that.
 
 ## What's proved, and what's tested
 
@@ -253,8 +280,9 @@ program. These are only tested:
   moves, as is what the pages and the summary say about no access.
 - The printed pages and the JSON that's written. src/pages.tests reads them back for random
   buildings, and checks the amounts, each estimate's mark and note, the summary's "Check" lines, and
-  that a page names no other apartment. src/cases.tests, src/move_cases.tests and
-  src/access_cases.tests have the owner's exact texts.
+  that a page names no other apartment and never says that a device with a count counts as failed.
+  src/cases.tests, src/move_cases.tests, src/access_cases.tests and src/check_cases.tests have the
+  owner's exact texts.
 - Reading JSON, which reason a refusal gives, and the command. A figure's range is checked as it's
   read. test/large.py adds up what the command prints for 10,000 apartments, some with a move every
   day, and test/library.sh calls the library from another project.

@@ -1,5 +1,8 @@
 # Reviews
 
+The owner has since decided every case below. Cases 1, 4, 6 and 8 and the `"rules.*"` message are fixed.
+The others stay as they are, and README.md gives each under Limits.
+
 ## 2027-01-07, after `no_access` (6765032)
 
 **No bug found.** What was tried:
