@@ -64,7 +64,7 @@ pub WrittenSettlement is Json { null_is_none = false }
 
 // `omits_defaults` doesn't work on a Percent, which has a reader of its own. So a settlement is
 // written as this, where a `failed_meters_percent` of 0 is none.
-data WrittenSettlement {
+pub data WrittenSettlement {
   building: Name,
   period: Name,
   bill: Amount,

@@ -1,6 +1,6 @@
 #!/bin/sh
 # Adds the library to another project, as a user would, and settles the example with moves there.
-# That project's own JSON has to refuse 14.400 too.
+# That project's own JSON has to refuse 14.400 too, and it can keep a settlement in its own bytes.
 set -eu
 
 library=$(cd "$(dirname "$0")/.." && pwd)
@@ -8,12 +8,14 @@ mkdir src
 head -n 1 "$library/package.stet" > package.stet
 cp "$library/examples/moves.json" src/
 cat > src/main.stet <<'END'
-import example/heating { Building }
+import bytes { Bytes }
+import example/heating { Building, Settlement }
 import json { Json }
 
 const source: Str = embed "moves.json"
 
 data Estate is Json { buildings: List<Building> }
+data Archive is Bytes { settlement: Settlement }
 
 fn read_estate(building: Str) -> Estate? { json.try_decode<Estate>("\{\"buildings\": [{building}]}") }
 
@@ -22,6 +24,9 @@ fn main() {
   if read_estate(source.replace("14400", "14.400")) is not none { panic("14.400 was read") }
 
   settlement = heating.settle(Building.from_json(source))
+  archive = Archive { settlement }
+  if bytes.try_decode<Archive>(bytes.encode(archive)) != archive { panic("it didn't read back") }
+
   statement = settlement.statement_for("1. th.") else panic("the example has that apartment")
   moved = settlement.statement_for("st. th.") else panic("the example has that apartment")
   household = moved.household_named("Lund") else panic("the example has that household")
