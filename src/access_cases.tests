@@ -2,8 +2,8 @@
 
 import ./building { Apartment, Building, CubicMeters, Meter, Reading, Room }
 import ./report { household_text, statement_text, summary_text }
-import ./samples { apartment, building_of, dated, household, lived_in, radiator }
 import ./settlement { settle }
+import ./helpers/samples { apartment, building_of, dated, household, lived_in, radiator }
 
 // Its devices are `number` and the next, and its meter starts at 100.
 fn home(name: Str, number: Int, end: CubicMeters, living: Reading?, bath: Reading?) -> Apartment {

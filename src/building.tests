@@ -1,4 +1,4 @@
-import ./samples { apartment, building_of, radiator, room, working }
+import ./helpers/samples { apartment, building_of, radiator, room, working }
 
 const source = """
   \{

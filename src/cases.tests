@@ -2,8 +2,8 @@
 
 import ./building { Apartment, Building, Count, MeterEntry, Reading, Room, Watts }
 import ./report { statement_text, summary_text }
-import ./samples { apartment, building_of, radiator, working }
 import ./settlement { settle }
+import ./helpers/samples { apartment, building_of, radiator, working }
 
 const example: Str = embed "../examples/building.json"
 

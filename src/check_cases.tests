@@ -2,8 +2,8 @@
 
 import ./building { Apartment, Building, Count, CubicMeters, Meter, Radiator }
 import ./report { summary_text }
-import ./samples { apartment, building_of, dated, household, lived_in, radiator, room }
 import ./settlement { settle }
+import ./helpers/samples { apartment, building_of, dated, household, lived_in, radiator, room }
 
 const example: Str = embed "../examples/building.json"
 const moves: Str = embed "../examples/moves.json"

@@ -4,8 +4,8 @@ import bytes { Bytes }
 import csv
 import json { Json }
 import ./building { Amount, Building, Kroner, Percent, SquareMeters }
-import ./drawn { Drawn }
-import ./drawn_moves { Moves }
+import ./helpers/drawn { Drawn }
+import ./helpers/drawn_moves { Moves }
 
 type Way = from_json | strict | lenient | in_list | in_record | from_document | from_tree
 

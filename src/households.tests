@@ -1,7 +1,7 @@
 import json
 import ./building { Building, Meter, Radiator }
-import ./samples { apartment, building_of, dated, household, lived_in, radiator, room }
 import ./settlement { Settlement, settle }
+import ./helpers/samples { apartment, building_of, dated, household, lived_in, radiator, room }
 
 // Jensen has 120 days and 1,750 degree days, and Holm the rest. A and B have equal shares, which
 // are 1,500 fixed, 1,000 for hot water and 2,500 for heating.

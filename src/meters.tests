@@ -1,7 +1,7 @@
 import json
 import ./building { Building, MeterEntry }
-import ./samples { building_of, metered, working }
 import ./settlement { Settlement, settle }
+import ./helpers/samples { building_of, metered, working }
 
 // Returns what becomes of the first apartment's hot water.
 fn first_failure(take apartments: List<Apartment>) -> MeterFailure? {

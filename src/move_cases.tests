@@ -2,8 +2,8 @@
 
 import ./building { AtMove, Building, Count, CubicMeters, Household, Meter, Radiator, Room }
 import ./report { household_text, statement_text, summary_text }
-import ./samples { apartment, building_of, dated, household, lived_in, radiator }
 import ./settlement { settle }
+import ./helpers/samples { apartment, building_of, dated, household, lived_in, radiator }
 
 const example: Str = embed "../examples/moves.json"
 

@@ -4,11 +4,11 @@
 
 import time { Date }
 import ./building { Apartment, Building }
-import ./drawn { Drawn }
-import ./drawn_moves { Moves }
 import ./model { split }
-import ./samples { listed_as_failed }
 import ./settlement { Statement, settle }
+import ./helpers/drawn { Drawn }
+import ./helpers/drawn_moves { Moves }
+import ./helpers/samples { listed_as_failed }
 
 // Each household's days, and its degree days times 28 × 29 × 30 × 31.
 type Model { dates: List<List<Date>>, days: List<Int>, degree_days: List<Int> }

@@ -3,11 +3,11 @@
 
 import json
 import ./building { Amount, Apartment, AtMove, Building, Radiator, Room }
-import ./drawn { Drawn }
-import ./drawn_moves { Moves }
 import ./report { household_text, statement_text, summary_text }
-import ./samples { listed_as_failed }
 import ./settlement { Settlement, settle }
+import ./helpers/drawn { Drawn }
+import ./helpers/drawn_moves { Moves }
+import ./helpers/samples { listed_as_failed }
 
 // Returns the words after `start`, in each line that begins with it.
 fn rows(text: Str, start: Str) -> List<List<Str>> {

@@ -1,4 +1,4 @@
-import ./samples { apartment, building_of, radiator, room }
+import ./helpers/samples { apartment, building_of, radiator, room }
 
 // Returns the usage of the first radiator in the first room, in a building that has these rooms.
 fn first_usage(take rooms: List<Room>) -> Usage {

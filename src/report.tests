@@ -1,6 +1,6 @@
 import ./building { Apartment, Building, MeterEntry }
-import ./samples { apartment, building_of, metered, radiator, room, working }
 import ./settlement { settle }
+import ./helpers/samples { apartment, building_of, metered, radiator, room, working }
 
 // A's bedroom device failed, which is a fifth of the building's radiator size.
 fn two_apartments() -> Building {

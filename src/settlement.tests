@@ -1,5 +1,5 @@
 import ./building { Meter, Reading, Room, Total, Watts }
-import ./samples { apartment, building_of, metered, radiator, room, without_moves, working }
+import ./helpers/samples { apartment, building_of, metered, radiator, room, without_moves, working }
 
 // An apartment's only room, with one radiator and no discount.
 fn studio(device: Str, watts: Watts, reading: Reading?) -> List<Room> {

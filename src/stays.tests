@@ -1,4 +1,4 @@
-import ./samples { building_of, date, dated, household }
+import ./helpers/samples { building_of, date, dated, household }
 
 fn stays(first_day: Str, moves: [Str], last_day: Str) -> List<Stay> {
   calendar = calendar_of(dated(building_of([]), first_day, last_day)) else panic("it has dates")

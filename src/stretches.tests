@@ -1,5 +1,5 @@
 import ./building { AtMove }
-import ./samples { date }
+import ./helpers/samples { date }
 
 // Stays of these days and degree days. Their dates don't matter here.
 fn stays(lengths: [(Int, Int)]) -> List<Stay> {

@@ -1,7 +1,7 @@
 // Short ways for tests to write a building.
 
 import time { Date }
-import ./building {
+import ../building {
   Amount, Apartment, Building, CubicMeters, Household, Meter, MeterEntry, Radiator, Reading, Room,
   RoomKind, Rules, SquareMeters, Watts,
 }

@@ -1,6 +1,6 @@
 // Small buildings for tests to draw at random. Their rooms are often alike, and none is refused.
 
-import ./building {
+import ../building {
   Amount, Apartment, Building, CubicMeters, Meter, MeterEntry, Percent, Radiator, Reading, Room,
   RoomKind, Rules, SquareMeters,
 }

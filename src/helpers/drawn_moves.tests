@@ -2,7 +2,7 @@
 
 import random { Rng }
 import time { Date }
-import ./building { Amount, AtMove, Building, Count, CubicMeters, DegreeDays, Household }
+import ../building { Amount, AtMove, Building, Count, CubicMeters, DegreeDays, Household }
 import ./samples { date }
 
 type Days = Int where 2 <= it <= 731
