@@ -4,6 +4,7 @@ import ./building { Apartment, Building, CubicMeters, Meter, Reading, Room }
 import ./report { household_text, statement_text, summary_text }
 import ./settlement { settle }
 import ./helpers/samples { apartment, building_of, dated, household, lived_in, radiator }
+import ./helpers/sources { example, example_with_moves }
 
 // Its devices are `number` and the next, and its meter starts at 100.
 fn home(name: Str, number: Int, end: CubicMeters, living: Reading?, bath: Reading?) -> Apartment {
@@ -203,9 +204,6 @@ test "a household's page says so after a move, also for a device that's listed a
     """
 }
 
-const example: Str = embed "../examples/building.json"
-const moves: Str = embed "../examples/moves.json"
-
 test "where every radiator has a count, the page is as usual and the summary doubts the counts" {
   var building = Building.from_json(example)
   building.apartments[0].no_access = true
@@ -216,7 +214,7 @@ test "where every radiator has a count, the page is as usual and the summary dou
 }
 
 test "where only some have a count, the page says that the others count as failed" {
-  var building = Building.from_json(moves)
+  var building = Building.from_json(example_with_moves)
   building.apartments[0].no_access = true
   building.apartments[0].rooms[1].radiators[0] = radiator("1013", 900, none)
 

@@ -1,28 +1,5 @@
 import ./helpers/samples { apartment, building_of, radiator, room, working }
-
-const source = """
-  \{
-    "name": "Lærkevej 12", "period": "2026", "bill": 10000,
-    "rules": \{ "fixed_percent": 30, "hot_water_percent": 20 },
-    "apartments": [\{
-      "name": "A", "floor_area": 72.5, "advance_payments": 900.25,
-      "hot_water_meters": [\{ "start": 0, "end": 12.345 }],
-      "rooms": [\{
-        "name": "kitchen", "kind": "kitchen", "outside_walls": 2,
-        "radiators": [
-          \{ "device": "1", "watts": 800, "reading": \{ "count": 412 } },
-          \{ "device": "2", "watts": 600, "reading": "failed" }
-        ]
-      }]
-    }]
-  }
-  """
-
-// Returns why the source is refused after one change to it.
-fn refusal(from: Str, to: Str) -> Text {
-  _ = Building.from_json(source.replace(from, to)) catch e { return "{e}" }
-  "accepted"
-}
+import ./helpers/sources { refusal, source, verdict }
 
 test "a building is read from JSON" {
   kitchen = room(:kitchen, 2, [radiator("1", 800, :count(412)), radiator("2", 600, :failed)])
@@ -67,18 +44,18 @@ test "a radiator needs no reading where there was no access" {
 
 test "no_access false is the same as leaving it out" {
   expect Building.from_json(with_no_access("false")) == Building.from_json(source)
-  expect refusal(source, with_no_access("false").replace(`, "reading": "failed"`, ""))
+  expect verdict(with_no_access("false").replace(`, "reading": "failed"`, ""))
     == `"apartments[0].rooms[0].radiators[1].reading": is needed`
 }
 
 test "any other value for no_access is refused, by the field's name" {
-  expect refusal(source, with_no_access(each(`"yes"`, `"true"`, "1", "0", "[]")))
+  expect verdict(with_no_access(each(`"yes"`, `"true"`, "1", "0", "[]")))
     == `"apartments[0].no_access": must be true or false`
-  expect refusal(source, with_no_access("null")) == `"apartments[0].no_access": is null`
+  expect verdict(with_no_access("null")) == `"apartments[0].no_access": is null`
 }
 
 test "null isn't a reading, even where there was no access" {
-  expect refusal(source, with_no_access(each("true", "false")).replace(`"failed"`, "null"))
+  expect verdict(with_no_access(each("true", "false")).replace(`"failed"`, "null"))
     .starts_with(`"apartments[0].rooms[0].radiators[1].reading": `)
 }
 

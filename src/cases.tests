@@ -4,10 +4,7 @@ import ./building { Apartment, Building, Count, MeterEntry, Reading, Room, Watts
 import ./report { statement_text, summary_text }
 import ./settlement { settle }
 import ./helpers/samples { apartment, building_of, radiator, working }
-
-const example: Str = embed "../examples/building.json"
-
-fn example_with(from: Str, to: Str) -> Building { Building.from_json(example.replace(from, to)) }
+import ./helpers/sources { changed_example }
 
 fn birkevej(take apartments: List<Apartment>) -> Building {
   Building { ..building_of(apartments), name: "Birkevej 4", bill: 40_000 }
@@ -35,7 +32,7 @@ fn page(building: Building, name: Str) -> Text {
 }
 
 test "device 1114 isn't estimated from the one bathroom that counted 0" {
-  expect page(example_with(`{ "count": 2480 }`, `"failed"`), "1. tv.") == """
+  expect page(changed_example(`{ "count": 2480 }`, `"failed"`), "1. tv.") == """
     Heating statement for 1. tv.
     Lærkevej 12, 2026. Amounts are in kroner.
 
@@ -101,7 +98,7 @@ test "an estimate is from all rooms when only one kitchen counted heat" {
 }
 
 test "st. tv.'s failed meter is in too much of the floor area" {
-  building = example_with(`{ "start": 212.4, "end": 243.15 }`, `"failed"`)
+  building = changed_example(`{ "start": 212.4, "end": 243.15 }`, `"failed"`)
   expect summary_text(settle(building)) == """
     Heating summary
     Lærkevej 12, 2026. Amounts are in kroner.
@@ -124,7 +121,7 @@ test "st. tv.'s failed meter is in too much of the floor area" {
 }
 
 test "the summary marks the household whose meter failed" {
-  building = example_with(`{ "start": 55.5, "end": 67.625 }`, `"failed"`)
+  building = changed_example(`{ "start": 55.5, "end": 67.625 }`, `"failed"`)
   expect summary_text(settle(building)) == """
     Heating summary
     Lærkevej 12, 2026. Amounts are in kroner.
@@ -147,7 +144,7 @@ test "the summary marks the household whose meter failed" {
 }
 
 test "a page gives what was measured before a meter failed, and the estimate for the rest" {
-  building = example_with(`"end": 114.9 }`, `"end": 103.02 }, "failed"`)
+  building = changed_example(`"end": 114.9 }`, `"end": 103.02 }, "failed"`)
   expect page(building, "st. th.") == """
     Heating statement for st. th.
     Lærkevej 12, 2026. Amounts are in kroner.

@@ -4,9 +4,7 @@ import ./building { Apartment, Building, Count, CubicMeters, Meter, Radiator }
 import ./report { summary_text }
 import ./settlement { settle }
 import ./helpers/samples { apartment, building_of, dated, household, lived_in, radiator, room }
-
-const example: Str = embed "../examples/building.json"
-const moves: Str = embed "../examples/moves.json"
+import ./helpers/sources { example, example_with_moves }
 
 // Returns the summary's lines from its first check on.
 fn checks(building: Building) -> List<Text> {
@@ -28,13 +26,13 @@ test "an apartment whose counts are 0, or that has no rooms, pays no heating and
 }
 
 test "a household whose meter stuck as it moved in pays for no hot water, and is checked" {
-  building = Building.from_json(moves.replace(`"end": 243.15`, `"end": 224.9`))
+  building = Building.from_json(example_with_moves.replace(`"end": 243.15`, `"end": 224.9`))
   expect settle(building).statements[0].households[1].shares.hot_water == 0
   expect checks(building) == ["Check st. tv. (Holm): no hot water was measured."]
 }
 
 test "a name can't add a line to either of those checks" {
-  stuck = moves.replace(`"end": 243.15`, `"end": 224.9`)
+  stuck = example_with_moves.replace(`"end": 243.15`, `"end": 224.9`)
   var building = Building.from_json(stuck.replace("Holm", `A\nB`).replace("1. tv.", `C\nD`))
   building.apartments[2].rooms = []
   expect checks(building) == [

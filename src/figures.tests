@@ -96,7 +96,7 @@ type PlainKroner = Decimal(2)
 data PlainPayment is Json { paid: PlainKroner }
 data Payment is Json, Bytes { paid: Kroner }
 
-fn verdict<T: Json + Owned>(text: Str) -> Text {
+fn read_back<T: Json + Owned>(text: Str) -> Text {
   json.encode(json.decode_strict<T>(text) catch e { return "{e}" })
 }
 
@@ -122,7 +122,7 @@ test "any other JSON is read or refused just as a plain Decimal is" {
     "14.",
   )
   text = "\{\"paid\": {figure}}"
-  expect verdict<Payment>(text) == verdict<PlainPayment>(text)
+  expect read_back<Payment>(text) == read_back<PlainPayment>(text)
 }
 
 test "a figure reads back from a caller's bytes" (payment: Payment) {

@@ -1,15 +1,13 @@
 // These tests run the real main on a simulated machine.
 
 import server/scenarios { CommandResult, run_command, write_file }
+import ./helpers/sources { example, example_with_moves }
 
-const example: Str = embed "../examples/building.json"
-const moves: Str = embed "../examples/moves.json"
-
-fn with_example(scene: fn()) {
+fn with_example_files(scene: fn()) {
   scenarios.run(
     main,
     autostart: false,
-    files: [("building.json", example), ("moves.json", moves)],
+    files: [("building.json", example), ("moves.json", example_with_moves)],
     scene,
   )
 }
@@ -17,14 +15,14 @@ fn with_example(scene: fn()) {
 fn settled_example() -> Settlement { settle(Building.from_json(example)) }
 
 test "summary prints the library's summary" with scenarios {
-  with_example(() => {
+  with_example_files(() => {
     expect run_command("summary building.json")
       == CommandResult { stdout: heating.summary_text(settled_example()) }
   })
 }
 
 test "statements prints a page for each apartment" with scenarios {
-  with_example(() => {
+  with_example_files(() => {
     lines = run_command("statements building.json").stdout.lines()
     expect lines.filter_map(line => line.strip_prefix("Heating statement for "))
       == ["st. tv.", "st. th.", "1. tv.", "1. th."]
@@ -32,7 +30,7 @@ test "statements prints a page for each apartment" with scenarios {
 }
 
 test "one household's statement can be printed alone" with scenarios {
-  with_example(() => {
+  with_example_files(() => {
     write_file("building.json", example.replace("st. th.", "Kælder"))
     settlement = settle(Building.from_json(example.replace("st. th.", "Kælder")))
     expect run_command("statements building.json --apartment KÆLDER")
@@ -41,7 +39,7 @@ test "one household's statement can be printed alone" with scenarios {
 }
 
 test "json prints the whole settlement, with its estimate marked" with scenarios {
-  with_example(() => {
+  with_example_files(() => {
     output = run_command("json building.json").stdout
     expect json.decode_strict<Settlement>(output) == settled_example()
     expect output.count(`"source": "estimated"`) == 1
@@ -49,7 +47,7 @@ test "json prints the whole settlement, with its estimate marked" with scenarios
 }
 
 test "a mistake in the building exits with 1, and prints no statement" with scenarios {
-  with_example(() => {
+  with_example_files(() => {
     write_file("twice.json", example.replace("1012", "1011"))
     expect run_command("statements twice.json")
       == CommandResult { exit_code: 1, stderr: "heating: device \"1011\" is listed twice\n" }
@@ -61,7 +59,7 @@ test "a mistake in the building exits with 1, and prints no statement" with scen
 }
 
 test "another word in place of a meter is a mistake in the building" with scenarios {
-  with_example(() => {
+  with_example_files(() => {
     write_file("broken.json", example.replace(`{ "start": 212.4, "end": 243.15 }`, `"broken"`))
     expect run_command("summary broken.json") == CommandResult {
       exit_code: 1,
@@ -72,7 +70,7 @@ test "another word in place of a meter is a mistake in the building" with scenar
 }
 
 test "a missing reading or a wrong no_access exits with 1, and names the field" with scenarios {
-  with_example(() => {
+  with_example_files(() => {
     shut = example.replace(`"name": "st. tv.",`, `"name": "st. tv.", "no_access": true,`)
     write_file("unread.json", shut.replace(`, "reading": { "count": 2480 }`, ""))
     expect run_command("summary unread.json") == CommandResult {
@@ -89,7 +87,7 @@ test "a missing reading or a wrong no_access exits with 1, and names the field" 
 }
 
 test "a mistake on the command line exits with 2" with scenarios {
-  with_example(() => {
+  with_example_files(() => {
     expect run_command("summary missing.json") == CommandResult {
       exit_code: 2,
       stderr: "heating: \"missing.json\": no such file or folder\n",
@@ -112,13 +110,13 @@ test "a damaged file is refused or still settled in full" (position: u16, new_by
 }
 
 fn page_after_move(apartment: Int, household: Int) -> Text {
-  settlement = settle(Building.from_json(moves))
+  settlement = settle(Building.from_json(example_with_moves))
   statement = settlement.statements[apartment]
   heating.household_text(settlement, statement, statement.households[household])
 }
 
 test "statements prints a page for each household, in place of its apartment's" with scenarios {
-  with_example(() => {
+  with_example_files(() => {
     lines = run_command("statements moves.json").stdout.lines()
     expect lines.filter_map(line => line.strip_prefix("Heating statement for ")) == [
       "st. tv. (Jensen)", "st. tv. (Holm)", "st. th. (Berg)", "st. th. (Lund)", "1. tv.", "1. th.",
@@ -127,8 +125,8 @@ test "statements prints a page for each household, in place of its apartment's" 
 }
 
 test "--apartment prints all of its pages, and --household picks one" with scenarios {
-  with_example(() => {
-    write_file("moves.json", moves.replace("st. th.", "B"))
+  with_example_files(() => {
+    write_file("moves.json", example_with_moves.replace("st. th.", "B"))
     pages = [0, 1].map(household => page_after_move(1, household).replace("st. th.", "B"))
     expect run_command("statements moves.json --apartment B")
       == CommandResult { stdout: pages[0] + "\n" + "=".repeat(80) + "\n\n" + pages[1] }
@@ -138,8 +136,8 @@ test "--apartment prints all of its pages, and --household picks one" with scena
 }
 
 test "an unknown household, or --household alone, exits with 2" with scenarios {
-  with_example(() => {
-    write_file("moves.json", moves.replace("st. th.", "B").replace("1. tv.", "C"))
+  with_example_files(() => {
+    write_file("moves.json", example_with_moves.replace("st. th.", "B").replace("1. tv.", "C"))
     for apartment in ["B", "C"] {
       expect run_command("statements moves.json --apartment {apartment} --household Jensen")
         == CommandResult {
@@ -156,8 +154,8 @@ test "an unknown household, or --household alone, exits with 2" with scenarios {
 }
 
 test "a mistake in a move exits with 1, and names the field" with scenarios {
-  with_example(() => {
-    write_file("moves.json", moves.replace("2026-10-16", "2027-10-16"))
+  with_example_files(() => {
+    write_file("moves.json", example_with_moves.replace("2026-10-16", "2027-10-16"))
     expect run_command("summary moves.json") == CommandResult {
       exit_code: 1,
       stderr: `heating: in apartment "st. th.", moved_in for "Lund" is after last_day` + "\n",
@@ -166,7 +164,7 @@ test "a mistake in a move exits with 1, and names the field" with scenarios {
 }
 
 test "a damaged file with moves is refused or still settled in full" (position: u16, new_byte: u8) {
-  var source = copy moves.bytes
+  var source = copy example_with_moves.bytes
   source[Int(position) % source.size] = new_byte
   settlement = settle(Building.from_json(source)) catch _ { return }
   for statement in settlement.statements[..2] {

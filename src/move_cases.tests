@@ -4,8 +4,7 @@ import ./building { AtMove, Building, Count, CubicMeters, Household, Meter, Radi
 import ./report { household_text, statement_text, summary_text }
 import ./settlement { settle }
 import ./helpers/samples { apartment, building_of, dated, household, lived_in, radiator }
-
-const example: Str = embed "../examples/moves.json"
+import ./helpers/sources { example_with_moves }
 
 fn living_room(take device: Radiator) -> List<Room> {
   [Room { name: "Stue", kind: :living_room, outside_walls: 0, radiators: [device] }]
@@ -42,7 +41,7 @@ fn page(building: Building, apartment_name: Str, name: Str) -> Text {
 }
 
 test "the summary has a line for each household" {
-  expect summary_text(settle(Building.from_json(example))) == """
+  expect summary_text(settle(Building.from_json(example_with_moves))) == """
     Heating summary
     Lærkevej 12, 2026. Amounts are in kroner.
 
@@ -101,7 +100,7 @@ test "a move on the period's first day is refused" {
 }
 
 test "each household has its own readings, and then the same figures for the apartment" {
-  building = Building.from_json(example)
+  building = Building.from_json(example_with_moves)
   rest = """
     The rest of this page is about the whole apartment, for the whole period.
 
@@ -179,7 +178,7 @@ test "each household has its own readings, and then the same figures for the apa
 }
 
 test "failed and unread meters and devices are shared, and marked" {
-  expect page(Building.from_json(example), "st. th.", "lund") == """
+  expect page(Building.from_json(example_with_moves), "st. th.", "lund") == """
     Heating statement for st. th. (Lund)
     Lærkevej 12, 2026. Amounts are in kroner.
     Your days are 2026-10-16 to 2026-12-31.
@@ -395,8 +394,9 @@ test "shares that came from floor area go by days and degree days" {
 }
 
 test "the page for a whole apartment has none of its households' names or payments" {
-  settlement = settle(Building.from_json(example))
-  rest = page(Building.from_json(example), "st. th.", "Lund").cut_text("for the whole period.\n").1
+  settlement = settle(Building.from_json(example_with_moves))
+  rest = page(Building.from_json(example_with_moves), "st. th.", "Lund")
+      .cut_text("for the whole period.\n").1
     else panic("no rest")
   expect statement_text(settlement, settlement.statements[1])
     == """
