@@ -1,8 +1,9 @@
 // The owner's own cases of no access, each with the exact text that it must give.
 
 import ./building { Apartment, Building, CubicMeters, Meter, Reading, Room }
-import ./report { household_text, statement_text, summary_text }
+import ./report { summary_text }
 import ./settlement { settle }
+import ./helpers/outcomes { household_page, page }
 import ./helpers/samples { apartment, building_of, dated, household, lived_in, radiator }
 import ./helpers/sources { example, example_with_moves }
 
@@ -87,13 +88,8 @@ test "the summary asks for the visit when heating goes by floor area too" {
     """
 }
 
-fn page(building: Building, index: Int) -> Text {
-  settlement = settle(building)
-  statement_text(settlement, settlement.statements[index])
-}
-
 test "the apartment's own page says that there was no access" {
-  expect page(number_12(), 0) == """
+  expect page(settle(number_12()), "st. tv.") == """
     Heating statement for st. tv.
     Lærkevej 12, 2026. Amounts are in kroner.
 
@@ -125,7 +121,7 @@ test "the apartment's own page says that there was no access" {
 }
 
 test "a neighbor's page doesn't" {
-  expect page(number_12(), 1) == """
+  expect page(settle(number_12()), "st. th.") == """
     Heating statement for st. th.
     Lærkevej 12, 2026. Amounts are in kroner.
 
@@ -157,9 +153,7 @@ test "a household's page says so after a move, also for a device that's listed a
   shut.hot_water_meters = [:working(Meter { start: 100, end: 120, at_moves: [:read(108)] })]
   shut.rooms[1].radiators[0].reading = :failed
 
-  settlement = settle(building)
-  statement = settlement.statements[0]
-  expect household_text(settlement, statement, statement.households[1]) == """
+  expect household_page(settle(building), "st. tv.", "Holm") == """
     Heating statement for st. tv. (Holm)
     Lærkevej 12, 2026. Amounts are in kroner.
     Your days are 2026-05-01 to 2026-12-31.
@@ -208,7 +202,7 @@ test "where every radiator has a count, the page is as usual and the summary dou
   var building = Building.from_json(example)
   building.apartments[0].no_access = true
   usual = Building.from_json(example)
-  expect page(building, 0) == page(usual, 0)
+  expect page(settle(building), "st. tv.") == page(settle(usual), "st. tv.")
   expect summary_text(settle(building))
     == summary_text(settle(usual)) + "Check st. tv.: it's listed as no access, but has counts.\n"
 }
@@ -218,9 +212,7 @@ test "where only some have a count, the page says that the others count as faile
   building.apartments[0].no_access = true
   building.apartments[0].rooms[1].radiators[0] = radiator("1013", 900, none)
 
-  settlement = settle(building)
-  statement = settlement.statements[0]
-  expect household_text(settlement, statement, statement.households[1]).ends_with("""
+  expect household_page(settle(building), "st. tv.", "Holm").ends_with("""
     Room         Device      Count  Watts  Outside walls  Discount      Units
     Stue         1011        1,820  1,400              2       10%  2,293.200
     Stue         1012        1,510    900              2       10%  1,223.100

@@ -1,8 +1,9 @@
 // The owner's own cases, each with the exact text that it must give.
 
 import ./building { Apartment, Building, Count, MeterEntry, Reading, Room, Watts }
-import ./report { statement_text, summary_text }
+import ./report { summary_text }
 import ./settlement { settle }
+import ./helpers/outcomes { page }
 import ./helpers/samples { apartment, building_of, radiator, working }
 import ./helpers/sources { changed_example }
 
@@ -26,13 +27,8 @@ fn with_meters(name: Str, count: Count, take meters: List<MeterEntry>) -> Apartm
   Apartment { name, floor_area: 70, advance_payments: 10_000, hot_water_meters: meters, rooms }
 }
 
-fn page(building: Building, name: Str) -> Text {
-  settlement = settle(building)
-  statement_text(settlement, settlement.statement_for(name) else panic("no apartment {name}"))
-}
-
 test "device 1114 isn't estimated from the one bathroom that counted 0" {
-  expect page(changed_example(`{ "count": 2480 }`, `"failed"`), "1. tv.") == """
+  expect page(settle(changed_example(`{ "count": 2480 }`, `"failed"`)), "1. tv.") == """
     Heating statement for 1. tv.
     Lærkevej 12, 2026. Amounts are in kroner.
 
@@ -69,7 +65,7 @@ test "an estimate is from all rooms when only one kitchen counted heat" {
     with_kitchen("C", 800, :count(0)),
     with_kitchen("D", 0, :count(0)),
   ])
-  expect page(building, "A") == """
+  expect page(settle(building), "A") == """
     Heating statement for A
     Birkevej 4, 2026. Amounts are in kroner.
 
@@ -145,7 +141,7 @@ test "the summary marks the household whose meter failed" {
 
 test "a page gives what was measured before a meter failed, and the estimate for the rest" {
   building = changed_example(`"end": 114.9 }`, `"end": 103.02 }, "failed"`)
-  expect page(building, "st. th.") == """
+  expect page(settle(building), "st. th.") == """
     Heating statement for st. th.
     Lærkevej 12, 2026. Amounts are in kroner.
 
@@ -187,7 +183,7 @@ test "a hot water estimate of 0 is still marked and explained" {
     with_meters("C", 1500, [working(25)]),
     with_meters("D", 500, [working(5)]),
   ])
-  expect page(building, "A") == """
+  expect page(settle(building), "A") == """
     Heating statement for A
     Birkevej 4, 2026. Amounts are in kroner.
 

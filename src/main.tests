@@ -1,6 +1,7 @@
 // These tests run the real main on a simulated machine.
 
 import server/scenarios { CommandResult, run_command, write_file }
+import ./helpers/outcomes { household_page }
 import ./helpers/sources { example, example_with_moves }
 
 fn with_example_files(scene: fn()) {
@@ -109,12 +110,6 @@ test "a damaged file is refused or still settled in full" (position: u16, new_by
     == 4
 }
 
-fn page_after_move(apartment: Int, household: Int) -> Text {
-  settlement = settle(Building.from_json(example_with_moves))
-  statement = settlement.statements[apartment]
-  heating.household_text(settlement, statement, statement.households[household])
-}
-
 test "statements prints a page for each household, in place of its apartment's" with scenarios {
   with_example_files(() => {
     lines = run_command("statements moves.json").stdout.lines()
@@ -127,7 +122,10 @@ test "statements prints a page for each household, in place of its apartment's" 
 test "--apartment prints all of its pages, and --household picks one" with scenarios {
   with_example_files(() => {
     write_file("moves.json", example_with_moves.replace("st. th.", "B"))
-    pages = [0, 1].map(household => page_after_move(1, household).replace("st. th.", "B"))
+    settlement = settle(Building.from_json(example_with_moves))
+    pages = ["Berg", "Lund"].map(
+      name => household_page(settlement, "st. th.", name).replace("st. th.", "B")
+    )
     expect run_command("statements moves.json --apartment B")
       == CommandResult { stdout: pages[0] + "\n" + "=".repeat(80) + "\n\n" + pages[1] }
     expect run_command("statements moves.json --apartment B --household lund")

@@ -1,8 +1,9 @@
 // The owner's own cases of moves, each with the exact text that it must give.
 
 import ./building { AtMove, Building, Count, CubicMeters, Household, Meter, Radiator, Room }
-import ./report { household_text, statement_text, summary_text }
+import ./report { summary_text }
 import ./settlement { settle }
+import ./helpers/outcomes { household_page, page }
 import ./helpers/samples { apartment, building_of, dated, household, lived_in, radiator }
 import ./helpers/sources { example_with_moves }
 
@@ -32,12 +33,6 @@ fn beside_failures(moved_in: Str, counted: Count) -> Building {
   building.apartments[1].hot_water_meters = [:failed]
   building.apartments[1].rooms[0].radiators[0].reading = :failed
   dated(building, "2026-01-01", "2026-12-31")
-}
-
-fn page(building: Building, apartment_name: Str, name: Str) -> Text {
-  settlement = settle(building)
-  statement = settlement.statement_for(apartment_name) else panic("no apartment {apartment_name}")
-  household_text(settlement, statement, statement.household_named(name) else panic("no {name}"))
 }
 
 test "the summary has a line for each household" {
@@ -126,7 +121,7 @@ test "each household has its own readings, and then the same figures for the apa
 
     """
 
-  expect page(building, "st. tv.", "Jensen")
+  expect household_page(settle(building), "st. tv.", "Jensen")
     == """
       Heating statement for st. tv. (Jensen)
       Lærkevej 12, 2026. Amounts are in kroner.
@@ -151,7 +146,7 @@ test "each household has its own readings, and then the same figures for the apa
       """
       + rest
 
-  expect page(building, "st. tv.", "Holm")
+  expect household_page(settle(building), "st. tv.", "Holm")
     == """
       Heating statement for st. tv. (Holm)
       Lærkevej 12, 2026. Amounts are in kroner.
@@ -178,7 +173,7 @@ test "each household has its own readings, and then the same figures for the apa
 }
 
 test "failed and unread meters and devices are shared, and marked" {
-  expect page(Building.from_json(example_with_moves), "st. th.", "lund") == """
+  expect household_page(settle(Building.from_json(example_with_moves)), "st. th.", "lund") == """
     Heating statement for st. th. (Lund)
     Lærkevej 12, 2026. Amounts are in kroner.
     Your days are 2026-10-16 to 2026-12-31.
@@ -264,7 +259,7 @@ test "four households share different stretches, in a summer and over a leap day
 
     """
 
-  expect page(building, "A", "Jensen")
+  expect household_page(settle(building), "A", "Jensen")
     == """
       Heating statement for A (Jensen)
       Lærkevej 14, 2027/28. Amounts are in kroner.
@@ -286,7 +281,7 @@ test "four households share different stretches, in a summer and over a leap day
       """
       + rest
 
-  expect page(building, "A", "Empty")
+  expect household_page(settle(building), "A", "Empty")
     == """
       Heating statement for A (Empty)
       Lærkevej 14, 2027/28. Amounts are in kroner.
@@ -308,7 +303,7 @@ test "four households share different stretches, in a summer and over a leap day
       """
       + rest
 
-  expect page(building, "A", "Holm")
+  expect household_page(settle(building), "A", "Holm")
     == """
       Heating statement for A (Holm)
       Lærkevej 14, 2027/28. Amounts are in kroner.
@@ -330,7 +325,7 @@ test "four households share different stretches, in a summer and over a leap day
       """
       + rest
 
-  expect page(building, "A", "Berg")
+  expect household_page(settle(building), "A", "Berg")
     == """
       Heating statement for A (Berg)
       Lærkevej 14, 2027/28. Amounts are in kroner.
@@ -354,7 +349,7 @@ test "four households share different stretches, in a summer and over a leap day
 }
 
 test "shares that came from floor area go by days and degree days" {
-  expect page(beside_failures("2026-05-01", 2500), "A", "Jensen") == """
+  expect household_page(settle(beside_failures("2026-05-01", 2500)), "A", "Jensen") == """
     Heating statement for A (Jensen)
     Lærkevej 14, 2026. Amounts are in kroner.
     Your days are 2026-01-01 to 2026-04-30.
@@ -395,10 +390,9 @@ test "shares that came from floor area go by days and degree days" {
 
 test "the page for a whole apartment has none of its households' names or payments" {
   settlement = settle(Building.from_json(example_with_moves))
-  rest = page(Building.from_json(example_with_moves), "st. th.", "Lund")
-      .cut_text("for the whole period.\n").1
+  rest = household_page(settlement, "st. th.", "Lund").cut_text("for the whole period.\n").1
     else panic("no rest")
-  expect statement_text(settlement, settlement.statements[1])
+  expect page(settlement, "st. th.")
     == """
       Heating statement for st. th.
       Lærkevej 12, 2026. Amounts are in kroner.

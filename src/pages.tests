@@ -7,6 +7,7 @@ import ./report { household_text, statement_text, summary_text }
 import ./settlement { Settlement, settle }
 import ./helpers/drawn { Drawn }
 import ./helpers/drawn_moves { Moves }
+import ./helpers/outcomes { household_page }
 import ./helpers/samples { listed_as_failed }
 
 // Returns the words after `start`, in each line that begins with it.
@@ -316,11 +317,6 @@ test "JSON gives failed_meters_percent only where a meter failed" (drawn: Drawn)
     == building.apartments.any(has_failed_meter)
 }
 
-fn household_page(settlement: Settlement, apartment: Int, household: Int) -> Text {
-  statement = settlement.statements[apartment]
-  household_text(settlement, statement, statement.households[household])
-}
-
 // Returns a household's page up to where it turns to the whole apartment.
 fn own_part(page: Str) -> Str { page.cut_text("The rest of this page").0 }
 
@@ -345,10 +341,10 @@ test "a household's page shows what was read for it, and marks all else" (
   building = moves.added_to(drawn.building())
   settlement = settle(building)
   summary = summary_text(settlement)
-  for a, apartment in building.apartments {
+  for apartment in building.apartments {
     households = apartment.households else continue
     for i, household in households {
-      page = household_page(settlement, a, i)
+      page = household_page(settlement, apartment.name, household.name)
       own = own_part(page)
       hot_water = expect_meter_rows(own, building, apartment, i, households.size - 1)
       heating = expect_device_rows(own, building, apartment, i, households.size - 1)
@@ -441,12 +437,12 @@ test "the households' pages and lines add up to their apartment's" (
   building = moves.added_to(unmoved)
   settlement = settle(building)
   (summary, summary_before) = (summary_text(settlement), summary_text(settle(unmoved)))
-  for a, apartment in building.apartments {
+  for apartment in building.apartments {
     households = apartment.households else continue
     before = row(summary_before, "{apartment.name} ")[..6].map(figure)
     var columns = [0; 6]
-    for i, household in households {
-      page = household_page(settlement, a, i)
+    for household in households {
+      page = household_page(settlement, apartment.name, household.name)
       own = own_part(page)
       parts =
         ["Fixed  ", "Hot water  ", "Heating  ", "Total  "].map(start => amounts_in(row(own, start)))
@@ -489,12 +485,13 @@ test "my page is the same whatever the other households are called, and whatever
   building = moves.added_to(drawn.building())
   settlement = settle(building)
   for a, apartment in building.apartments {
-    for i, household in apartment.households else [] {
+    for household in apartment.households else [] {
       changed = settle(with_strangers(building, household.name))
-      expect household_page(changed, a, i) == household_page(settlement, a, i)
+      expect household_page(changed, apartment.name, household.name)
+        == household_page(settlement, apartment.name, household.name)
       expect statement_text(changed, changed.statements[a])
         == statement_text(settlement, settlement.statements[a])
-      for word in household_page(settlement, a, i).words() {
+      for word in household_page(settlement, apartment.name, household.name).words() {
         if word.starts_with("Flat") { expect word.cut('/').0 == apartment.name }
       }
     }

@@ -1,5 +1,6 @@
 import ./building { Apartment, Building, MeterEntry }
 import ./settlement { settle }
+import ./helpers/outcomes { line_with, page }
 import ./helpers/samples { apartment, building_of, metered, radiator, room, working }
 
 // A's bedroom device failed, which is a fifth of the building's radiator size.
@@ -14,13 +15,8 @@ fn two_apartments() -> Building {
   building_of([apartment("A", a_rooms, 60, 30, 7000), apartment("B", b_rooms, 40, 10, 2000)])
 }
 
-fn page(building: Building, index: Int) -> Text {
-  settlement = settle(building)
-  statement_text(settlement, settlement.statements[index])
-}
-
 test "a statement shows how each figure came about, and marks its estimate" {
-  expect page(two_apartments(), 0) == """
+  expect page(settle(two_apartments()), "A") == """
     Heating statement for A
     Lærkevej 12, 2026. Amounts are in kroner.
 
@@ -48,58 +44,54 @@ test "a statement shows how each figure came about, and marks its estimate" {
     """
 }
 
-// Returns the words of the line that begins with `start`, one space apart.
-fn row(text: Str, start: Str) -> Text {
-  found =
-    text.lines().first_where(each_line => each_line.starts_with(start)) else panic("no {start}")
-  found.words().list().join(" ")
-}
-
 test "a household whose devices work has no mark, and a refund is called one" {
   var building = two_apartments()
   building.apartments[1].advance_payments = 3000
-  text = page(building, 1)
+  text = page(settle(building), "B")
   expect not text.contains("ESTIMATED")
-  expect row(text, "Heating  ") == "Heating 5,000.00 900.000 of 3,630.000 units 1,239.67"
-  expect row(text, "To be refunded") == "To be refunded 60.33"
+  expect line_with(text, "Heating  ") == "Heating 5,000.00 900.000 of 3,630.000 units 1,239.67"
+  expect line_with(text, "To be refunded") == "To be refunded 60.33"
 }
 
 test "an estimate says when its rooms are less alike" {
   var building = two_apartments()
   building.apartments[1].rooms[0].outside_walls = 0
-  expect page(building, 0)
+  expect page(settle(building), "A")
     .contains("2 working devices in bedrooms with any number of outside walls:")
   building.apartments[1].rooms[0].kind = :hall
-  expect page(building, 0)
+  expect page(settle(building), "A")
     .contains("3 working devices in rooms of any kind, since too few counted heat in bedrooms:")
 }
 
 test "a statement says why heating is divided by floor area, and still marks its estimate" {
   var building = two_apartments()
   building.rules.max_estimated_percent = 12.5
-  text = page(building, 0)
-  expect row(text, "Heating  ") == "Heating 5,000.00 60.00 of 100.00 m² 3,000.00"
+  text = page(settle(building), "A")
+  expect line_with(text, "Heating  ") == "Heating 5,000.00 60.00 of 100.00 m² 3,000.00"
   expect text.contains(
     "Up to 12.5% may be estimated.\nThat is too much, so heating is divided by floor area"
   )
-  expect row(text, "bedroom") == "bedroom A2 failed 1,000 2 450.000 ESTIMATED"
+  expect line_with(text, "bedroom") == "bedroom A2 failed 1,000 2 450.000 ESTIMATED"
 }
 
 test "a statement says when there's nothing to divide by or to estimate from" {
-  empty = page(building_of([apartment("A", [], hot_water: 0)]), 0)
-  expect row(empty, "Hot water") == "Hot water 2,000.00 50.00 of 50.00 m² 2,000.00"
+  empty = page(settle(building_of([apartment("A", [], hot_water: 0)])), "A")
+  expect line_with(empty, "Hot water") == "Hot water 2,000.00 50.00 of 50.00 m² 2,000.00"
   expect empty.contains("No hot water was measured") and empty.contains("No heat was measured")
   expect empty.ends_with("The apartment has no radiators.\n")
 
-  failed = page(building_of([apartment("A", [room(:hall, 0, [radiator("1", 500, :failed)])])]), 0)
-  expect row(failed, "hall") == "hall 1 failed 500 0 unknown"
+  failed = page(
+    settle(building_of([apartment("A", [room(:hall, 0, [radiator("1", 500, :failed)])])])),
+    "A",
+  )
+  expect line_with(failed, "hall") == "hall 1 failed 500 0 unknown"
   expect failed.contains("Device 1 failed, and there is no working device to estimate it from.")
 }
 
 test "a building without hot water meters isn't told that it used no hot water" {
   var building = two_apartments()
   for edit home in building.apartments { home.hot_water_meters = [] }
-  expect row(page(building, 0), "No hot water")
+  expect line_with(page(settle(building), "A"), "No hot water")
     == "No hot water was measured, so its cost is divided by floor area."
 }
 
@@ -123,7 +115,7 @@ test "the summary and the pages say how many meters failed, and what follows fro
   for (building, outcome) in cases {
     limit = percent(building.rules.max_estimated_percent)
     notes = "\nHot water meters failed in 20% of the building, by floor area. Up to {limit} may be estimated.\n{outcome}\n"
-    expect page(building, each(0, 1)).contains(notes)
+    expect page(settle(building), each("A", "B")).contains(notes)
       and summary_text(settle(building)).contains(notes)
   }
 }
@@ -136,8 +128,8 @@ fn beside_failed_meter(take meters: List<MeterEntry>, limit: Percent) -> Buildin
 }
 
 test "a page ends with its hot water estimate even when hot water goes by floor area" {
-  text = page(beside_failed_meter([working(8000)], 12.5), 0)
-  expect row(text, "Hot water  ") == "Hot water 2,000.00 20.00 of 100.00 m² 400.00"
+  text = page(settle(beside_failed_meter([working(8000)], 12.5)), "A")
+  expect line_with(text, "Hot water  ") == "Hot water 2,000.00 20.00 of 100.00 m² 400.00"
   expect text.ends_with("""
     The apartment has no radiators.
 
@@ -149,7 +141,7 @@ test "a page ends with its hot water estimate even when hot water goes by floor 
 }
 
 test "a page says when its failed meter can't be estimated" {
-  expect page(beside_failed_meter([], 25), 0).ends_with("""
+  expect page(settle(beside_failed_meter([], 25)), "A").ends_with("""
     A hot water meter failed. Your hot water is 0.000 m³ measured.
     There is no apartment whose meters all work to estimate the rest from.
 
@@ -160,7 +152,7 @@ test "a household with an estimate of each kind is marked once in the summary" {
   var building = two_apartments()
   building.rules.max_estimated_percent = 60
   building.apartments[0].hot_water_meters = [:failed]
-  expect page(building, 0).count("includes an estimate") == 2
+  expect page(settle(building), "A").count("includes an estimate") == 2
   expect summary_text(settle(building)).count("includes an estimate") == 1
 }
 
@@ -170,7 +162,7 @@ test "the summary ends by asking to check an apartment without hot water, and no
   building.apartments[1].name = "B\nCheck A"
   expect summary_text(settle(building))
     .ends_with("those estimates.\nCheck B\u{fffd}Check A: no hot water was measured.\n")
-  expect not page(building, each(0, 1)).contains("no hot water")
+  expect not page(settle(building), each("A", "B\nCheck A")).contains("no hot water")
 }
 
 test "no check is asked for where a meter failed, or when hot water goes by floor area" {
@@ -201,12 +193,14 @@ fn several_failures() -> Building {
 }
 
 test "a heating share is marked when the failed device isn't its room's first" {
-  expect row(page(several_failures(), 0), "Heating  ").ends_with(" includes an estimate")
-  expect row(summary_text(settle(several_failures())), "A  ").ends_with(" includes an estimate")
+  expect line_with(page(settle(several_failures()), "A"), "Heating  ")
+    .ends_with(" includes an estimate")
+  expect line_with(summary_text(settle(several_failures())), "A  ")
+    .ends_with(" includes an estimate")
 }
 
 test "a household is told where each of its estimates came from" {
-  expect page(several_failures(), 0).ends_with("""
+  expect page(settle(several_failures()), "A").ends_with("""
     outside walls.
 
     Device A3 is estimated from 4 working devices in rooms of any kind, since too few counted heat in kitchens:
@@ -229,24 +223,26 @@ test "a statement says how much failed when no heat was measured" {
     Devices failed on 20% of the building's radiators, by size. Up to 25% may be estimated.
     No heat was measured, so heating is divided by floor area.
     """
-  expect page(building, 0).contains(notes) and summary_text(settle(building)).contains(notes)
-  expect row(page(building, 0), "bedroom") == "bedroom A2 failed 1,000 2 0.000 ESTIMATED"
+  expect page(settle(building), "A").contains(notes)
+    and summary_text(settle(building)).contains(notes)
+  expect line_with(page(settle(building), "A"), "bedroom")
+    == "bedroom A2 failed 1,000 2 0.000 ESTIMATED"
 }
 
 test "the smallest estimate is still reported to the neighbors" {
   var building = two_apartments()
   building.apartments[0].rooms[1].radiators[0].watts = 1
   building.apartments[1].rooms[0].radiators[0].watts = 1_000_000
-  expect page(building, 1).contains("Devices failed on 0.01% of the building's radiators")
-  expect page(building, 1).contains("The building's units include those estimates.")
+  expect page(settle(building), "B").contains("Devices failed on 0.01% of the building's radiators")
+  expect page(settle(building), "B").contains("The building's units include those estimates.")
 }
 
 test "an apartment's name is printed in full" {
   var building = two_apartments()
   name = "Lærkevej 12 B, baghuset, 3. sal til venstre"
   building.apartments[0].name = name
-  expect page(building, 0).starts_with("Heating statement for {name}\n")
-  expect row(summary_text(settle(building)), name).starts_with("{name} 1,800.00 ")
+  expect page(settle(building), name).starts_with("Heating statement for {name}\n")
+  expect line_with(summary_text(settle(building)), name).starts_with("{name} 1,800.00 ")
 }
 
 test "a name can't add a line to a statement" {
@@ -256,7 +252,7 @@ test "a name can't add a line to a statement" {
   building.apartments[0].name = forged
   building.apartments[0].rooms[1].name = forged
   building.apartments[0].rooms[1].radiators[0].device = forged
-  expect not page(building, 0).contains("\nTo be refunded")
+  expect not page(settle(building), forged).contains("\nTo be refunded")
 }
 
 test "a name can't add a line to the summary's checks" {
@@ -268,7 +264,7 @@ test "a name can't add a line to the summary's checks" {
 
 test "with no access and no working device, the page says both" {
   unread = apartment("A", [room(:hall, 0, [radiator("A1", 500, none)])])
-  expect page(building_of([Apartment { ..unread, no_access: true }]), 0).ends_with("""
+  expect page(settle(building_of([Apartment { ..unread, no_access: true }])), "A").ends_with("""
     hall  A1      no access    500              0            unknown
 
     Units are the count × watts / 1,000, less the discount for outside walls.

@@ -1,13 +1,10 @@
-import ./building { Meter, Reading, Room, Total, Watts }
+import ./building { Meter, Reading, Total, Watts }
+import ./helpers/outcomes { heating_shares, hot_water_shares }
 import ./helpers/samples { apartment, building_of, metered, radiator, room, without_moves, working }
 
 // An apartment's only room, with one radiator and no discount.
 fn studio(device: Str, watts: Watts, reading: Reading?) -> List<Room> {
   [room(:living_room, 0, [radiator(device, watts, reading)])]
-}
-
-fn heating_shares(settlement: Settlement) -> List<Amount> {
-  settlement.statements.map(statement => statement.shares.heating)
 }
 
 test "each part is divided by its own quantity, and advance payments are taken off" {
@@ -116,10 +113,6 @@ test "heating is divided by floor area when no device works, whatever the limit"
     building_of([apartment("A", studio("1", 900, :failed), 20), apartment("B", [], 80)])
   building.rules.max_estimated_percent = each(0, 25, 100)
   expect heating_shares(settle(building)) == [1000, 4000]
-}
-
-fn hot_water_shares(settlement: Settlement) -> List<Amount> {
-  settlement.statements.map(statement => statement.shares.hot_water)
 }
 
 // A's meter failed. B and C have 1,500 m² each.
