@@ -1,49 +1,15 @@
 // The owner's own cases of no access, each with the exact text that it must give.
 
-import ./building { Apartment, Building, CubicMeters, Meter, Reading, Room }
+import ./building { Building, Meter }
 import ./report { summary_text }
 import ./settlement { settle }
+import ./helpers/fixtures { nobody_home }
 import ./helpers/outcomes { household_page, page }
-import ./helpers/samples { apartment, building_of, dated, household, lived_in, radiator }
+import ./helpers/samples { dated, household, lived_in, radiator }
 import ./helpers/sources { example, example_with_moves }
 
-// Its devices are `number` and the next, and its meter starts at 100.
-fn home(name: Str, number: Int, end: CubicMeters, living: Reading?, bath: Reading?) -> Apartment {
-  rooms: List<Room> = [
-    Room {
-      name: "Stue",
-      kind: :living_room,
-      outside_walls: 1,
-      radiators: [radiator("{number}", 1500, living)],
-    },
-    Room {
-      name: "Bad",
-      kind: :bathroom,
-      outside_walls: 0,
-      radiators: [radiator("{number + 1}", 500, bath)],
-    },
-  ]
-
-  Apartment {
-    ..apartment(name, rooms, 60, advance_payments: 10_000),
-    hot_water_meters: [:working(Meter { start: 100, end })],
-  }
-}
-
-// Nobody was home in st. tv.
-fn number_12() -> Building {
-  apartments: List<Apartment> = [
-    Apartment { ..home("st. tv.", 101, 120, none, none), no_access: true },
-    home("st. th.", 111, 130, :count(1000), :count(800)),
-    home("1. tv.", 121, 100, :count(1600), :count(1200)),
-    home("1. th.", 131, 130, :count(1000), :count(400)),
-  ]
-
-  Building { ..building_of(apartments), bill: 40_000 }
-}
-
 test "the summary ends with whom to visit again, after the checks of hot water" {
-  expect summary_text(settle(number_12())) == """
+  expect summary_text(settle(nobody_home())) == """
     Heating summary
     Lærkevej 12, 2026. Amounts are in kroner.
 
@@ -65,7 +31,7 @@ test "the summary ends with whom to visit again, after the checks of hot water" 
 }
 
 test "the summary asks for the visit when heating goes by floor area too" {
-  var building = number_12()
+  var building = nobody_home()
   building.apartments[3].rooms[1].radiators[0].reading = :failed
   expect summary_text(settle(building)) == """
     Heating summary
@@ -89,7 +55,7 @@ test "the summary asks for the visit when heating goes by floor area too" {
 }
 
 test "the apartment's own page says that there was no access" {
-  expect page(settle(number_12()), "st. tv.") == """
+  expect page(settle(nobody_home()), "st. tv.") == """
     Heating statement for st. tv.
     Lærkevej 12, 2026. Amounts are in kroner.
 
@@ -121,7 +87,7 @@ test "the apartment's own page says that there was no access" {
 }
 
 test "a neighbor's page doesn't" {
-  expect page(settle(number_12()), "st. th.") == """
+  expect page(settle(nobody_home()), "st. th.") == """
     Heating statement for st. th.
     Lærkevej 12, 2026. Amounts are in kroner.
 
@@ -147,7 +113,7 @@ test "a neighbor's page doesn't" {
 }
 
 test "a household's page says so after a move, also for a device that's listed as failed" {
-  var building = dated(number_12(), "2026-01-01", "2026-12-31")
+  var building = dated(nobody_home(), "2026-01-01", "2026-12-31")
   edit shut = building.apartments[0]
   shut = lived_in(shut, [household("Jensen", 3400), household("Holm", 6600, "2026-05-01")])
   shut.hot_water_meters = [:working(Meter { start: 100, end: 120, at_moves: [:read(108)] })]

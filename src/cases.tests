@@ -1,30 +1,18 @@
 // The owner's own cases, each with the exact text that it must give.
 
-import ./building { Apartment, Building, Count, MeterEntry, Reading, Room, Watts }
+import ./building { Apartment, Count, Reading, Room }
 import ./report { summary_text }
 import ./settlement { settle }
+import ./helpers/fixtures { with_count_and_meters }
 import ./helpers/outcomes { page }
-import ./helpers/samples { apartment, building_of, radiator, working }
+import ./helpers/samples { apartment, birkevej, living_room, radiator, working }
 import ./helpers/sources { changed_example }
-
-fn birkevej(take apartments: List<Apartment>) -> Building {
-  Building { ..building_of(apartments), name: "Birkevej 4", bill: 40_000 }
-}
-
-fn living_room(device: Str, watts: Watts, count: Count) -> Room {
-  radiators = [radiator(device, watts, :count(count))]
-  Room { name: "Stue", kind: :living_room, outside_walls: 1, radiators }
-}
 
 fn with_kitchen(name: Str, count: Count, kitchen_reading: Reading) -> Apartment {
   radiators = [radiator("{name}2", 500, kitchen_reading)]
   kitchen = Room { name: "Køkken", kind: :kitchen, outside_walls: 1, radiators }
-  apartment(name, [living_room("{name}1", 1500, count), kitchen], 70, 20, 10_000)
-}
-
-fn with_meters(name: Str, count: Count, take meters: List<MeterEntry>) -> Apartment {
-  rooms = [living_room("{name}1", 1000, count)]
-  Apartment { name, floor_area: 70, advance_payments: 10_000, hot_water_meters: meters, rooms }
+  living = living_room(1, [radiator("{name}1", 1500, :count(count))])
+  apartment(name, [living, kitchen], 70, 20, 10_000)
 }
 
 test "device 1114 isn't estimated from the one bathroom that counted 0" {
@@ -59,7 +47,7 @@ test "device 1114 isn't estimated from the one bathroom that counted 0" {
 }
 
 test "an estimate is from all rooms when only one kitchen counted heat" {
-  building = birkevej([
+  building = birkevej(40_000, [
     with_kitchen("A", 1000, :failed),
     with_kitchen("B", 1200, :count(600)),
     with_kitchen("C", 800, :count(0)),
@@ -177,11 +165,11 @@ test "a page gives what was measured before a meter failed, and the estimate for
 }
 
 test "a hot water estimate of 0 is still marked and explained" {
-  building = birkevej([
-    with_meters("A", 1000, [working(30), :failed]),
-    with_meters("B", 1000, [working(20)]),
-    with_meters("C", 1500, [working(25)]),
-    with_meters("D", 500, [working(5)]),
+  building = birkevej(40_000, [
+    with_count_and_meters("A", 1000, [working(30), :failed]),
+    with_count_and_meters("B", 1000, [working(20)]),
+    with_count_and_meters("C", 1500, [working(25)]),
+    with_count_and_meters("D", 500, [working(5)]),
   ])
   expect page(settle(building), "A") == """
     Heating statement for A
@@ -212,11 +200,11 @@ test "a hot water estimate of 0 is still marked and explained" {
 }
 
 test "the summary asks to check each apartment that measured no hot water" {
-  building = birkevej([
-    with_meters("A", 1000, [:failed]),
-    with_meters("B", 1000, []),
-    with_meters("C", 1500, [working(0)]),
-    with_meters("D", 500, [working(40)]),
+  building = birkevej(40_000, [
+    with_count_and_meters("A", 1000, [:failed]),
+    with_count_and_meters("B", 1000, []),
+    with_count_and_meters("C", 1500, [working(0)]),
+    with_count_and_meters("D", 500, [working(40)]),
   ])
   expect summary_text(settle(building)) == """
     Heating summary

@@ -3,7 +3,9 @@
 import ./building { Apartment, Building, Count, CubicMeters, Meter, Radiator }
 import ./report { summary_text }
 import ./settlement { settle }
-import ./helpers/samples { apartment, building_of, dated, household, lived_in, radiator, room }
+import ./helpers/samples {
+  apartment, building_of, dated, household, lived_in, living_room, radiator,
+}
 import ./helpers/sources { example, example_with_moves }
 
 // Returns the summary's lines from its first check on.
@@ -41,8 +43,8 @@ test "a name can't add a line to either of those checks" {
   ]
 }
 
-fn home(name: Str, take radiators: List<Radiator>) -> Apartment {
-  apartment(name, [room(:living_room, 0, radiators)], advance_payments: 10_000)
+fn with_radiators(name: Str, take radiators: List<Radiator>) -> Apartment {
+  apartment(name, [living_room(0, radiators)], advance_payments: 10_000)
 }
 
 // Holm took over from Jensen. The meter is given as it started, at the move and as it ended.
@@ -50,20 +52,24 @@ fn moved(name: Str, shown: [CubicMeters; 3], at_move: Count, count: Count) -> Ap
   device = Radiator { ..radiator("{name}1", 1000, :count(count)), at_moves: [:read(at_move)] }
   households = [household("Jensen", 5000), household("Holm", 5000, "2026-07-01")]
   meter = Meter { start: shown[0], end: shown[2], at_moves: [:read(shown[1])] }
-  Apartment { ..lived_in(home(name, [device]), households), hot_water_meters: [:working(meter)] }
+  Apartment {
+    ..lived_in(with_radiators(name, [device]), households),
+    hot_water_meters: [:working(meter)],
+  }
 }
 
-fn birkevej() -> Building {
+// Its apartments get every kind of check between them, unless the bill goes by floor area.
+fn with_every_check() -> Building {
   var apartments: List<Apartment> = [
     Apartment {
-      ..home("A", [radiator("A1", 1000, :count(1000)), radiator("A2", 1000, none)]),
+      ..with_radiators("A", [radiator("A1", 1000, :count(1000)), radiator("A2", 1000, none)]),
       no_access: true,
     },
     apartment("B", [], advance_payments: 10_000),
     moved("C", [0, 0, 10], 2000, 2000),
     moved("D", [5, 5, 5], 0, 0),
     moved("E", [0, 10, 10], 600, 1000),
-    Apartment { ..home("F", [radiator("F1", 1000, none)]), no_access: true },
+    Apartment { ..with_radiators("F", [radiator("F1", 1000, none)]), no_access: true },
   ]
   apartments[4].hot_water_meters.push(:failed)
   Building { ..dated(building_of(apartments), "2026-01-01", "2026-12-31"), bill: 60_000 }
@@ -71,7 +77,7 @@ fn birkevej() -> Building {
 
 // C's Holm used no heat and E's no hot water, but neither is checked.
 test "the checks are of hot water, then heat, then no access" {
-  var building = birkevej()
+  var building = with_every_check()
   building.rules.max_estimated_percent = 40
   expect checks(building) == [
     "Check C (Jensen): no hot water was measured.",
@@ -84,7 +90,7 @@ test "the checks are of hot water, then heat, then no access" {
 }
 
 test "when the bill goes by floor area, only no access is checked" {
-  var building = birkevej()
+  var building = with_every_check()
   building.rules.max_estimated_percent = 10
   expect checks(building) == [
     "Check A: it's listed as no access, but has counts.",
@@ -93,7 +99,7 @@ test "when the bill goes by floor area, only no access is checked" {
 }
 
 test "a count of 0 is a count, where there was no access" {
-  var building = birkevej()
+  var building = with_every_check()
   building.apartments[5].rooms[0].radiators[0].reading = :count(0)
   expect checks(building).last() == "Check F: it's listed as no access, but has counts."
 }

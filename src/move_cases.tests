@@ -1,39 +1,12 @@
 // The owner's own cases of moves, each with the exact text that it must give.
 
-import ./building { AtMove, Building, Count, CubicMeters, Household, Meter, Radiator, Room }
+import ./building { Building }
 import ./report { summary_text }
 import ./settlement { settle }
+import ./helpers/fixtures { beside_failures, number_14 }
 import ./helpers/outcomes { household_page, page }
-import ./helpers/samples { apartment, building_of, dated, household, lived_in, radiator }
+import ./helpers/samples { apartment, dated, household }
 import ./helpers/sources { example_with_moves }
-
-fn living_room(take device: Radiator) -> List<Room> {
-  [Room { name: "Stue", kind: :living_room, outside_walls: 0, radiators: [device] }]
-}
-
-// Apartment A, whose meter starts at 100, and apartment B, where nobody moved.
-fn number_14(
-  take households: List<Household>,
-  end: CubicMeters,
-  take shown: List<AtMove<CubicMeters>>,
-  count: Count,
-  take counted: List<AtMove<Count>>,
-) -> Building {
-  device = Radiator { device: "A1", watts: 1000, reading: :count(count), at_moves: counted }
-  var a = lived_in(apartment("A", living_room(device), 60), households)
-  a.hot_water_meters = [:working(Meter { start: 100, end, at_moves: shown })]
-  b = apartment("B", living_room(radiator("B1", 1000, :count(1000))), 40, 10, 8000)
-  Building { ..building_of([a, b]), name: "Lærkevej 14", bill: 20_000 }
-}
-
-// B's meter and device have both failed, which is too much.
-fn beside_failures(moved_in: Str, counted: Count) -> Building {
-  households = [household("Jensen", 4000), household("Holm", 8000, moved_in)]
-  var building = number_14(households, 130, [:read(105)], 3000, [:read(counted)])
-  building.apartments[1].hot_water_meters = [:failed]
-  building.apartments[1].rooms[0].radiators[0].reading = :failed
-  dated(building, "2026-01-01", "2026-12-31")
-}
 
 test "the summary has a line for each household" {
   expect summary_text(settle(Building.from_json(example_with_moves))) == """

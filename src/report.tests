@@ -1,19 +1,8 @@
 import ./building { Apartment, Building, MeterEntry }
 import ./settlement { settle }
+import ./helpers/fixtures { several_failures, two_apartments }
 import ./helpers/outcomes { line_with, page }
 import ./helpers/samples { apartment, building_of, metered, radiator, room, working }
-
-// A's bedroom device failed, which is a fifth of the building's radiator size.
-fn two_apartments() -> Building {
-  a_rooms = [
-    room(:kitchen, 1, [radiator("A1", 2000, :count(1200))]),
-    room(:bedroom, 2, [radiator("A2", 1000, :failed)]),
-  ]
-  b_rooms = [
-    room(:bedroom, 2, [radiator("B1", 1000, :count(500)), radiator("B2", 1000, :count(500))]),
-  ]
-  building_of([apartment("A", a_rooms, 60, 30, 7000), apartment("B", b_rooms, 40, 10, 2000)])
-}
 
 test "a statement shows how each figure came about, and marks its estimate" {
   expect page(settle(two_apartments()), "A") == """
@@ -175,21 +164,6 @@ test "no check is asked for where a meter failed, or when hot water goes by floo
     .ends_with("by floor area.\nCheck measured none: no hot water was measured.\n")
   building.rules.max_estimated_percent = 0
   expect not summary_text(settle(building)).contains("Check")
-}
-
-// A has failed devices on the second radiator of one room, and the last two of another.
-fn several_failures() -> Building {
-  a_rooms = [
-    room(:hall, 0, [radiator("A1", 4000, :count(10))]),
-    room(:kitchen, 1, [radiator("A2", 2000, :count(1200)), radiator("A3", 500, :failed)]),
-    room(:bedroom, 0, [
-      radiator("A4", 1000, :count(300)),
-      radiator("A5", 600, :failed),
-      radiator("A6", 700, :failed),
-    ]),
-  ]
-  b_rooms = [room(:bedroom, 0, [radiator("B1", 1000, :count(100))])]
-  building_of([apartment("A", a_rooms), apartment("B", b_rooms)])
 }
 
 test "a heating share is marked when the failed device isn't its room's first" {

@@ -1,10 +1,7 @@
-import ./building { Meter, Reading, Total, Watts }
+import ./building { Meter, Total, Watts }
 import ./helpers/outcomes { heating_shares, hot_water_shares }
-import ./helpers/samples { apartment, building_of, metered, radiator, room, without_moves, working }
-
-// An apartment's only room, with one radiator and no discount.
-fn studio(device: Str, watts: Watts, reading: Reading?) -> List<Room> {
-  [room(:living_room, 0, [radiator(device, watts, reading)])]
+import ./helpers/samples {
+  apartment, building_of, metered, radiator, room, studio, without_moves, working,
 }
 
 test "each part is divided by its own quantity, and advance payments are taken off" {

@@ -2,17 +2,15 @@ import ./building { AtMove }
 import ./helpers/samples { date }
 
 // Stays of these days and degree days. Their dates don't matter here.
-fn stays(lengths: [(Int, Int)]) -> List<Stay> {
+fn three_stays() -> List<Stay> {
   day = date("2026-01-01")
-  lengths.map(((days, steps)) => Stay {
+  [(10, 0), (20, 300), (10, 100)].map(((days, steps)) => Stay {
     first_day: day,
     last_day: day,
     days,
     degree_day_steps: steps,
   })
 }
-
-fn three_stays() -> List<Stay> { stays([(10, 0), (20, 300), (10, 100)]) }
 
 // Returns each household's m³ of a meter that went from 100 to 140, and whether they're estimated.
 fn water(take at_moves: List<AtMove<CubicMeters>>?) -> List<(CubicMeters, Bool)> {

@@ -2,8 +2,8 @@
 
 import time { Date }
 import ../building {
-  Amount, Apartment, Building, CubicMeters, Household, Meter, MeterEntry, Radiator, Reading, Room,
-  RoomKind, Rules, SquareMeters, Watts,
+  Amount, Apartment, AtMove, Building, Count, CubicMeters, Household, Meter, MeterEntry, Radiator,
+  Reading, Room, RoomKind, Rules, SquareMeters, Watts,
 }
 
 // A bill of 10,000 kr: 3,000 fixed, 2,000 for hot water and 5,000 for heating.
@@ -15,6 +15,11 @@ pub fn building_of(take apartments: List<Apartment>) -> Building {
     rules: Rules { fixed_percent: 30, hot_water_percent: 20 },
     apartments,
   }
+}
+
+// The same rules at another address, with a bill of its own.
+pub fn birkevej(bill: Amount, take apartments: List<Apartment>) -> Building {
+  Building { ..building_of(apartments), name: "Birkevej 4", bill }
 }
 
 pub fn apartment(
@@ -38,6 +43,20 @@ pub fn working(hot_water: CubicMeters) -> MeterEntry {
 
 pub fn room(kind: RoomKind, outside_walls: u8, take radiators: List<Radiator>) -> Room {
   Room { name: kind.name, kind, outside_walls, radiators }
+}
+
+pub fn living_room(outside_walls: u8, take radiators: List<Radiator>) -> Room {
+  Room { name: "Stue", kind: :living_room, outside_walls, radiators }
+}
+
+// An apartment's only room, with one radiator and no discount.
+pub fn studio(
+  device: Str,
+  watts: Watts,
+  reading: Reading?,
+  take at_moves: List<AtMove<Count>>? = none,
+) -> List<Room> {
+  [living_room(0, [Radiator { device, watts, reading, at_moves }])]
 }
 
 pub fn radiator(device: Str, watts: Watts, reading: Reading?) -> Radiator {
