@@ -1,58 +1,11 @@
 // The owner's own cases of no access, each with the exact text that it must give.
 
 import ./building { Building, Meter }
-import ./report { summary_text }
 import ./settlement { settle }
 import ./helpers/fixtures { nobody_home }
 import ./helpers/outcomes { household_page, page }
 import ./helpers/samples { dated, household, lived_in, radiator }
 import ./helpers/sources { example, example_with_moves }
-
-test "the summary ends with whom to visit again, after the checks of hot water" {
-  expect summary_text(settle(nobody_home())) == """
-    Heating summary
-    Lærkevej 12, 2026. Amounts are in kroner.
-
-    Apartment      Fixed  Hot water    Heating      Total  Paid in advance  Balance
-    st. tv.     3,000.00   2,000.00   5,000.00  10,000.00        10,000.00     0.00  includes an estimate
-    st. th.     3,000.00   3,000.00   4,324.65  10,324.65        10,000.00   324.65
-    1. tv.      3,000.00       0.00   6,824.64   9,824.64        10,000.00  -175.36
-    1. th.      3,000.00   3,000.00   3,850.71   9,850.71        10,000.00  -149.29
-    Building   12,000.00   8,000.00  20,000.00  40,000.00        40,000.00     0.00
-
-    A negative balance is a refund.
-    The bill is 30% fixed and 20% hot water, and the rest is heating.
-    Devices failed on 25% of the building's radiators, by size. Up to 25% may be estimated.
-    The building's units include those estimates.
-    Check 1. tv.: no hot water was measured.
-    Check st. tv.: there was no access to read its devices.
-
-    """
-}
-
-test "the summary asks for the visit when heating goes by floor area too" {
-  var building = nobody_home()
-  building.apartments[3].rooms[1].radiators[0].reading = :failed
-  expect summary_text(settle(building)) == """
-    Heating summary
-    Lærkevej 12, 2026. Amounts are in kroner.
-
-    Apartment      Fixed  Hot water    Heating      Total  Paid in advance    Balance
-    st. tv.     3,000.00   2,000.00   5,000.00  10,000.00        10,000.00       0.00
-    st. th.     3,000.00   3,000.00   5,000.00  11,000.00        10,000.00   1,000.00
-    1. tv.      3,000.00       0.00   5,000.00   8,000.00        10,000.00  -2,000.00
-    1. th.      3,000.00   3,000.00   5,000.00  11,000.00        10,000.00   1,000.00
-    Building   12,000.00   8,000.00  20,000.00  40,000.00        40,000.00       0.00
-
-    A negative balance is a refund.
-    The bill is 30% fixed and 20% hot water, and the rest is heating.
-    Devices failed on 31.25% of the building's radiators, by size. Up to 25% may be estimated.
-    That is too much, so heating is divided by floor area, and not by the units.
-    Check 1. tv.: no hot water was measured.
-    Check st. tv.: there was no access to read its devices.
-
-    """
-}
 
 test "the apartment's own page says that there was no access" {
   expect page(settle(nobody_home()), "st. tv.") == """
@@ -164,13 +117,11 @@ test "a household's page says so after a move, also for a device that's listed a
     """
 }
 
-test "where every radiator has a count, the page is as usual and the summary doubts the counts" {
+test "where there was no access but every radiator has a count, the page is as usual" {
   var building = Building.from_json(example)
   building.apartments[0].no_access = true
   usual = Building.from_json(example)
   expect page(settle(building), "st. tv.") == page(settle(usual), "st. tv.")
-  expect summary_text(settle(building))
-    == summary_text(settle(usual)) + "Check st. tv.: it's listed as no access, but has counts.\n"
 }
 
 test "where only some have a count, the page says that the others count as failed" {

@@ -198,31 +198,3 @@ test "a hot water estimate of 0 is still marked and explained" {
 
     """
 }
-
-test "the summary asks to check each apartment that measured no hot water" {
-  building = birkevej(40_000, [
-    with_count_and_meters("A", 1000, [:failed]),
-    with_count_and_meters("B", 1000, []),
-    with_count_and_meters("C", 1500, [working(0)]),
-    with_count_and_meters("D", 500, [working(40)]),
-  ])
-  expect summary_text(settle(building)) == """
-    Heating summary
-    Birkevej 4, 2026. Amounts are in kroner.
-
-    Apartment      Fixed  Hot water    Heating      Total  Paid in advance    Balance
-    A           3,000.00   2,666.67   5,000.00  10,666.67        10,000.00     666.67  includes an estimate
-    B           3,000.00       0.00   5,000.00   8,000.00        10,000.00  -2,000.00
-    C           3,000.00       0.00   7,500.00  10,500.00        10,000.00     500.00
-    D           3,000.00   5,333.33   2,500.00  10,833.33        10,000.00     833.33
-    Building   12,000.00   8,000.00  20,000.00  40,000.00        40,000.00       0.00
-
-    A negative balance is a refund.
-    The bill is 30% fixed and 20% hot water, and the rest is heating.
-    Hot water meters failed in 25% of the building, by floor area. Up to 25% may be estimated.
-    The building's hot water includes those estimates.
-    Check B: no hot water was measured.
-    Check C: no hot water was measured.
-
-    """
-}

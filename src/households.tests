@@ -1,5 +1,5 @@
 import json
-import ./building { Building, Meter, Radiator }
+import ./building { Building }
 import ./settlement { Settlement, settle }
 import ./helpers/samples { apartment, building_of, dated, household, lived_in, radiator, room }
 
@@ -36,6 +36,14 @@ test "a share that came from floor area goes by days, or for heating by degree d
 
   building.degree_days = [0; 12]
   expect households_of(building)[0].shares.heating == 821.92
+}
+
+test "in a tie, the spare øre goes to the earlier household" {
+  households = [household("Jensen", 0), household("Holm", 0, "2026-07-02")]
+  var building =
+    dated(building_of([lived_in(apartment("A", []), households)]), "2026-07-01", "2026-07-02")
+  building.bill = 0.1
+  expect households_of(building).map(own => own.shares.fixed) == [0.02, 0.01]
 }
 
 test "households of an apartment that used nothing only pay the fixed share" {

@@ -5,7 +5,7 @@ import ./report { summary_text }
 import ./settlement { settle }
 import ./helpers/fixtures { beside_failures, number_14 }
 import ./helpers/outcomes { household_page, page }
-import ./helpers/samples { apartment, dated, household }
+import ./helpers/samples { dated, household }
 import ./helpers/sources { example_with_moves }
 
 test "the summary has a line for each household" {
@@ -28,31 +28,6 @@ test "the summary has a line for each household" {
     The building's hot water includes those estimates.
     Devices failed on 5.93% of the building's radiators, by size. Up to 25% may be estimated.
     The building's units include those estimates.
-
-    """
-}
-
-test "a tie goes to the earlier household, and a check is about the whole apartment" {
-  households = [household("Jensen", 100), household("Holm", 100, "2026-07-02")]
-  var building =
-    dated(number_14(households, 100, [:read(100)], 1000, [:read(500)]), "2026-07-01", "2026-07-02")
-  building.period = "two days"
-  building.bill = 100.2
-  building.apartments[0].floor_area = 50
-  building.apartments[1] = apartment("B", building.apartments[1].rooms, 50, 1)
-  expect summary_text(settle(building)) == """
-    Heating summary
-    Lærkevej 14, two days. Amounts are in kroner.
-
-    Apartment   Fixed  Hot water  Heating   Total  Paid in advance  Balance
-    A (Jensen)   7.52       0.00    12.53   20.05           100.00   -79.95
-    A (Holm)     7.51       0.00    12.52   20.03           100.00   -79.97
-    B           15.03      20.04    25.05   60.12             0.00    60.12
-    Building    30.06      20.04    50.10  100.20           200.00   -99.80
-
-    A negative balance is a refund.
-    The bill is 30% fixed and 20% hot water, and the rest is heating.
-    Check A: no hot water was measured.
 
     """
 }

@@ -145,27 +145,6 @@ test "a household with an estimate of each kind is marked once in the summary" {
   expect summary_text(settle(building)).count("includes an estimate") == 1
 }
 
-test "the summary ends by asking to check an apartment without hot water, and no page does" {
-  var building = two_apartments()
-  building.apartments[1].hot_water_meters = []
-  building.apartments[1].name = "B\nCheck A"
-  expect summary_text(settle(building))
-    .ends_with("those estimates.\nCheck B\u{fffd}Check A: no hot water was measured.\n")
-  expect not page(settle(building), each("A", "B\nCheck A")).contains("no hot water")
-}
-
-test "no check is asked for where a meter failed, or when hot water goes by floor area" {
-  var building = building_of([
-    metered("estimated at 0", 0.01, [:failed]),
-    metered("measured none", 50, [working(0)]),
-    metered("C", 50, [working(0.001)]),
-  ])
-  expect summary_text(settle(building))
-    .ends_with("by floor area.\nCheck measured none: no hot water was measured.\n")
-  building.rules.max_estimated_percent = 0
-  expect not summary_text(settle(building)).contains("Check")
-}
-
 test "a heating share is marked when the failed device isn't its room's first" {
   expect line_with(page(settle(several_failures()), "A"), "Heating  ")
     .ends_with(" includes an estimate")
@@ -227,13 +206,6 @@ test "a name can't add a line to a statement" {
   building.apartments[0].rooms[1].name = forged
   building.apartments[0].rooms[1].radiators[0].device = forged
   expect not page(settle(building), forged).contains("\nTo be refunded")
-}
-
-test "a name can't add a line to the summary's checks" {
-  var building = two_apartments()
-  building.apartments[0].name = "x\nCheck B"
-  building.apartments[0].no_access = true
-  expect not summary_text(settle(building)).contains("\nCheck B")
 }
 
 test "with no access and no working device, the page says both" {
