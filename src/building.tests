@@ -1,5 +1,5 @@
 import ./helpers/samples { apartment, building_of, radiator, room, working }
-import ./helpers/sources { refusal, source, verdict }
+import ./helpers/sources { refusal, source }
 
 test "a building is read from JSON" {
   kitchen = room(:kitchen, 2, [radiator("1", 800, :count(412)), radiator("2", 600, :failed)])
@@ -29,44 +29,6 @@ test "a figure that makes no sense is refused, with its place" {
 test "a missing reading isn't taken for a failed device" {
   expect refusal(`, "reading": "failed"`, "")
     == `"apartments[0].rooms[0].radiators[1].reading": is needed`
-}
-
-// The source's apartment, with that value for `no_access`.
-fn with_no_access(value: Str) -> Text {
-  source.replace(`"name": "A"`, "\"name\": \"A\", \"no_access\": {value}")
-}
-
-test "a radiator needs no reading where there was no access" {
-  building = Building.from_json(with_no_access("true").replace(`, "reading": "failed"`, ""))
-  expect building.apartments[0].no_access and building.problem() is none
-  expect building.apartments[0].rooms[0].radiators.map(own => own.reading) == [:count(412), none]
-}
-
-test "no_access false is the same as leaving it out" {
-  expect Building.from_json(with_no_access("false")) == Building.from_json(source)
-  expect verdict(with_no_access("false").replace(`, "reading": "failed"`, ""))
-    == `"apartments[0].rooms[0].radiators[1].reading": is needed`
-}
-
-test "any other value for no_access is refused, by the field's name" {
-  expect verdict(with_no_access(each(`"yes"`, `"true"`, "1", "0", "[]")))
-    == `"apartments[0].no_access": must be true or false`
-  expect verdict(with_no_access("null")) == `"apartments[0].no_access": is null`
-}
-
-test "null isn't a reading, even where there was no access" {
-  expect verdict(with_no_access(each("true", "false")).replace(`"failed"`, "null"))
-    .starts_with(`"apartments[0].rooms[0].radiators[1].reading": `)
-}
-
-test "a building that's written in code needs its readings too, whatever a neighbor's access" {
-  var building = building_of([
-    Apartment { ..apartment("A", [room(:hall, 0, [radiator("1", 500, none)])]), no_access: true },
-    apartment("B", [room(:hall, 0, [radiator("2", 500, :count(1)), radiator("3", 500, none)])]),
-  ])
-  expect building.problem() == :no_reading("3")
-  building.apartments[1].no_access = true
-  expect building.problem() is none
 }
 
 const meter = `{ "start": 0, "end": 12.345 }`

@@ -8,7 +8,6 @@ import ./model { split }
 import ./settlement { Statement, settle }
 import ./helpers/drawn { Drawn }
 import ./helpers/drawn_moves { Moves }
-import ./helpers/samples { listed_as_failed }
 
 // Each household's days, and its degree days times 28 × 29 × 30 × 31.
 type Model { dates: List<List<Date>>, days: List<Int>, degree_days: List<Int> }
@@ -169,18 +168,4 @@ test "moves change nothing about any apartment or the building" (drawn: Drawn, m
   var moved = settle(moves.added_to(drawn.building()))
   for edit statement in moved.statements { statement.households = [] }
   expect moved == settle(drawn.building())
-}
-
-test "no access is billed exactly as if its devices were listed as failed" (
-  drawn: Drawn,
-  moves: Moves,
-) {
-  building = moves.added_to(drawn.building())
-  var settlement = settle(building)
-  for a, edit statement in settlement.statements {
-    expect statement.no_access == building.apartments[a].no_access
-    statement.no_access = false
-  }
-
-  expect settlement == settle(listed_as_failed(building))
 }

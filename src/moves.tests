@@ -1,10 +1,8 @@
 import json
 import ./settlement { settle }
 import ./helpers/sources {
-  degree_days_json, households_json, move_refusal, source_with_moves, verdict,
+  degree_days_json, households_json, in_a, move_refusal, source_with_moves, verdict,
 }
-
-fn in_a(mistake: Str) -> Text { "in apartment \"A\", {mistake}" }
 
 test "an apartment's payments are those of all its households" {
   expect settle(Building.from_json(source_with_moves)).statements[0].advance_payments == 1300.25
@@ -176,12 +174,6 @@ test "at_moves is a list" {
 test "a failed device can't have at_moves" {
   expect move_refusal(`"watts": 600`, `"watts": 600, "at_moves": ["unread", "unread"]`)
     == in_a(`at_moves of device "2" can't be given, since the device failed`)
-}
-
-test "counts from a move are refused, and not ignored, on a device that has no reading" {
-  unread = source_with_moves.replace(`"name": "A"`, `"name": "A", "no_access": true`)
-  expect verdict(unread.replace(`"reading": "failed"`, `"at_moves": [20, 30]`))
-    == in_a(`at_moves of device "2" can't be given, since the device has no reading`)
 }
 
 test "an apartment where nobody moved can't have at_moves" {

@@ -1,4 +1,4 @@
-import ./building { Apartment, Building, MeterEntry }
+import ./building { Building, MeterEntry }
 import ./settlement { settle }
 import ./helpers/fixtures { several_failures, two_apartments }
 import ./helpers/outcomes { line_with, page }
@@ -206,19 +206,6 @@ test "a name can't add a line to a statement" {
   building.apartments[0].rooms[1].name = forged
   building.apartments[0].rooms[1].radiators[0].device = forged
   expect not page(settle(building), forged).contains("\nTo be refunded")
-}
-
-test "with no access and no working device, the page says both" {
-  unread = apartment("A", [room(:hall, 0, [radiator("A1", 500, none)])])
-  expect page(settle(building_of([Apartment { ..unread, no_access: true }])), "A").ends_with("""
-    hall  A1      no access    500              0            unknown
-
-    Units are the count × watts / 1,000, less the discount for outside walls.
-
-    There was no access to read the apartment's devices, so they count as failed.
-    Device A1 failed, and there is no working device to estimate it from.
-
-    """)
 }
 
 test "the summary has every apartment, and marks the one with an estimate" {

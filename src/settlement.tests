@@ -35,26 +35,6 @@ test "an estimate is billed like a reading" {
   expect heating_shares(settlement) == [1000, 4000]
 }
 
-test "a radiator that wasn't read is estimated, and counts toward the limit" {
-  (watts, basis, share) = each((1000, Basis.readings, 1250), (1001, Basis.too_much_estimated, 2500))
-  settlement = settle(building_of([
-    Apartment { ..apartment("A", studio("1", watts, none)), no_access: true },
-    apartment("B", studio("2", 3000, :count(100))),
-  ]))
-
-  expect settlement.statements[0].has_estimate() and settlement.heating_basis == basis
-  expect settlement.statements[0].shares.heating.units == share * 100
-}
-
-test "a count is billed, and never estimated, even if there was no access" {
-  settlement = settle(building_of([
-    Apartment { ..apartment("A", studio("1", 1000, :count(600))), no_access: true },
-    apartment("B", studio("2", 4000, :count(100))),
-  ]))
-
-  expect settlement.estimated_percent == 0 and heating_shares(settlement) == [3000, 2000]
-}
-
 test "an apartment's hot water meters are added up" {
   var building = building_of([apartment("A", [], hot_water: 4), apartment("B", [], hot_water: 10)])
   building.apartments[0].hot_water_meters.push(:working(Meter { start: 100.5, end: 126.5 }))

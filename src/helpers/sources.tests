@@ -77,3 +77,6 @@ pub fn refusal(from: Str, to: Str) -> Text { verdict(source.replace(from, to)) }
 
 // The same for `source_with_moves`.
 pub fn move_refusal(from: Str, to: Str) -> Text { verdict(source_with_moves.replace(from, to)) }
+
+// Returns the words for a mistake in the apartment of either source.
+pub fn in_a(mistake: Str) -> Text { "in apartment \"A\", {mistake}" }
