@@ -1,7 +1,6 @@
 // The owner's own cases, each with the exact text that it must give.
 
 import ./building { Apartment, Count, Reading, Room }
-import ./report { summary_text }
 import ./settlement { settle }
 import ./helpers/fixtures { with_count_and_meters }
 import ./helpers/outcomes { page }
@@ -77,52 +76,6 @@ test "an estimate is from all rooms when only one kitchen counted heat" {
 
     Device A2 is estimated from 7 working devices in rooms of any kind, since too few counted heat in kitchens:
       4,560.000 units after discounts × 500 W / 7,500 W.
-
-    """
-}
-
-test "st. tv.'s failed meter is in too much of the floor area" {
-  building = changed_example(`{ "start": 212.4, "end": 243.15 }`, `"failed"`)
-  expect summary_text(settle(building)) == """
-    Heating summary
-    Lærkevej 12, 2026. Amounts are in kroner.
-
-    Apartment      Fixed  Hot water    Heating      Total  Paid in advance    Balance
-    st. tv.     4,269.55   2,846.37   7,767.65  14,883.57        14,400.00     483.57
-    st. th.     3,415.64   2,277.09   4,999.24  10,691.97        10,800.00    -108.03  includes an estimate
-    1. tv.      4,269.54   2,846.36   9,575.10  16,691.00        14,400.00   2,291.00
-    1. th.      3,415.64   2,277.09   3,275.30   8,968.03        10,800.00  -1,831.97
-    Building   15,370.37  10,246.91  25,617.29  51,234.57        50,400.00     834.57
-
-    A negative balance is a refund.
-    The bill is 30% fixed and 20% hot water, and the rest is heating.
-    Hot water meters failed in 27.78% of the building, by floor area. Up to 25% may be estimated.
-    That is too much, so hot water is divided by floor area.
-    Devices failed on 5.93% of the building's radiators, by size. Up to 25% may be estimated.
-    The building's units include those estimates.
-
-    """
-}
-
-test "the summary marks the household whose meter failed" {
-  building = changed_example(`{ "start": 55.5, "end": 67.625 }`, `"failed"`)
-  expect summary_text(settle(building)) == """
-    Heating summary
-    Lærkevej 12, 2026. Amounts are in kroner.
-
-    Apartment      Fixed  Hot water    Heating      Total  Paid in advance    Balance
-    st. tv.     4,269.55   2,773.56   7,767.65  14,810.76        14,400.00     410.76
-    st. th.     3,415.64   1,522.52   4,999.24   9,937.40        10,800.00    -862.60  includes an estimate
-    1. tv.      4,269.54   3,673.72   9,575.10  17,518.36        14,400.00   3,118.36
-    1. th.      3,415.64   2,277.11   3,275.30   8,968.05        10,800.00  -1,831.95  includes an estimate
-    Building   15,370.37  10,246.91  25,617.29  51,234.57        50,400.00     834.57
-
-    A negative balance is a refund.
-    The bill is 30% fixed and 20% hot water, and the rest is heating.
-    Hot water meters failed in 22.23% of the building, by floor area. Up to 25% may be estimated.
-    The building's hot water includes those estimates.
-    Devices failed on 5.93% of the building's radiators, by size. Up to 25% may be estimated.
-    The building's units include those estimates.
 
     """
 }

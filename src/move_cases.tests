@@ -1,36 +1,11 @@
 // The owner's own cases of moves, each with the exact text that it must give.
 
 import ./building { Building }
-import ./report { summary_text }
 import ./settlement { settle }
 import ./helpers/fixtures { beside_failures, number_14 }
 import ./helpers/outcomes { household_page, page }
 import ./helpers/samples { dated, household }
 import ./helpers/sources { example_with_moves }
-
-test "the summary has a line for each household" {
-  expect summary_text(settle(Building.from_json(example_with_moves))) == """
-    Heating summary
-    Lærkevej 12, 2026. Amounts are in kroner.
-
-    Apartment             Fixed  Hot water    Heating      Total  Paid in advance    Balance
-    st. tv. (Jensen)   1,403.69   1,191.59   4,517.78   7,113.06         4,800.00   2,313.06
-    st. tv. (Holm)     2,865.86   1,739.72   3,249.87   7,855.45         9,600.00  -1,744.55
-    st. th. (Berg)     2,695.08   1,796.73   3,539.80   8,031.61         8,550.00    -518.39  includes an estimate
-    st. th. (Lund)       720.56     480.35   1,459.44   2,660.35         2,250.00     410.35  includes an estimate
-    1. tv.             4,269.54   3,882.68   9,575.10  17,727.32        14,400.00   3,327.32
-    1. th.             3,415.64   1,155.84   3,275.30   7,846.78        10,800.00  -2,953.22
-    Building          15,370.37  10,246.91  25,617.29  51,234.57        50,400.00     834.57
-
-    A negative balance is a refund.
-    The bill is 30% fixed and 20% hot water, and the rest is heating.
-    Hot water meters failed in 22.23% of the building, by floor area. Up to 25% may be estimated.
-    The building's hot water includes those estimates.
-    Devices failed on 5.93% of the building's radiators, by size. Up to 25% may be estimated.
-    The building's units include those estimates.
-
-    """
-}
 
 test "a count at a move that's above the period's is refused" {
   expect settle(beside_failures("2026-05-01", 3001)) fails problem

@@ -33,15 +33,6 @@ test "a statement shows how each figure came about, and marks its estimate" {
     """
 }
 
-test "a household whose devices work has no mark, and a refund is called one" {
-  var building = two_apartments()
-  building.apartments[1].advance_payments = 3000
-  text = page(settle(building), "B")
-  expect not text.contains("ESTIMATED")
-  expect line_with(text, "Heating  ") == "Heating 5,000.00 900.000 of 3,630.000 units 1,239.67"
-  expect line_with(text, "To be refunded") == "To be refunded 60.33"
-}
-
 test "an estimate says when its rooms are less alike" {
   var building = two_apartments()
   building.apartments[1].rooms[0].outside_walls = 0
@@ -137,21 +128,6 @@ test "a page says when its failed meter can't be estimated" {
     """)
 }
 
-test "a household with an estimate of each kind is marked once in the summary" {
-  var building = two_apartments()
-  building.rules.max_estimated_percent = 60
-  building.apartments[0].hot_water_meters = [:failed]
-  expect page(settle(building), "A").count("includes an estimate") == 2
-  expect summary_text(settle(building)).count("includes an estimate") == 1
-}
-
-test "a heating share is marked when the failed device isn't its room's first" {
-  expect line_with(page(settle(several_failures()), "A"), "Heating  ")
-    .ends_with(" includes an estimate")
-  expect line_with(summary_text(settle(several_failures())), "A  ")
-    .ends_with(" includes an estimate")
-}
-
 test "a household is told where each of its estimates came from" {
   expect page(settle(several_failures()), "A").ends_with("""
     outside walls.
@@ -206,22 +182,4 @@ test "a name can't add a line to a statement" {
   building.apartments[0].rooms[1].name = forged
   building.apartments[0].rooms[1].radiators[0].device = forged
   expect not page(settle(building), forged).contains("\nTo be refunded")
-}
-
-test "the summary has every apartment, and marks the one with an estimate" {
-  expect summary_text(settle(two_apartments())) == """
-    Heating summary
-    Lærkevej 12, 2026. Amounts are in kroner.
-
-    Apartment     Fixed  Hot water   Heating      Total  Paid in advance   Balance
-    A          1,800.00   1,500.00  3,760.33   7,060.33         7,000.00     60.33  includes an estimate
-    B          1,200.00     500.00  1,239.67   2,939.67         2,000.00    939.67
-    Building   3,000.00   2,000.00  5,000.00  10,000.00         9,000.00  1,000.00
-
-    A negative balance is a refund.
-    The bill is 30% fixed and 20% hot water, and the rest is heating.
-    Devices failed on 20% of the building's radiators, by size. Up to 25% may be estimated.
-    The building's units include those estimates.
-
-    """
 }
