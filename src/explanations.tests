@@ -1,20 +1,118 @@
-// The owner's own cases, each with the exact text that it must give.
+// What a page says about how the bill was divided, and about where each estimate came from.
 
-import ./building { Apartment, Count, Reading, Room }
+import ./building { Apartment, Building, Count, MeterEntry, Percent, Reading, Room }
+import ./report { summary_text }
 import ./settlement { settle }
-import ./helpers/fixtures { with_count_and_meters }
-import ./helpers/outcomes { page }
-import ./helpers/samples { apartment, birkevej, living_room, radiator, working }
+import ./helpers/fixtures { several_failures, two_apartments, with_count_and_meters }
+import ./helpers/outcomes { line_with, page }
+import ./helpers/samples {
+  apartment, birkevej, building_of, living_room, metered, radiator, room, working,
+}
 import ./helpers/sources { changed_example }
 
-fn with_kitchen(name: Str, count: Count, kitchen_reading: Reading) -> Apartment {
-  radiators = [radiator("{name}2", 500, kitchen_reading)]
-  kitchen = Room { name: "Køkken", kind: :kitchen, outside_walls: 1, radiators }
-  living = living_room(1, [radiator("{name}1", 1500, :count(count))])
-  apartment(name, [living, kitchen], 70, 20, 10_000)
+// How the bill was divided.
+
+test "a statement says why heating is divided by floor area, and still marks its estimate" {
+  var building = two_apartments()
+  building.rules.max_estimated_percent = 12.5
+  text = page(settle(building), "A")
+  expect line_with(text, "Heating  ") == "Heating 5,000.00 60.00 of 100.00 m² 3,000.00"
+  expect text.contains(
+    "Up to 12.5% may be estimated.\nThat is too much, so heating is divided by floor area"
+  )
+  expect line_with(text, "bedroom") == "bedroom A2 failed 1,000 2 450.000 ESTIMATED"
 }
 
-test "device 1114 isn't estimated from the one bathroom that counted 0" {
+test "a statement says when there's nothing to divide by or to estimate from" {
+  empty = page(settle(building_of([apartment("A", [], hot_water: 0)])), "A")
+  expect line_with(empty, "Hot water") == "Hot water 2,000.00 50.00 of 50.00 m² 2,000.00"
+  expect empty.contains("No hot water was measured") and empty.contains("No heat was measured")
+  expect empty.ends_with("The apartment has no radiators.\n")
+
+  failed = page(
+    settle(building_of([apartment("A", [room(:hall, 0, [radiator("1", 500, :failed)])])])),
+    "A",
+  )
+  expect line_with(failed, "hall") == "hall 1 failed 500 0 unknown"
+  expect failed.contains("Device 1 failed, and there is no working device to estimate it from.")
+}
+
+test "a statement says how much failed when no heat was measured" {
+  var building = two_apartments()
+  building.apartments[0].rooms[0].radiators[0].reading = :count(0)
+  for edit own in building.apartments[1].rooms[0].radiators { own.reading = :count(0) }
+  expect settle(building).heating_basis == :nothing_used
+
+  notes = """
+    Devices failed on 20% of the building's radiators, by size. Up to 25% may be estimated.
+    No heat was measured, so heating is divided by floor area.
+    """
+  expect page(settle(building), "A").contains(notes)
+    and summary_text(settle(building)).contains(notes)
+  expect line_with(page(settle(building), "A"), "bedroom")
+    == "bedroom A2 failed 1,000 2 0.000 ESTIMATED"
+}
+
+test "the smallest estimate is still reported to the neighbors" {
+  var building = two_apartments()
+  building.apartments[0].rooms[1].radiators[0].watts = 1
+  building.apartments[1].rooms[0].radiators[0].watts = 1_000_000
+  expect page(settle(building), "B").contains("Devices failed on 0.01% of the building's radiators")
+  expect page(settle(building), "B").contains("The building's units include those estimates.")
+}
+
+test "a building without hot water meters isn't told that it used no hot water" {
+  var building = two_apartments()
+  for edit home in building.apartments { home.hot_water_meters = [] }
+  expect line_with(page(settle(building), "A"), "No hot water")
+    == "No hot water was measured, so its cost is divided by floor area."
+}
+
+// A's meter failed, in a fifth of the floor area, and B has these meters.
+fn beside_failed_meter(take meters: List<MeterEntry>, limit: Percent) -> Building {
+  var building = building_of([metered("A", 20, [:failed]), metered("B", 80, meters)])
+  building.rules.max_estimated_percent = limit
+  building
+}
+
+test "the summary and the pages say how many meters failed, and what follows from it" {
+  cases: List<(Building, Text)> = [
+    (beside_failed_meter([working(8)], 25), "The building's hot water includes those estimates."),
+    (
+      beside_failed_meter([working(8)], 12.5),
+      "That is too much, so hot water is divided by floor area.",
+    ),
+    (
+      beside_failed_meter([], 25),
+      "There is no apartment to estimate from, so hot water is divided by floor area.",
+    ),
+    (
+      beside_failed_meter([working(0)], 25),
+      "No hot water was measured, so its cost is divided by floor area.",
+    ),
+  ]
+
+  for (building, outcome) in cases {
+    limit = building.rules.max_estimated_percent.text().without_trailing_zeros()
+    notes = "\nHot water meters failed in 20% of the building, by floor area. Up to {limit}% may be estimated.\n{outcome}\n"
+    expect page(settle(building), each("A", "B")).contains(notes)
+      and summary_text(settle(building)).contains(notes)
+  }
+}
+
+// Failed devices.
+
+test "an estimate says when its rooms are less alike" {
+  var building = two_apartments()
+  building.apartments[1].rooms[0].outside_walls = 0
+  expect page(settle(building), "A")
+    .contains("2 working devices in bedrooms with any number of outside walls:")
+  building.apartments[1].rooms[0].kind = :hall
+  expect page(settle(building), "A")
+    .contains("3 working devices in rooms of any kind, since too few counted heat in bedrooms:")
+}
+
+test "a bathroom's device isn't estimated from the one bathroom like it, which counted 0" {
   expect page(settle(changed_example(`{ "count": 2480 }`, `"failed"`)), "1. tv.") == """
     Heating statement for 1. tv.
     Lærkevej 12, 2026. Amounts are in kroner.
@@ -43,6 +141,13 @@ test "device 1114 isn't estimated from the one bathroom that counted 0" {
       1,588.000 units after discounts × 500 W / 1,300 W.
 
     """
+}
+
+fn with_kitchen(name: Str, count: Count, kitchen_reading: Reading) -> Apartment {
+  radiators = [radiator("{name}2", 500, kitchen_reading)]
+  kitchen = Room { name: "Køkken", kind: :kitchen, outside_walls: 1, radiators }
+  living = living_room(1, [radiator("{name}1", 1500, :count(count))])
+  apartment(name, [living, kitchen], 70, 20, 10_000)
 }
 
 test "an estimate is from all rooms when only one kitchen counted heat" {
@@ -79,6 +184,22 @@ test "an estimate is from all rooms when only one kitchen counted heat" {
 
     """
 }
+
+test "a page says where each of its devices' estimates came from" {
+  expect page(settle(several_failures()), "A").ends_with("""
+    outside walls.
+
+    Device A3 is estimated from 4 working devices in rooms of any kind, since too few counted heat in kitchens:
+      2,720.000 units after discounts × 500 W / 8,000 W.
+    Device A5 is estimated from 2 working devices in bedrooms with 0 outside walls:
+      400.000 units after discounts × 600 W / 2,000 W.
+    Device A6 is estimated from 2 working devices in bedrooms with 0 outside walls:
+      400.000 units after discounts × 700 W / 2,000 W.
+
+    """)
+}
+
+// Failed meters.
 
 test "a page gives what was measured before a meter failed, and the estimate for the rest" {
   building = changed_example(`"end": 114.9 }`, `"end": 103.02 }, "failed"`)
@@ -150,4 +271,25 @@ test "a hot water estimate of 0 is still marked and explained" {
       50.000 m³ × 70.00 m² / 210.00 m², less what was measured, and never below 0.
 
     """
+}
+
+test "a page ends with its hot water estimate even when hot water goes by floor area" {
+  text = page(settle(beside_failed_meter([working(8000)], 12.5)), "A")
+  expect line_with(text, "Hot water  ") == "Hot water 2,000.00 20.00 of 100.00 m² 400.00"
+  expect text.ends_with("""
+    The apartment has no radiators.
+
+    A hot water meter failed. Your hot water is 0.000 m³ measured and 2,000.000 m³ ESTIMATED.
+    The estimate is from 1 apartment whose meters all work:
+      8,000.000 m³ × 20.00 m² / 80.00 m², less what was measured, and never below 0.
+
+    """)
+}
+
+test "a page says when its failed meter can't be estimated" {
+  expect page(settle(beside_failed_meter([], 25)), "A").ends_with("""
+    A hot water meter failed. Your hot water is 0.000 m³ measured.
+    There is no apartment whose meters all work to estimate the rest from.
+
+    """)
 }
