@@ -1,5 +1,6 @@
 import json
 import ./settlement { settle }
+import ./helpers/fixtures { beside_failures }
 import ./helpers/sources {
   degree_days_json, households_json, in_a, move_refusal, source_with_moves, verdict,
 }
@@ -60,6 +61,11 @@ test "everyone stays at least a day" {
     == in_a(`moved_in for "Holm" ` + too_early)
   expect move_refusal("2026-06-01", "2026-12-31") == "accepted"
   expect move_refusal("2026-06-01", "2027-01-01") == in_a(`moved_in for "Holm" is after last_day`)
+}
+
+test "a move on the period's first day is refused" {
+  expect settle(beside_failures("2026-01-01", 2500)) fails problem
+    and problem.message().contains("moved_in")
 }
 
 test "a date is a real one, written as 2026-05-01" {
@@ -155,6 +161,11 @@ test "a device's counts never fall, and go no higher than its count" {
   expect verdict(with_device(each("[0, 0]", "[0, 412]", `["unread", 412]`))) == "accepted"
   expect verdict(with_device(each("[20, 19]", "[0, 413]", `[413, "unread"]`)))
     == in_a(`at_moves of device "1"` + out_of_order)
+}
+
+test "a count at a move that's above the period's is refused" {
+  expect settle(beside_failures("2026-05-01", 3001)) fails problem
+    and problem.message().contains("at_moves")
 }
 
 test "nothing but a reading or that word is taken for an entry" {

@@ -1,4 +1,4 @@
-// The owner's own cases of moves, each with the exact text that it must give.
+// The pages of an apartment where people moved, each with the exact text that it must have.
 
 import ./building { Building }
 import ./settlement { settle }
@@ -6,16 +6,6 @@ import ./helpers/fixtures { beside_failures, number_14 }
 import ./helpers/outcomes { household_page, page }
 import ./helpers/samples { dated, household }
 import ./helpers/sources { example_with_moves }
-
-test "a count at a move that's above the period's is refused" {
-  expect settle(beside_failures("2026-05-01", 3001)) fails problem
-    and problem.message().contains("at_moves")
-}
-
-test "a move on the period's first day is refused" {
-  expect settle(beside_failures("2026-01-01", 2500)) fails problem
-    and problem.message().contains("moved_in")
-}
 
 test "each household has its own readings, and then the same figures for the apartment" {
   building = Building.from_json(example_with_moves)
