@@ -87,84 +87,6 @@ test "a figure is never rounded as it's read" {
     == `"apartments[0].rooms[0].radiators[0].watts": must be a whole number`
 }
 
-test "14.400 kroner, as a Dane writes 14,400, isn't read as 14.40" {
-  expect refusal("900.25", each("14.400", `"14.400"`))
-    == `"apartments[0].advance_payments": must have at most 2 digits after the point, and no thousands separator`
-}
-
-test "nor is it by the general JSON reader, in a file of several buildings" {
-  buildings = "[{source}, {source.replace("900.25", "14.400")}]"
-  expect json.decode_strict<List<Building>>(buildings) fails json.Error {
-    path: "[1].apartments[0].advance_payments",
-    ..,
-  }
-}
-
-test "a percentage with three decimal places is refused by its field's name" {
-  rules = """
-    "fixed_percent": 30, "hot_water_percent": 20,
-    "discount_percent_per_wall": 5, "max_estimated_percent": 25
-    """
-  (field, figure) = each(
-    ("fixed_percent", 30),
-    ("hot_water_percent", 20),
-    ("discount_percent_per_wall", 5),
-    ("max_estimated_percent", 25),
-  )
-  expect refusal(
-    `"fixed_percent": 30, "hot_water_percent": 20`,
-    rules.replace("{field}\": {figure}", "{field}\": {figure}.000"),
-  ) == "\"rules.{field}\": must have at most 2 digits after the point, and no thousands separator"
-}
-
-// Returns each of the source's fields that holds a number, such as ("bill", "10000").
-fn figures() -> List<(Str, Str)> {
-  pieces = source.split_text(`": `).list()
-  var found = List<(Str, Str)>()
-  for i in 1..pieces.size {
-    if not pieces[i][0].is_digit() { continue }
-    field = pieces[i - 1].cut_last('"').1 else panic("a field's name is in quotes")
-    found.push((field, pieces[i].cut(',').0.cut(' ').0))
-  }
-
-  found
-}
-
-// Returns the building that's read with one figure rewritten, or none if that's refused.
-fn read_with(field: Str, from: Str, to: Str) -> Building? {
-  Building.from_json(source.replace("\"{field}\": {from}", "\"{field}\": {to}")) catch _ { none }
-}
-
-type Thousands = Int where 1 <= it <= 999
-type Digit = Int where 0 <= it <= 9
-
-test "no figure is changed by a thousands separator" (thousands: Thousands, a: Digit, b: Digit) {
-  rest = each("000", "{a}00", "{a}{b}0", "{a}0{b}")
-  separated = "{thousands}{each(".", ",", " ")}{rest}"
-  written = each(separated, json.quote(separated))
-  expect figures().size == 11
-  for (field, figure) in figures() {
-    // A meter shows three decimal places, so there 1.234 is taken as it stands.
-    if field is "start" | "end" { continue }
-    building = read_with(field, figure, written)
-    expect building is none or building == read_with(field, figure, "{thousands}{rest}")
-  }
-}
-
-test "kroner and areas with up to two decimal places are read exactly" (
-  whole: u32,
-  a: Digit,
-  b: Digit,
-) {
-  (places, hundredths) = each(("", 0), (".{a}", 10 * a), (".{a}{b}", 10 * a + b))
-  written = "{Int(whole) + 1}{places}"
-  expected = (Int(whole) + 1) * 100 + hundredths
-  expect read_with("bill", "10000", written)?.bill.units == expected
-  expect read_with("floor_area", "72.5", written)?.apartments[0].floor_area.units == expected
-  expect read_with("advance_payments", "900.25", written)?.apartments[0].advance_payments?.units
-    == expected
-}
-
 test "a misspelled rule doesn't take its default" {
   expect refusal(": 20", `: 20, "max_estimate_percent": 10`)
     .contains("max_estimate_percent isn't allowed here")

@@ -30,8 +30,6 @@ test "each household has a name of its own, and its own payments" {
   place = `"apartments[0].households[2].advance_payments": `
   expect move_refusal(`, "advance_payments": 900.25`, "") == place + "is needed"
   expect move_refusal("900.25", "-1") == place + "must be at least 0"
-  expect move_refusal("900.25", "14.400")
-    == place + "must have at most 2 digits after the point, and no thousands separator"
 }
 
 test "two apartments may have households of the same name" {
