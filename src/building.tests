@@ -39,7 +39,7 @@ test "any meter may be listed as failed, and is written back that way" {
   expect json.encode(building).contains(`["failed",{"start":0.000,"end":12.345},"failed"]`)
 }
 
-test "nothing but that word is taken for a failed meter" {
+test "nothing but the word `failed` is taken for a failed meter" {
   place = `"apartments[0].hot_water_meters[0]": `
   expect refusal(meter, json.quote(each("broken", "Failed", "failed ", "working", "")))
     == place + `must be "failed", or have a start and an end`
@@ -116,7 +116,7 @@ test "case and spaces around a device's number don't make it another device" {
   expect two_devices("Å 7", again).problem() == :repeated_device(again)
 }
 
-test "numbers that differ in any other way are different devices" {
+test "numbers that differ by more than case and outer spaces are different devices" {
   expect two_devices("Å 7", each("A 7", "Å7", "Å 07", "Å 70")).problem() is none
 }
 

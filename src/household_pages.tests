@@ -7,7 +7,7 @@ import ./helpers/outcomes { household_page, page }
 import ./helpers/samples { dated, household }
 import ./helpers/sources { example_with_moves }
 
-test "each household has its own readings, and then the same figures for the apartment" {
+test "each household's page has its own readings, and then the same figures for the apartment" {
   building = Building.from_json(example_with_moves)
   rest = """
     The rest of this page is about the whole apartment, for the whole period.

@@ -18,7 +18,7 @@ fn households_of(building: Building) -> List<HouseholdStatement> {
   settle(building).statements[0].households
 }
 
-test "the fixed share goes by days, hot water by m³ and heating by units" {
+test "after a move, the fixed share goes by days, hot water by m³ and heating by units" {
   found = households_of(one_move())
   expect found.map(own => own.shares) == [
     Parts { fixed: 493.15, hot_water: 100, heating: 2000 },

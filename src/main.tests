@@ -30,7 +30,7 @@ test "statements prints a page for each apartment" with scenarios {
   })
 }
 
-test "one household's statement can be printed alone" with scenarios {
+test "one apartment's statement can be printed alone" with scenarios {
   with_example_files(() => {
     write_file("building.json", example.replace("st. th.", "Kælder"))
     settlement = settle(Building.from_json(example.replace("st. th.", "Kælder")))
@@ -59,7 +59,7 @@ test "a mistake in the building exits with 1, and prints no statement" with scen
   })
 }
 
-test "another word in place of a meter is a mistake in the building" with scenarios {
+test "any word but `failed` in place of a meter is a mistake in the building" with scenarios {
   with_example_files(() => {
     write_file("broken.json", example.replace(`{ "start": 212.4, "end": 243.15 }`, `"broken"`))
     expect run_command("summary broken.json") == CommandResult {

@@ -166,7 +166,7 @@ test "a count at a move that's above the period's is refused" {
     and problem.message().contains("at_moves")
 }
 
-test "nothing but a reading or that word is taken for an entry" {
+test "nothing but a reading or the word `unread` is taken for an entry of at_moves" {
   wrong = each(`"failed"`, `"Unread"`, "null", "-1", "20.0001", "true", "[20]")
   expect verdict(with_meter("[10, {wrong}]"))
     .starts_with(`"apartments[0].hot_water_meters[1].at_moves[1]": `)

@@ -234,7 +234,7 @@ test "where only some radiators have a count, the page says that the others coun
     """)
 }
 
-test "with no access and no working device, the page says both" {
+test "a page can say both that there was no access and that no device works" {
   unread = apartment("A", [room(:hall, 0, [radiator("A1", 500, none)])])
   expect page(settle(building_of([Apartment { ..unread, no_access: true }])), "A").ends_with("""
     hall  A1      no access    500              0            unknown

@@ -170,7 +170,7 @@ test "a page ends with its hot water estimate, exactly when its own meter failed
   }
 }
 
-test "a share is marked exactly when the household's own estimate is in it" (drawn: Drawn) {
+test "a share is marked exactly when the apartment's own estimate is in it" (drawn: Drawn) {
   building = drawn.building()
   settlement = settle(building)
   summary = summary_text(settlement)
@@ -194,7 +194,7 @@ test "a share is marked exactly when the household's own estimate is in it" (dra
   }
 }
 
-test "a household can check its amounts from its page, and the pages add up" (drawn: Drawn) {
+test "an apartment's amounts can be checked from its page, and the pages add up" (drawn: Drawn) {
   expect_amounts_to_add_up(drawn.building())
 }
 

@@ -56,7 +56,7 @@ test "a failed device is estimated from the closest group of rooms where two cou
   })
 }
 
-test "another failed device doesn't count toward an estimate" {
+test "one failed device is never estimated from another" {
   hall = room(:hall, 0, [
     radiator("1", 1000, :failed),
     radiator("2", 9000, :failed),
@@ -85,7 +85,7 @@ test "a group isn't used unless two of its devices counted something" {
   }
 }
 
-test "the chosen group's devices that counted 0 stay in its totals" {
+test "devices that counted 0 stay in the totals that an estimate is made from" {
   expect estimate_beside_halls([100, 0, 200]) == Estimate {
     units: 100,
     compared_with: :same_kind_and_walls,

@@ -63,7 +63,7 @@ fn partly_failed(failed: Watts, working_watts: Watts) -> Building {
   ])
 }
 
-test "exactly the limit isn't too much to estimate" {
+test "failed devices on exactly the limit of the watts aren't too much to estimate" {
   settlement = settle(partly_failed(1000, 3000))
   expect settlement.estimated_percent == 25 and settlement.heating_basis == :readings
   expect heating_shares(settlement) == [1250, 3750]
@@ -79,7 +79,7 @@ test "one watt over the limit, heating is divided by floor area" {
   expect settlement.statements[1].rooms[0].radiators[0].usage is :measured(_)
 }
 
-test "a building can set its own limit" {
+test "a building can set its own limit on estimates" {
   var building = partly_failed(1000, 9000)
   building.rules.max_estimated_percent = 9.99
   expect settle(building).heating_basis == :too_much_estimated
