@@ -178,7 +178,8 @@ test "a third place is refused in a caller's own JSON or CSV, and in a figure by
   expect Kroner.read(exact)?.units == units and Kroner.read(exact + "0") is none
 }
 
-data PlainPayment is Json { paid: PlainFigure }
+type PlainKroner = Decimal(2)
+data PlainPayment is Json { paid: PlainKroner }
 data Payment is Json, Bytes { paid: Kroner }
 
 fn read_back<T: Json + Owned>(text: Str) -> Text {
