@@ -1,18 +1,7 @@
-import json
 import ./building { Building }
-import ./settlement { Settlement, settle }
+import ./settlement { settle }
+import ./helpers/fixtures { one_move }
 import ./helpers/samples { apartment, building_of, dated, household, lived_in, radiator, room }
-
-// Jensen has 120 days and 1,750 degree days, and Holm the rest. A and B have equal shares, which
-// are 1,500 fixed, 1,000 for hot water and 2,500 for heating.
-fn one_move() -> Building {
-  device = Radiator { device: "A1", watts: 1000, reading: :count(100), at_moves: [:read(80)] }
-  var a = apartment("A", [room(:hall, 0, [device])])
-  a.hot_water_meters = [:working(Meter { start: 5, end: 15, at_moves: [:read(6)] })]
-  moved = lived_in(a, [household("Jensen", 3000), household("Holm", 2000, "2026-05-01")])
-  b = apartment("B", [room(:hall, 0, [radiator("B1", 1000, :count(100))])])
-  dated(building_of([moved, b]), "2026-01-01", "2026-12-31")
-}
 
 fn households_of(building: Building) -> List<HouseholdStatement> {
   settle(building).statements[0].households
@@ -85,32 +74,4 @@ test "a household is found by its name, however it's spelled" {
   expect statements[0].household_named(" HOLM")?.name == "Holm"
   expect statements[0].household_named("Berg") is none
   expect statements[1].household_named("Holm") is none
-}
-
-test "the JSON has each household's dates, use, estimates, shares, payments and balance" {
-  var building = one_move()
-  building.apartments[0].rooms[0].radiators[0].at_moves = none
-  output = json.encode(settle(building))
-  expect json.decode_strict<Settlement>(output) == settle(building)
-  expect output.count(`"households"`) == 1
-
-  expected = `
-    {
-      "name": "Jensen", "first_day": "2026-01-01", "last_day": "2026-04-30",
-      "days": { "measure": "days", "own": 120.00, "all": 365.00 },
-      "degree_days": { "measure": "degree_days", "own": 1750.00, "all": 3000.00 },
-      "hot_water": 1.000, "units": 58.333,
-      "shares": { "fixed": 493.15, "hot_water": 100.00, "heating": 1458.33 },
-      "total": 2051.48, "advance_payments": 3000.00, "balance": -948.52,
-      "meters": [{
-        "meter": 1, "to_divide": 10.000, "hot_water": 1.000,
-        "basis": { "source": "measured", "from": 5.000, "to": 6.000 }
-      }],
-      "radiators": [{
-        "device": "A1", "to_divide": 100.000, "units": 58.333,
-        "basis": { "source": "estimated", "measure": "degree_days", "own": 1750.00, "all": 3000.00 }
-      }]
-    }
-    `
-  expect output.contains(expected.words().list().join(""))
 }

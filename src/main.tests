@@ -44,6 +44,7 @@ test "json prints the whole settlement, with its estimate marked" with scenarios
     output = run_command("json building.json").stdout
     expect json.decode_strict<Settlement>(output) == settled_example()
     expect output.count(`"source": "estimated"`) == 1
+    expect output == json.pretty(json.encode(settled_example())) + "\n"
   })
 }
 

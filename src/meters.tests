@@ -1,6 +1,5 @@
-import json
 import ./building { Building, MeterEntry }
-import ./settlement { Settlement, settle }
+import ./settlement { settle }
 import ./helpers/samples { building_of, metered, working }
 
 // Returns what becomes of the first apartment's hot water.
@@ -58,17 +57,6 @@ test "an estimate is rounded to the nearest liter, a half up" {
 test "nothing is made up when there's no apartment to estimate from" {
   expect first_failure([metered("A", 50, [working(5), :failed]), metered("B", 50, [])])
     == MeterFailure { measured: 5, estimate: none }
-}
-
-test "JSON gives the measured and the estimated m³ apart, with the figures behind the estimate" {
-  settlement =
-    settle(building_of([metered("A", 50, [working(4), :failed]), metered("B", 150, [working(30)])]))
-  output = json.encode(settlement)
-  expect output.count("meter_failure") == 1
-  expect output.contains(
-    `"meter_failure":{"measured":4.000,"estimate":{"hot_water":6.000,"sample":{"apartments":1,"floor_area":150.00,"hot_water":30.000}}}`
-  )
-  expect json.decode_strict<Settlement>(output) == settlement
 }
 
 // A's meter failed, and B has 1 m².

@@ -1,7 +1,8 @@
 // Buildings that the tests of several subjects share.
 
 import ../building {
-  Apartment, AtMove, Building, Count, CubicMeters, Household, Meter, MeterEntry, Reading, Room,
+  Apartment, AtMove, Building, Count, CubicMeters, Household, Meter, MeterEntry, Radiator, Reading,
+  Room,
 }
 import ./samples {
   apartment, building_of, dated, household, lived_in, living_room, radiator, room, studio,
@@ -97,4 +98,15 @@ pub fn beside_failures(moved_in: Str, counted: Count) -> Building {
   building.apartments[1].hot_water_meters = [:failed]
   building.apartments[1].rooms[0].radiators[0].reading = :failed
   dated(building, "2026-01-01", "2026-12-31")
+}
+
+// Jensen has 120 days and 1,750 degree days, and Holm the rest. A and B have equal shares, which
+// are 1,500 fixed, 1,000 for hot water and 2,500 for heating.
+pub fn one_move() -> Building {
+  device = Radiator { device: "A1", watts: 1000, reading: :count(100), at_moves: [:read(80)] }
+  var a = apartment("A", [room(:hall, 0, [device])])
+  a.hot_water_meters = [:working(Meter { start: 5, end: 15, at_moves: [:read(6)] })]
+  moved = lived_in(a, [household("Jensen", 3000), household("Holm", 2000, "2026-05-01")])
+  b = apartment("B", [room(:hall, 0, [radiator("B1", 1000, :count(100))])])
+  dated(building_of([moved, b]), "2026-01-01", "2026-12-31")
 }
