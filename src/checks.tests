@@ -8,7 +8,7 @@ import ./helpers/fixtures { nobody_home, number_14, two_apartments, with_count_a
 import ./helpers/outcomes { page }
 import ./helpers/samples {
   apartment, birkevej, building_of, dated, household, lived_in, living_room, metered, radiator,
-  working,
+  studio, working,
 }
 import ./helpers/sources { example, example_with_moves }
 
@@ -74,6 +74,35 @@ test "a household whose meter stuck as it moved in pays for no hot water, and is
   building = Building.from_json(example_with_moves.replace(`"end": 243.15`, `"end": 224.9`))
   expect settle(building).statements[0].households[1].shares.hot_water == 0
   expect checks(building) == ["Check st. tv. (Holm): no hot water was measured."]
+}
+
+test "an empty spell is checked for its hot water, and not for its heat" {
+  households = [
+    household("Jensen", 2000),
+    household("Empty", 0, "2026-07-01"),
+    household("Holm", 3000, "2026-09-01"),
+  ]
+  rooms = studio("A1", 1000, :count(1000), [:read(600), :read(600)])
+  var a = lived_in(apartment("A", rooms), households)
+  a.hot_water_meters = [:working(Meter { start: 0, end: 10, at_moves: [:read(4), :read(4)] })]
+  b = apartment("B", studio("B1", 1000, :count(1000)), advance_payments: 5000)
+  building = dated(birkevej(10_000, [a, b]), "2026-01-01", "2026-12-31")
+  expect summary_text(settle(building)) == """
+    Heating summary
+    Birkevej 4, 2026. Amounts are in kroner.
+
+    Apartment      Fixed  Hot water   Heating      Total  Paid in advance  Balance
+    A (Jensen)    743.84     400.00  1,500.00   2,643.84         2,000.00   643.84
+    A (Empty)     254.79       0.00      0.00     254.79             0.00   254.79
+    A (Holm)      501.37     600.00  1,000.00   2,101.37         3,000.00  -898.63
+    B           1,500.00   1,000.00  2,500.00   5,000.00         5,000.00     0.00
+    Building    3,000.00   2,000.00  5,000.00  10,000.00        10,000.00     0.00
+
+    A negative balance is a refund.
+    The bill is 30% fixed and 20% hot water, and the rest is heating.
+    Check A (Empty): no hot water was measured.
+
+    """
 }
 
 test "an apartment with no hot water gets one check, and not one for each household" {
@@ -232,6 +261,28 @@ test "when the bill goes by floor area, only no access is checked" {
     "Check A: it's listed as no access, but has counts.",
     "Check F: there was no access to read its devices.",
   ]
+}
+
+test "if the whole building measured nothing, the summary says so and asks for no check" {
+  var a = apartment("A", studio("A1", 1000, :count(0)), 25, advance_payments: 5000)
+  a.hot_water_meters = [:working(Meter { start: 7, end: 7 })]
+  var b = apartment("B", studio("B1", 1000, :count(0)), 75, advance_payments: 5000)
+  b.hot_water_meters = []
+  expect summary_text(settle(birkevej(10_000, [a, b]))) == """
+    Heating summary
+    Birkevej 4, 2026. Amounts are in kroner.
+
+    Apartment     Fixed  Hot water   Heating      Total  Paid in advance    Balance
+    A            750.00     500.00  1,250.00   2,500.00         5,000.00  -2,500.00
+    B          2,250.00   1,500.00  3,750.00   7,500.00         5,000.00   2,500.00
+    Building   3,000.00   2,000.00  5,000.00  10,000.00        10,000.00       0.00
+
+    A negative balance is a refund.
+    The bill is 30% fixed and 20% hot water, and the rest is heating.
+    No hot water was measured, so its cost is divided by floor area.
+    No heat was measured, so heating is divided by floor area.
+
+    """
 }
 
 test "a name can't add a line to a check of hot water or of heat" {

@@ -6,7 +6,7 @@ import ./settlement { settle }
 import ./helpers/fixtures { several_failures, two_apartments, with_count_and_meters }
 import ./helpers/outcomes { line_with, page }
 import ./helpers/samples {
-  apartment, birkevej, building_of, living_room, metered, radiator, room, working,
+  apartment, birkevej, building_of, living_room, metered, radiator, room, studio, working,
 }
 import ./helpers/sources { changed_example }
 
@@ -35,6 +35,64 @@ test "a statement says when there's nothing to divide by or to estimate from" {
   )
   expect line_with(failed, "hall") == "hall 1 failed 500 0 unknown"
   expect failed.contains("Device 1 failed, and there is no working device to estimate it from.")
+}
+
+test "with nothing to estimate from, a failed meter and a failed device both go by floor area" {
+  var a = apartment("A", studio("A1", 1000, :failed), 20, 5, 5000)
+  a.hot_water_meters.push(:failed)
+  b = Apartment { ..metered("B", 80, []), advance_payments: 5000 }
+  settlement = settle(birkevej(10_000, [a, b]))
+  expect page(settlement, "A") == """
+    Heating statement for A
+    Birkevej 4, 2026. Amounts are in kroner.
+
+                      Building           Your part  Your share
+    Fixed             3,000.00  20.00 of 100.00 m²      600.00
+    Hot water         2,000.00  20.00 of 100.00 m²      400.00
+    Heating           5,000.00  20.00 of 100.00 m²    1,000.00
+    Total            10,000.00                        2,000.00
+    Paid in advance                                   5,000.00
+    To be refunded                                    3,000.00
+
+    The bill is 30% fixed and 20% hot water, and the rest is heating.
+    Hot water meters failed in 20% of the building, by floor area. Up to 25% may be estimated.
+    There is no apartment to estimate from, so hot water is divided by floor area.
+    Devices failed on 100% of the building's radiators, by size. Up to 25% may be estimated.
+    That is too much, so heating is divided by floor area, and not by the units.
+
+    Room  Device   Count  Watts  Outside walls  Discount    Units
+    Stue  A1      failed  1,000              0            unknown
+
+    Units are the count × watts / 1,000, less the discount for outside walls.
+
+    Device A1 failed, and there is no working device to estimate it from.
+
+    A hot water meter failed. Your hot water is 5.000 m³ measured.
+    There is no apartment whose meters all work to estimate the rest from.
+
+    """
+
+  expect page(settlement, "B") == """
+    Heating statement for B
+    Birkevej 4, 2026. Amounts are in kroner.
+
+                      Building           Your part  Your share
+    Fixed             3,000.00  80.00 of 100.00 m²    2,400.00
+    Hot water         2,000.00  80.00 of 100.00 m²    1,600.00
+    Heating           5,000.00  80.00 of 100.00 m²    4,000.00
+    Total            10,000.00                        8,000.00
+    Paid in advance                                   5,000.00
+    Left to pay                                       3,000.00
+
+    The bill is 30% fixed and 20% hot water, and the rest is heating.
+    Hot water meters failed in 20% of the building, by floor area. Up to 25% may be estimated.
+    There is no apartment to estimate from, so hot water is divided by floor area.
+    Devices failed on 100% of the building's radiators, by size. Up to 25% may be estimated.
+    That is too much, so heating is divided by floor area, and not by the units.
+
+    The apartment has no radiators.
+
+    """
 }
 
 test "a statement says how much failed when no heat was measured" {

@@ -88,6 +88,24 @@ test "a missing reading or a wrong no_access exits with 1, and names the field" 
   })
 }
 
+test "missing payments exit with 1, and are named by their place" with scenarios {
+  with_example_files(() => {
+    write_file("unpaid.json", example.replace(`"advance_payments": 10800,`, ""))
+    expect run_command("summary unpaid.json") == CommandResult {
+      exit_code: 1,
+      stderr: `heating: "apartments[1].advance_payments": is needed` + "\n",
+    }
+  })
+}
+
+test "a device that's listed twice exits with 1, however it's spelled" with scenarios {
+  with_example_files(() => {
+    write_file("twice.json", example.replace("1011", "A1").replace("1021", " a1"))
+    expect run_command("summary twice.json")
+      == CommandResult { exit_code: 1, stderr: "heating: device \" a1\" is listed twice\n" }
+  })
+}
+
 test "a mistake on the command line exits with 2" with scenarios {
   with_example_files(() => {
     expect run_command("summary missing.json") == CommandResult {
