@@ -4,6 +4,9 @@ import printf { replace_control_chars }
 import unicode
 import ./building { Kroner, Percent, SquareMeters }
 import ./households { HouseholdStatement }
+import ./marks {
+  estimated_in_apartment, estimated_in_household, heating_mark, hot_water_mark, summary_mark,
+}
 import ./meters { MeterFailure }
 import ./radiators { Estimate, RadiatorUsage, RoomUsage }
 import ./settlement { Settlement, Statement }
@@ -109,12 +112,12 @@ pub fn summary_text(settlement: Settlement) -> Text {
       row = summary_row(
         statement.apartment, statement.shares, statement.total, statement.advance_payments,
       )
-      rows.push(row + [summary_mark(settlement, statement)])
+      rows.push(row + [summary_mark(settlement, estimated_in_apartment(statement))])
     }
 
     for own in statement.households {
       row = summary_row(title_of(statement, own), own.shares, own.total, own.advance_payments)
-      rows.push(row + [household_summary_mark(settlement, own)])
+      rows.push(row + [summary_mark(settlement, estimated_in_household(own))])
     }
   }
 
@@ -228,14 +231,14 @@ fn apartment_rows(settlement: Settlement, statement: Statement) -> List<List<Tex
       money(costs.hot_water),
       hot_water_part,
       money(shares.hot_water),
-      hot_water_mark(settlement, statement),
+      hot_water_mark(settlement, estimated_in_apartment(statement)),
     ],
     [
       "Heating",
       money(costs.heating),
       heating_part,
       money(shares.heating),
-      heating_mark(settlement, statement),
+      heating_mark(settlement, estimated_in_apartment(statement)),
     ],
     ["Total", money(settlement.bill), "", money(statement.total)],
   ]
@@ -267,14 +270,14 @@ fn household_rows(
       money(costs.hot_water),
       hot_water_part,
       money(shares.hot_water),
-      household_water_mark(settlement, household),
+      hot_water_mark(settlement, estimated_in_household(household)),
     ],
     [
       "Heating",
       money(costs.heating),
       heating_part,
       money(shares.heating),
-      household_heating_mark(settlement, household),
+      heating_mark(settlement, estimated_in_household(household)),
     ],
     ["Total", money(statement.total), "", money(household.total)],
   ]
@@ -327,61 +330,6 @@ fn portion_text(portion: Portion) -> Text {
     :days => comparison(own.without_trailing_zeros(), all.without_trailing_zeros(), "days")
     :degree_days => comparison(own, all, "degree days")
   }
-}
-
-// Marks a heating share that was worked out from one of the household's own estimates.
-fn heating_mark(settlement: Settlement, statement: Statement) -> Text {
-  claim (result == "includes an estimate")
-    == (settlement.heating_basis is :readings and statement.has_estimate())
-
-  mark_if(settlement.heating_basis is :readings and statement.has_estimate())
-}
-
-// The same for a hot water share, even if the estimate is 0.
-fn hot_water_mark(settlement: Settlement, statement: Statement) -> Text {
-  claim (result == "includes an estimate")
-    == (settlement.hot_water_basis is :readings and statement.meter_failure is not none)
-
-  mark_if(settlement.hot_water_basis is :readings and statement.meter_failure is not none)
-}
-
-// A household's line in the summary has one mark, for either share or both.
-fn summary_mark(settlement: Settlement, statement: Statement) -> Text {
-  claim (result == "includes an estimate")
-    == ((settlement.heating_basis is :readings and statement.has_estimate())
-      or (settlement.hot_water_basis is :readings and statement.meter_failure is not none))
-
-  heating = heating_mark(settlement, statement)
-  if heating.is_empty() { hot_water_mark(settlement, statement) } else { heating }
-}
-
-// After a move, a share is marked if it's divided by use and any of the household's own is
-// estimated.
-fn household_heating_mark(settlement: Settlement, household: HouseholdStatement) -> Text {
-  claim (result == "includes an estimate")
-    == (settlement.heating_basis is :readings and household.has_heat_estimate())
-
-  mark_if(settlement.heating_basis is :readings and household.has_heat_estimate())
-}
-
-fn household_water_mark(settlement: Settlement, household: HouseholdStatement) -> Text {
-  claim (result == "includes an estimate")
-    == (settlement.hot_water_basis is :readings and household.has_water_estimate())
-
-  mark_if(settlement.hot_water_basis is :readings and household.has_water_estimate())
-}
-
-fn household_summary_mark(settlement: Settlement, household: HouseholdStatement) -> Text {
-  claim (result == "includes an estimate")
-    == ((settlement.heating_basis is :readings and household.has_heat_estimate())
-      or (settlement.hot_water_basis is :readings and household.has_water_estimate()))
-
-  heating = household_heating_mark(settlement, household)
-  if heating.is_empty() { household_water_mark(settlement, household) } else { heating }
-}
-
-fn mark_if(is_estimated: Bool) -> Text {
-  if is_estimated { "includes an estimate" } else { "" }
 }
 
 // Says how the bill was divided, and why any readings were set aside.
