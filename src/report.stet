@@ -2,10 +2,11 @@
 
 import printf { replace_control_chars }
 import unicode
-import ./building { Kroner, Percent, SquareMeters }
+import ./building { Amount, Kroner, Percent, SquareMeters }
 import ./households { HouseholdStatement }
 import ./marks {
-  estimated_in_apartment, estimated_in_household, heating_mark, hot_water_mark, summary_mark,
+  EstimatedUse, estimated_in_apartment, estimated_in_household, heating_mark, hot_water_mark,
+  summary_mark,
 }
 import ./meters { MeterFailure }
 import ./radiators { Estimate, RadiatorUsage, RoomUsage }
@@ -25,9 +26,9 @@ pub fn statement_text(settlement: Settlement, statement: Statement) -> Text {
     return page_of([title, note] + whole_apartment(settlement, statement))
   }
 
-  shares = shares_table(
+  shares = figures_table(
     ["", "Building", "Your part", "Your share"],
-    apartment_rows(settlement, statement)
+    share_rows(settlement, apartment_division(settlement, statement))
       + payment_rows(statement.advance_payments, statement.balance),
   )
   page_of([title, shares] + explanations(settlement, statement, "Your"))
@@ -43,9 +44,9 @@ pub fn household_text(
   own: List<Text> = [
     heading("Heating statement for {title_of(statement, household)}", settlement)
       + line("Your days are {household.first_day} to {household.last_day}."),
-    shares_table(
+    figures_table(
       ["", "Apartment", "Your part", "Your share"],
-      household_rows(settlement, statement, household)
+      share_rows(settlement, household_division(settlement, statement, household))
         + payment_rows(household.advance_payments, household.balance),
     ),
     parts_table(household),
@@ -82,9 +83,9 @@ fn page_of(sections: [Text]) -> Text {
 
 // The apartment's payments are left out, since a household could work out the others' from them.
 fn whole_apartment(settlement: Settlement, statement: Statement) -> List<Text> {
-  shares = shares_table(
+  shares = figures_table(
     ["", "Building", "Apartment's part", "Its share"],
-    apartment_rows(settlement, statement),
+    share_rows(settlement, apartment_division(settlement, statement)),
   )
   [shares] + explanations(settlement, statement, "The apartment's")
 }
@@ -207,79 +208,99 @@ fn heading(title: Str, settlement: Settlement) -> Text {
   line(title) + line("{settlement.building}, {settlement.period}. Amounts are in kroner.")
 }
 
-fn shares_table(take header: List<Text>, take rows: List<List<Text>>) -> Text {
+// Lays out rows that have a label and then three figures.
+fn figures_table(take header: List<Text>, take rows: List<List<Text>>) -> Text {
   rows.insert(0, header)
   unicode.format_table(rows, [:left, :right, :right, :right])
 }
 
-// The apartment's shares of the building's bill.
-fn apartment_rows(settlement: Settlement, statement: Statement) -> List<List<Text>> {
+// What a table of shares shows: an apartment's shares of the building's bill, or a household's of
+// its apartment's.
+type Division {
+  costs: Parts,
+  total_cost: Amount,
+  shares: Parts,
+  total: Amount,
+  estimated: EstimatedUse,
+
+  // What each share goes by, such as "72.50 of 261.00 m²".
+  fixed_part: Text,
+  hot_water_part: Text,
+  heating_part: Text,
+}
+
+fn apartment_division(settlement: Settlement, statement: Statement) -> Division {
   own = statement.quantities
   all = settlement.totals
   by_area = comparison(own.floor_area.text(), all.floor_area.text(), "m²")
   by_water = comparison(own.hot_water.text(), all.hot_water.text(), "m³")
   by_units = comparison(own.units.text(), all.units.text(), "units")
-  hot_water_part = if settlement.hot_water_basis is :readings { by_water } else { by_area }
-  heating_part = if settlement.heating_basis is :readings { by_units } else { by_area }
-
-  costs = settlement.costs
-  shares = statement.shares
-  [
-    ["Fixed", money(costs.fixed), by_area, money(shares.fixed)],
-    [
-      "Hot water",
-      money(costs.hot_water),
-      hot_water_part,
-      money(shares.hot_water),
-      hot_water_mark(settlement, estimated_in_apartment(statement)),
-    ],
-    [
-      "Heating",
-      money(costs.heating),
-      heating_part,
-      money(shares.heating),
-      heating_mark(settlement, estimated_in_apartment(statement)),
-    ],
-    ["Total", money(settlement.bill), "", money(statement.total)],
-  ]
+  Division {
+    costs: settlement.costs,
+    total_cost: settlement.bill,
+    shares: statement.shares,
+    total: statement.total,
+    estimated: estimated_in_apartment(statement),
+    hot_water_part: if settlement.hot_water_basis is :readings { by_water } else { by_area },
+    heating_part: if settlement.heating_basis is :readings { by_units } else { by_area },
+    fixed_part: by_area,
+  }
 }
 
-// A household's shares of its apartment's.
-fn household_rows(
+fn household_division(
   settlement: Settlement,
   statement: Statement,
   household: HouseholdStatement,
-) -> List<List<Text>> {
+) -> Division {
   all = statement.quantities
   by_days = portion_text(household.days)
   by_water = comparison(household.hot_water.text(), all.hot_water.text(), "m³")
   by_units = comparison(household.units.text(), all.units.text(), "units")
-  hot_water_part = if settlement.hot_water_basis is :readings { by_water } else { by_days }
-  heating_part = if settlement.heating_basis is :readings {
-    by_units
-  } else {
-    portion_text(household.degree_days)
+  Division {
+    costs: statement.shares,
+    total_cost: statement.total,
+    shares: household.shares,
+    total: household.total,
+    estimated: estimated_in_household(household),
+    hot_water_part: if settlement.hot_water_basis is :readings { by_water } else { by_days },
+    heating_part: if settlement.heating_basis is :readings {
+      by_units
+    } else {
+      portion_text(household.degree_days)
+    },
+    fixed_part: by_days,
   }
+}
 
-  costs = statement.shares
-  shares = household.shares
+fn share_rows(settlement: Settlement, take division: Division) -> List<List<Text>> {
+  Division {
+    costs,
+    total_cost,
+    shares,
+    total,
+    estimated,
+    fixed_part,
+    hot_water_part,
+    heating_part,
+  } = take division
+
   [
-    ["Fixed", money(costs.fixed), by_days, money(shares.fixed)],
+    ["Fixed", money(costs.fixed), fixed_part, money(shares.fixed)],
     [
       "Hot water",
       money(costs.hot_water),
       hot_water_part,
       money(shares.hot_water),
-      hot_water_mark(settlement, estimated_in_household(household)),
+      hot_water_mark(settlement, estimated),
     ],
     [
       "Heating",
       money(costs.heating),
       heating_part,
       money(shares.heating),
-      heating_mark(settlement, estimated_in_household(household)),
+      heating_mark(settlement, estimated),
     ],
-    ["Total", money(statement.total), "", money(household.total)],
+    ["Total", money(total_cost), "", money(total)],
   ]
 }
 
@@ -292,7 +313,7 @@ fn payment_rows(advance_payments: Kroner, balance: Kroner) -> List<List<Text>> {
 fn parts_table(household: HouseholdStatement) -> Text {
   rows = household.meters.map(meter_part_row) + household.radiators.map(radiator_part_row)
   if rows.is_empty() { return "" }
-  shares_table(["", "To divide", "Your part", "Your use"], rows)
+  figures_table(["", "To divide", "Your part", "Your use"], rows)
 }
 
 fn meter_part_row(part: MeterPart) -> List<Text> {
