@@ -17,6 +17,7 @@ import ./src/settlement as outcome
 import ./src/shares
 import ./src/stays
 import ./src/stretches
+import ./src/summary
 
 // Builds every household's statement, or fails with the building's problem.
 pub fn settle(building: Building) -> Settlement fails Problem {
@@ -43,7 +44,7 @@ pub fn household_text(
 }
 
 // Returns the association's overview, which has a line for each household.
-pub fn summary_text(settlement: Settlement) -> Text { report.summary_text(settlement) }
+pub fn summary_text(settlement: Settlement) -> Text { summary.summary_text(settlement) }
 
 // What the association supplies.
 pub type Building = input.Building

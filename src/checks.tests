@@ -2,8 +2,8 @@
 // buildings.
 
 import ./building { Apartment, Building, Count, CubicMeters, Meter, Radiator }
-import ./report { summary_text }
 import ./settlement { settle }
+import ./summary { summary_text }
 import ./helpers/fixtures { nobody_home, number_14, two_apartments, with_count_and_meters }
 import ./helpers/outcomes { page }
 import ./helpers/samples {

@@ -1,8 +1,8 @@
 // Which shares say "includes an estimate". pages.tests also checks that for random buildings, and
 // after random moves.
 
-import ./report { summary_text }
 import ./settlement { settle }
+import ./summary { summary_text }
 import ./helpers/fixtures { several_failures, two_apartments }
 import ./helpers/outcomes { line_with, page }
 import ./helpers/sources { changed_example }

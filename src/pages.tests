@@ -3,8 +3,9 @@
 
 import json
 import ./building { Amount, Apartment, AtMove, Building, Radiator, Room }
-import ./report { household_text, statement_text, summary_text }
+import ./report { household_text, statement_text }
 import ./settlement { Settlement, settle }
+import ./summary { summary_text }
 import ./helpers/drawn { Drawn }
 import ./helpers/drawn_moves { Moves }
 import ./helpers/outcomes { household_page }

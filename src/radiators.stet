@@ -44,6 +44,14 @@ pub fn Usage.units(self) -> Units {
   }
 }
 
+pub fn has_any_count(rooms: [RoomUsage]) -> Bool {
+  rooms.any(room => room.radiators.any(radiator => radiator.usage is :measured(_)))
+}
+
+pub fn has_every_count(rooms: [RoomUsage]) -> Bool {
+  rooms.all(room => room.radiators.all(radiator => radiator.usage is :measured(_)))
+}
+
 // Scales a count by its radiator's size, and takes off its room's discount.
 pub fn corrected_units(count: Count, watts: Watts, discount: Percent) -> Units {
   claim is_corrected(result, count, watts, discount)

@@ -1,19 +1,19 @@
-// Writes a settlement as plain text, with the figures that a household needs to check its share.
+// Writes the page for an apartment or a household, with the figures that it needs to check its
+// share.
 
-import printf { replace_control_chars }
 import unicode
-import ./building { Amount, Kroner, Percent, SquareMeters }
+import ./building { Amount, Kroner, SquareMeters }
 import ./households { HouseholdStatement }
 import ./marks {
   EstimatedUse, estimated_in_apartment, estimated_in_household, heating_mark, hot_water_mark,
-  summary_mark,
 }
 import ./meters { MeterFailure }
-import ./radiators { Estimate, RadiatorUsage, RoomUsage }
+import ./radiators { Estimate, RadiatorUsage, RoomUsage, has_any_count, has_every_count }
 import ./settlement { Settlement, Statement }
 import ./shares { Parts }
 import ./stays { Portion }
 import ./stretches { MeterPart, RadiatorPart }
+import ./wording { heading, line, money, percent, title_of }
 
 // Returns the page for one apartment, which names no other. If people moved, it has none of their
 // names or payments, since it could be handed to any of them.
@@ -101,111 +101,6 @@ fn explanations(settlement: Settlement, statement: Statement, whose: Str) -> Lis
       ""
     },
   ]
-}
-
-// Returns the association's overview, which has a line for each household.
-pub fn summary_text(settlement: Settlement) -> Text {
-  var rows: List<List<Text>> = [
-    ["Apartment", "Fixed", "Hot water", "Heating", "Total", "Paid in advance", "Balance"],
-  ]
-  for statement in settlement.statements {
-    if statement.households.is_empty() {
-      row = summary_row(
-        statement.apartment, statement.shares, statement.total, statement.advance_payments,
-      )
-      rows.push(row + [summary_mark(settlement, estimated_in_apartment(statement))])
-    }
-
-    for own in statement.households {
-      row = summary_row(title_of(statement, own), own.shares, own.total, own.advance_payments)
-      rows.push(row + [summary_mark(settlement, estimated_in_household(own))])
-    }
-  }
-
-  advance_payments = settlement.statements.sum(statement => Kroner(statement.advance_payments))
-  rows.push(summary_row("Building", settlement.costs, settlement.bill, advance_payments))
-
-  sections: List<Text> = [
-    heading("Heating summary", settlement),
-    unicode.format_table(rows, [:left, :right, :right, :right, :right, :right, :right]),
-    line("A negative balance is a refund.")
-      + basis_notes(settlement)
-      + meter_checks(settlement)
-      + heat_checks(settlement)
-      + access_checks(settlement),
-  ]
-
-  sections.join("\n")
-}
-
-// Points out each apartment that pays nothing for hot water, or else each such household of it,
-// since its meter may be stuck or left out.
-fn meter_checks(settlement: Settlement) -> Text {
-  if settlement.hot_water_basis is not :readings { return "" }
-  var checks = ""
-  for statement in settlement.statements {
-    if statement.meter_failure is not none { continue }
-    unmeasured: List<Text> = if statement.quantities.hot_water == 0 {
-      [statement.apartment]
-    } else {
-      statement.households.filter(own => own.hot_water == 0).map(own => title_of(statement, own))
-    }
-
-    for name in unmeasured { checks += line("Check {name}: no hot water was measured.") }
-  }
-
-  checks
-}
-
-// Points out each apartment that pays no heating. A single household isn't, since a summer stay
-// may well use no heat.
-fn heat_checks(settlement: Settlement) -> Text {
-  if settlement.heating_basis is not :readings { return "" }
-  var checks = ""
-  for statement in settlement.statements {
-    if statement.quantities.units == 0 {
-      checks += line("Check {statement.apartment}: no heat was measured.")
-    }
-  }
-
-  checks
-}
-
-// Lists the apartments to visit again. Any count in one of those may be last year's.
-fn access_checks(settlement: Settlement) -> Text {
-  var checks = ""
-  for statement in settlement.statements {
-    if not statement.no_access { continue }
-    checks += line(
-      if has_any_count(statement.rooms) {
-        "Check {statement.apartment}: it's listed as no access, but has counts."
-      } else {
-        "Check {statement.apartment}: there was no access to read its devices."
-      }
-    )
-  }
-
-  checks
-}
-
-fn summary_row(name: Str, parts: Parts, total: Kroner, advance_payments: Kroner) -> List<Text> {
-  [
-    name,
-    money(parts.fixed),
-    money(parts.hot_water),
-    money(parts.heating),
-    money(total),
-    money(advance_payments),
-    money(total - advance_payments),
-  ]
-}
-
-fn title_of(statement: Statement, household: HouseholdStatement) -> Text {
-  "{statement.apartment} ({household.name})"
-}
-
-fn heading(title: Str, settlement: Settlement) -> Text {
-  line(title) + line("{settlement.building}, {settlement.period}. Amounts are in kroner.")
 }
 
 // Lays out rows that have a label and then three figures.
@@ -354,7 +249,7 @@ fn portion_text(portion: Portion) -> Text {
 }
 
 // Says how the bill was divided, and why any readings were set aside.
-fn basis_notes(settlement: Settlement) -> Text {
+pub fn basis_notes(settlement: Settlement) -> Text {
   rules = settlement.rules
   var notes = line(
     "The bill is {percent(rules.fixed_percent)} fixed and {percent(rules.hot_water_percent)} hot water, and the rest is heating."
@@ -454,14 +349,6 @@ fn access_note(statement: Statement) -> Text {
   line("There was no access to read some of the apartment's devices, so those count as failed.")
 }
 
-fn has_any_count(rooms: [RoomUsage]) -> Bool {
-  rooms.any(room => room.radiators.any(radiator => radiator.usage is :measured(_)))
-}
-
-fn has_every_count(rooms: [RoomUsage]) -> Bool {
-  rooms.all(room => room.radiators.all(radiator => radiator.usage is :measured(_)))
-}
-
 // Explains what became of each of the household's failed devices.
 fn failure_notes(rooms: [RoomUsage]) -> Text {
   var notes = ""
@@ -510,13 +397,6 @@ fn meter_note(failure: MeterFailure, floor_area: SquareMeters, whose: Str) -> Te
     )
 }
 
-// Names come from the input, and mustn't be able to add a line to a statement.
-fn line(text: Str) -> Text { replace_control_chars(text) + "\n" }
-
 fn comparison(own: Str, all: Str, unit: Str) -> Text {
   "{own.with_commas()} of {all.with_commas()} {unit}"
 }
-
-fn money(amount: Kroner) -> Text { amount.text().with_commas() }
-
-fn percent(value: Percent) -> Text { "{value.text().without_trailing_zeros()}%" }

@@ -1,7 +1,6 @@
 // The summary's table and its notes. What it asks to have checked is tested in checks.tests.
 
 import ./building { Building }
-import ./report { summary_text }
 import ./settlement { settle }
 import ./helpers/fixtures { two_apartments }
 import ./helpers/sources { changed_example, example_with_moves }
