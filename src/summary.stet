@@ -3,8 +3,8 @@
 import unicode
 import ./building { Kroner }
 import ./checks { check_lines }
+import ./explanations { basis_notes }
 import ./marks { estimated_in_apartment, estimated_in_household, summary_mark }
-import ./report { basis_notes }
 import ./settlement { Settlement }
 import ./shares { Parts }
 import ./wording { heading, line, money, title_of }
