@@ -13,6 +13,7 @@ import ./src/meters
 import ./src/moves
 import ./src/radiators
 import ./src/report
+import ./src/settle as settling
 import ./src/settlement as outcome
 import ./src/shares
 import ./src/stays
@@ -21,11 +22,11 @@ import ./src/summary
 
 // Builds every household's statement, or fails with the building's problem.
 pub fn settle(building: Building) -> Settlement fails Problem {
-  // So all that's proved in src/settlement.stet holds for callers too.
+  // So all that's proved in src/settle.stet holds for callers too.
   claim fails == (building.problem() is not none)
-  claim if succeeds and outcome.settle(building) returns proved { result == proved }
+  claim if succeeds and settling.settle(building) returns proved { result == proved }
 
-  outcome.settle(building)
+  settling.settle(building)
 }
 
 // Returns the page for one of the settlement's apartments. It names no other apartment. If people

@@ -2,7 +2,7 @@
 // buildings.
 
 import ./building { Apartment, Building, Count, CubicMeters, Meter, Radiator }
-import ./settlement { settle }
+import ./settle { settle }
 import ./summary { summary_text }
 import ./helpers/fixtures { nobody_home, number_14, two_apartments, with_count_and_meters }
 import ./helpers/outcomes { page }

@@ -1,7 +1,7 @@
 // What a page says about how the bill was divided, and about where each estimate came from.
 
 import ./building { Apartment, Building, Count, MeterEntry, Percent, Reading, Room }
-import ./settlement { settle }
+import ./settle { settle }
 import ./summary { summary_text }
 import ./helpers/fixtures { several_failures, two_apartments, with_count_and_meters }
 import ./helpers/outcomes { line_with, page }

@@ -1,7 +1,7 @@
 // The pages of an apartment where people moved, each with the exact text that it must have.
 
 import ./building { Building }
-import ./settlement { settle }
+import ./settle { settle }
 import ./helpers/fixtures { beside_failures, number_14 }
 import ./helpers/outcomes { household_page, page }
 import ./helpers/samples { dated, household }

@@ -1,5 +1,5 @@
 import ./building { Building }
-import ./settlement { settle }
+import ./settle { settle }
 import ./helpers/fixtures { one_move }
 import ./helpers/samples { apartment, building_of, dated, household, lived_in, radiator, room }
 

@@ -1,7 +1,7 @@
 // Which shares say "includes an estimate". pages.tests also checks that for random buildings, and
 // after random moves.
 
-import ./settlement { settle }
+import ./settle { settle }
 import ./summary { summary_text }
 import ./helpers/fixtures { several_failures, two_apartments }
 import ./helpers/outcomes { line_with, page }

@@ -1,5 +1,5 @@
 import ./building { Building, MeterEntry }
-import ./settlement { settle }
+import ./settle { settle }
 import ./helpers/samples { building_of, metered, working }
 
 // Returns what becomes of the first apartment's hot water.

@@ -2,7 +2,8 @@
 // a building's fields, and calls none of the library's functions.
 
 import ./building { Apartment, Building, RoomKind }
-import ./settlement { Settlement, settle }
+import ./settle { settle }
+import ./settlement { Settlement }
 import ./helpers/drawn { Drawn }
 
 // A radiator, with what the rules need to know of its room. It has no count if its device failed,

@@ -5,7 +5,8 @@
 import time { Date }
 import ./building { Apartment, Building }
 import ./model { split }
-import ./settlement { Statement, settle }
+import ./settle { settle }
+import ./settlement { Statement }
 import ./helpers/drawn { Drawn }
 import ./helpers/drawn_moves { Moves }
 

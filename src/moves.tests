@@ -1,5 +1,5 @@
 import json
-import ./settlement { settle }
+import ./settle { settle }
 import ./helpers/fixtures { beside_failures }
 import ./helpers/sources {
   degree_days_json, households_json, in_a, move_refusal, source_with_moves, verdict,

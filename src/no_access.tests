@@ -2,7 +2,8 @@
 // Its line in the summary is tested in checks.tests, and random buildings' pages in pages.tests.
 
 import ./building { Apartment, Building, Meter }
-import ./settlement { Basis, settle }
+import ./settle { settle }
+import ./settlement { Basis }
 import ./helpers/drawn { Drawn }
 import ./helpers/drawn_moves { Moves }
 import ./helpers/fixtures { nobody_home }

@@ -4,7 +4,8 @@
 import json
 import ./building { Amount, Apartment, AtMove, Building, Radiator, Room }
 import ./report { household_text, statement_text }
-import ./settlement { Settlement, settle }
+import ./settle { settle }
+import ./settlement { Settlement }
 import ./summary { summary_text }
 import ./helpers/drawn { Drawn }
 import ./helpers/drawn_moves { Moves }

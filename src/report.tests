@@ -1,6 +1,6 @@
 // An apartment's page as a whole. The pages after a move are tested in household_pages.tests.
 
-import ./settlement { settle }
+import ./settle { settle }
 import ./summary { summary_text }
 import ./helpers/fixtures { two_apartments }
 import ./helpers/outcomes { line_with, page }

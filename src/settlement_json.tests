@@ -2,7 +2,8 @@
 
 import json
 import ./building { Meter }
-import ./settlement { Settlement, settle }
+import ./settle { settle }
+import ./settlement { Settlement }
 import ./helpers/fixtures { one_move }
 import ./helpers/samples {
   apartment, birkevej, building_of, dated, household, lived_in, living_room, metered, radiator,

@@ -1,7 +1,7 @@
 // The summary's table and its notes. What it asks to have checked is tested in checks.tests.
 
 import ./building { Building }
-import ./settlement { settle }
+import ./settle { settle }
 import ./helpers/fixtures { two_apartments }
 import ./helpers/sources { changed_example, example_with_moves }
 

@@ -2,7 +2,7 @@
 
 import json
 import ../building { Building, Problem }
-import ../settlement { settle }
+import ../settle { settle }
 
 pub const example: Str = embed "../../examples/building.json"
 pub const example_with_moves: Str = embed "../../examples/moves.json"
