@@ -1,5 +1,7 @@
 // What `settle` returns, and how to find a statement in it.
 
+part settlement_json
+
 import json { Json }
 import unicode
 import ./building { Amount, CubicMeters, Kroner, Name, Percent, Rules, SquareMeters }
@@ -8,6 +10,7 @@ import ./meters { MeterFailure }
 import ./radiators { RoomUsage, Units }
 import ./shares { Parts }
 
+// A new field must also go in `WrittenSettlement`, in settlement_json.stet, or it's never written.
 pub data Settlement {
   building: Name,
   period: Name,
@@ -43,60 +46,6 @@ pub data Statement {
   meter_failure: MeterFailure?,               // none unless one of its hot water meters failed
   households: List<HouseholdStatement> = [],  // in order, and empty unless people moved
   no_access: Bool = false,                    // to read its devices
-}
-
-// Where no meter failed, nobody moved or there was access, the JSON says nothing about that.
-pub Statement is Json { omits_defaults = true }
-pub WrittenSettlement is Json { null_is_none = false }
-
-// `omits_defaults` doesn't work on a Percent, which has a reader of its own. So a settlement is
-// written as this, where a `failed_meters_percent` of 0 is none.
-pub data WrittenSettlement {
-  building: Name,
-  period: Name,
-  bill: Amount,
-  rules: Rules,
-  costs: Parts,
-  totals: Quantities,
-  estimated_percent: Percent,
-  failed_meters_percent: Percent?,
-  hot_water_basis: WaterBasis,
-  heating_basis: Basis,
-  statements: List<Statement>,
-}
-
-pub Settlement is StandIn {
-  fn stand_in(self) -> WrittenSettlement {
-    WrittenSettlement {
-      building: @building,
-      period: @period,
-      bill: @bill,
-      rules: @rules,
-      costs: @costs,
-      totals: @totals,
-      estimated_percent: @estimated_percent,
-      failed_meters_percent: if @failed_meters_percent > 0 { @failed_meters_percent } else { none },
-      hot_water_basis: @hot_water_basis,
-      heating_basis: @heating_basis,
-      statements: @statements,
-    }
-  }
-
-  fn from_stand_in(take written: WrittenSettlement) -> Settlement? {
-    Settlement {
-      building: written.building,
-      period: written.period,
-      bill: written.bill,
-      rules: written.rules,
-      costs: written.costs,
-      totals: written.totals,
-      estimated_percent: written.estimated_percent,
-      failed_meters_percent: written.failed_meters_percent else 0,
-      hot_water_basis: written.hot_water_basis,
-      heating_basis: written.heating_basis,
-      statements: written.statements,
-    }
-  }
 }
 
 // Finds an apartment's statement, ignoring case and spaces around the name.

@@ -1,9 +1,7 @@
 // The JSON that a settlement is written as. pages.tests also reads it back for random buildings.
 
-import json
 import ./building { Meter }
 import ./settle { settle }
-import ./settlement { Settlement }
 import ./helpers/fixtures { one_move }
 import ./helpers/samples {
   apartment, birkevej, building_of, dated, household, lived_in, living_room, metered, radiator,
