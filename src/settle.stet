@@ -2,21 +2,24 @@
 
 part settle_proofs
 
-import ./building {
-  Amount, Apartment, Building, CubicMeters, Percent, Room, Rules, SquareMeters, paid_for,
+import ./bases {
+  are_meters_set_aside, area_failed, area_of, estimated_percent_of, failed_meters_percent_of,
+  heating_basis_for, is_percent_of, is_too_much_estimated, is_water_basis_of, water_basis_for,
+  watts_failed, watts_in,
 }
+import ./building { Amount, Apartment, Building, CubicMeters, Room, Rules, SquareMeters, paid_for }
 import ./households {
   are_households_of, are_shares_by_use, are_uses_of, household_statements, shares_add_up,
 }
 import ./meters {
-  MeterFailure, WaterSample, has_failed_meter, is_meter_failed, is_water_of, liters_measured,
-  meter_failure_of, sources_among, total_liters, water_sample_of,
+  MeterFailure, WaterSample, is_meter_failed, is_water_of, liters_measured, meter_failure_of,
+  sources_among, total_liters, water_sample_of,
 }
 import ./radiators {
   RoomUsage, Survey, Units, Usage, Working, are_between, are_failures_between, failures_are_between,
   is_true_to_room, working_devices,
 }
-import ./settlement { Basis, Quantities, Settlement, Statement, WaterBasis }
+import ./settlement { Quantities, Settlement, Statement }
 import ./shares { Parts, are_parts_of, divide, is_proportion, parts_of }
 import ./stays { calendar_of }
 
@@ -202,57 +205,6 @@ pub fn settle(building: Building) -> Settlement {
     heating_basis,
     statements,
   }
-}
-
-// Returns how much of the building's radiator size has a failed device.
-fn estimated_percent_of(building: Building) -> Percent {
-  claim is_percent_of(result, watts_failed(building), watts_in(building))
-  claim (result > building.rules.max_estimated_percent) == is_too_much_estimated(building)
-
-  watts = building.watts()
-  failed = building.failed_watts()
-  prove watts == watts_in(building) and failed == watts_failed(building)
-  prove 0 <= failed <= watts
-  percent_of(failed, watts)
-}
-
-// Returns how much of the building's floor area is in apartments with a failed meter.
-fn failed_meters_percent_of(building: Building) -> Percent {
-  claim is_percent_of(result, area_failed(building), area_of(building))
-  claim (result > building.rules.max_estimated_percent) == have_too_many_meters_failed(building)
-
-  area = building.apartments.sum(apartment => apartment.floor_area.units)
-  failed = building.apartments.sum(apartment => if has_failed_meter(apartment) {
-    apartment.floor_area.units
-  } else {
-    0
-  })
-
-  percent_of(failed, area)
-}
-
-// It's rounded up, so that it's over a limit exactly when the true figure is.
-fn percent_of(part: Int, whole: Int) -> Percent {
-  if part == 0 { return 0 }
-  Percent.units(
-    part.mul_div(100_00, whole, :ceiling) else panic("a part is no more than the whole")
-  )
-}
-
-fn water_basis_for(
-  hot_water: CubicMeters,
-  failed_percent: Percent,
-  sample: WaterSample?,
-  rules: Rules,
-) -> WaterBasis {
-  if failed_percent > rules.max_estimated_percent { return :too_much_estimated }
-  if failed_percent > 0 and sample is none { return :nothing_to_estimate_from }
-  if hot_water > 0 { :readings } else { :nothing_used }
-}
-
-fn heating_basis_for(units: Units, estimated_percent: Percent, rules: Rules) -> Basis {
-  if estimated_percent > rules.max_estimated_percent { return :too_much_estimated }
-  if units > 0 { :readings } else { :nothing_used }
 }
 
 // What an apartment used, before any money is divided.

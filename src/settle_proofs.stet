@@ -114,61 +114,6 @@ spec fn is_fair(statement: Statement, settlement: Settlement) -> Bool {
     })
 }
 
-spec fn is_too_much_estimated(building: Building) -> Bool {
-  watts_failed(building) * 100_00 > building.rules.max_estimated_percent.units * watts_in(building)
-}
-
-spec fn is_water_basis_of(basis: WaterBasis, hot_water: CubicMeters, building: Building) -> Bool {
-  if have_too_many_meters_failed(building) { return basis is :too_much_estimated }
-  if are_meters_set_aside(building) { return basis is :nothing_to_estimate_from }
-  if hot_water > 0 { basis is :readings } else { basis is :nothing_used }
-}
-
-spec fn are_meters_set_aside(building: Building) -> Bool {
-  have_too_many_meters_failed(building)
-    or (area_failed(building) > 0 and sources_among(building.apartments).size == 0)
-}
-
-spec fn have_too_many_meters_failed(building: Building) -> Bool {
-  area_failed(building) * 100_00 > building.rules.max_estimated_percent.units * area_of(building)
-}
-
-// Says that `percent` is that part of the whole, rounded up to a hundredth.
-spec fn is_percent_of(percent: Percent, part: Int, whole: Int) -> Bool {
-  if part == 0 { return percent == 0 }
-  (percent.units - 1) * whole < part * 100_00 <= percent.units * whole
-}
-
-spec fn area_of(building: Building) -> Int {
-  building.apartments.sum(apartment => apartment.floor_area.units)
-}
-
-spec fn area_failed(building: Building) -> Int {
-  building.apartments.sum(apartment => if is_meter_failed(apartment) {
-    apartment.floor_area.units
-  } else {
-    0
-  })
-}
-
-spec fn watts_in(building: Building) -> Int {
-  building.apartments.sum(
-    apartment => apartment.rooms.sum(room => room.radiators.sum(radiator => radiator.watts))
-  )
-}
-
-spec fn watts_failed(building: Building) -> Int {
-  building.apartments.sum(
-    apartment => apartment.rooms.sum(
-      room => room.radiators.sum(radiator => if radiator.reading is some(:failed) | none {
-        radiator.watts
-      } else {
-        0
-      })
-    )
-  )
-}
-
 proof fn totals_add_up(
   statements: [Statement],
   fixed: [Amount],
