@@ -8,7 +8,6 @@
 pub module
 
 import ./src/building as input
-import ./src/households
 import ./src/meters
 import ./src/moves
 import ./src/radiators
@@ -86,7 +85,7 @@ pub type WaterEstimate = meters.WaterEstimate
 pub type WaterSample = meters.WaterSample
 
 // What it gets back for each household of an apartment where people moved.
-pub type HouseholdStatement = households.HouseholdStatement
+pub type HouseholdStatement = outcome.HouseholdStatement
 pub type MeterPart = stretches.MeterPart
 pub type MeterBasis = stretches.MeterBasis
 pub type MeterReadings = stretches.MeterReadings

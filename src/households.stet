@@ -1,80 +1,52 @@
 // Divides a settled apartment's shares among the households that lived in it, one after another.
 
-import time { Date }
-import ./building {
-  Amount, Apartment, CubicMeters, Kroner, Meter, MeterEntry, Name, Radiator, Room,
-}
+import ./apartments { ApartmentUse }
+import ./building { Amount, Apartment, CubicMeters, Meter, MeterEntry, Radiator, Room }
 import ./meters { MeterFailure }
 import ./radiators { RoomUsage, Units }
-import ./settlement { Basis, Statement, WaterBasis }
+import ./settlement { Basis, HouseholdStatement, WaterBasis }
 import ./shares { Parts, divide_units, is_part }
-import ./stays { Calendar, Portion, Stay, weigh }
+import ./stays { Calendar, Stay, weigh }
 import ./stretches {
   MeterPart, RadiatorPart, estimate_parts, is_part_of_meter, is_part_of_radiator, meter_parts,
   radiator_parts,
 }
 
-pub data HouseholdStatement {
-  name: Name,
-  first_day: Date,
-  last_day: Date,
-  days: Portion,           // of the whole period
-  degree_days: Portion,    // the same, but in days if the period has no degree days
-  hot_water: CubicMeters,  // its parts of `meters`, added up
-  units: Units,            // its parts of `radiators`, added up
-  shares: Parts,
-  total: Amount,
-  advance_payments: Amount,
-  balance: Kroner,  // what's left to pay, or a refund if it's negative
-  meters: List<MeterPart>,
-  radiators: List<RadiatorPart>,
-}
-
-pub fn HouseholdStatement.has_water_estimate(self) -> Bool {
-  claim result == any part in @meters { part.basis is :estimated(_) }
-
-  @meters.any(part => part.basis is :estimated(_))
-}
-
-pub fn HouseholdStatement.has_heat_estimate(self) -> Bool {
-  claim result == any part in @radiators { part.basis is :estimated(_) }
-
-  @radiators.any(part => part.basis is :estimated(_))
-}
-
-// Returns a statement for each household that the apartment lists. `whole` is the apartment's own.
+// Returns a statement for each household that the apartment lists. `whole` is the apartment's
+// shares.
 pub fn household_statements(
   apartment: Apartment,
-  whole: Statement,
+  used: ApartmentUse,
+  whole: Parts,
   calendar: Calendar?,
   hot_water_basis: WaterBasis,
   heating_basis: Basis,
 ) -> List<HouseholdStatement> {
   claim are_households_of(result, apartment)
-  claim shares_add_up(result, whole.shares)
-  claim are_shares_by_use(result, whole.shares, hot_water_basis, heating_basis)
-  claim are_uses_of(result, apartment, whole.rooms, whole.meter_failure)
+  claim shares_add_up(result, whole)
+  claim are_shares_by_use(result, whole, hot_water_basis, heating_basis)
+  claim are_uses_of(result, apartment, used.rooms, used.meter_failure)
 
   households = apartment.households else return []
   stays = (calendar else panic("a building with moves has its dates")).stays_of(households)
   days = weigh(stays, :days)
   degree_days = weigh(stays, :degree_days)
 
-  by_meter = divided_meters(apartment, whole, stays)
-  by_radiator = divided_radiators(apartment, whole, stays)
+  by_meter = divided_meters(apartment, used, stays)
+  by_radiator = divided_radiators(apartment, used, stays)
   meters = List.filled_by(stays.size, i => by_meter.map(parts => parts[i]))
   radiators = List.filled_by(stays.size, i => by_radiator.map(parts => parts[i]))
   liters = meters.map(own => own.sum(part => part.hot_water.units))
   units = radiators.map(own => own.sum(part => part.units.units))
 
   // An apartment that used nothing has no share by use, so there's always something to divide by.
-  fixed = divide_units(whole.shares.fixed.units, days.each_stay)
+  fixed = divide_units(whole.fixed.units, days.each_stay)
   hot_water = divide_units(
-    whole.shares.hot_water.units,
+    whole.hot_water.units,
     if hot_water_basis is :readings { liters } else { days.each_stay },
   )
   heating = divide_units(
-    whole.shares.heating.units,
+    whole.heating.units,
     if heating_basis is :readings { units } else { degree_days.each_stay },
   )
 
@@ -105,13 +77,17 @@ pub fn household_statements(
 }
 
 // Returns the households' parts of each working meter, and then of any estimate for failed ones.
-fn divided_meters(apartment: Apartment, whole: Statement, stays: [Stay]) -> List<List<MeterPart>> {
+fn divided_meters(
+  apartment: Apartment,
+  used: ApartmentUse,
+  stays: [Stay],
+) -> List<List<MeterPart>> {
   claim every parts in result { parts.size == stays.size }
   claim every h in 0..stays.size {
     are_meter_parts_of(
       result.map(parts => parts[h]),
       apartment,
-      whole.meter_failure,
+      used.meter_failure,
       h,
       stays.size - 1,
     )
@@ -129,7 +105,7 @@ fn divided_meters(apartment: Apartment, whole: Statement, stays: [Stay]) -> List
     if entry is :working(meter) { divided.push(meter_parts(m + 1, meter, stays)) }
   }
 
-  if whole.meter_failure?.estimate is some(estimate) {
+  if used.meter_failure?.estimate is some(estimate) {
     divided.push(estimate_parts(estimate.hot_water, stays))
   }
 
@@ -139,20 +115,20 @@ fn divided_meters(apartment: Apartment, whole: Statement, stays: [Stay]) -> List
 // The same for each radiator, except one that failed and couldn't be estimated.
 fn divided_radiators(
   apartment: Apartment,
-  whole: Statement,
+  used: ApartmentUse,
   stays: [Stay],
 ) -> List<List<RadiatorPart>> {
   claim every parts in result { parts.size == stays.size }
   claim every h in 0..stays.size {
-    are_radiator_parts_of(result.map(parts => parts[h]), apartment, whole.rooms, h, stays.size - 1)
+    are_radiator_parts_of(result.map(parts => parts[h]), apartment, used.rooms, h, stays.size - 1)
   }
 
   var divided = List<List<RadiatorPart>>()
   for r, room in apartment.rooms {
-    invariant are_divided(divided, known_in(apartment.rooms[..r], whole.rooms), stays.size)
+    invariant are_divided(divided, known_in(apartment.rooms[..r], used.rooms), stays.size)
 
     for i, radiator in room.radiators {
-      usage = whole.rooms[r].radiators[i].usage
+      usage = used.rooms[r].radiators[i].usage
       if usage is not :unknown { divided.push(radiator_parts(radiator, usage.units(), stays)) }
     }
   }

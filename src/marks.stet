@@ -1,8 +1,7 @@
 // Chooses which shares say "includes an estimate". The rule is the same for an apartment and for a
 // household: a share is marked if it's divided by use, and some of its own use is estimated.
 
-import ./households { HouseholdStatement }
-import ./settlement { Settlement, Statement }
+import ./settlement { HouseholdStatement, Settlement, Statement }
 
 // Whether some of an apartment's or a household's own use is estimated, even if the estimate is 0.
 pub data EstimatedUse { hot_water: Bool, heat: Bool }

@@ -4,11 +4,10 @@
 import unicode
 import ./building { Amount, Kroner }
 import ./explanations { explanations }
-import ./households { HouseholdStatement }
 import ./marks {
   EstimatedUse, estimated_in_apartment, estimated_in_household, heating_mark, hot_water_mark,
 }
-import ./settlement { Settlement, Statement }
+import ./settlement { HouseholdStatement, Settlement, Statement }
 import ./shares { Parts }
 import ./stays { Portion }
 import ./stretches { MeterPart, RadiatorPart }

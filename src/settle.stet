@@ -2,6 +2,7 @@
 
 part settle_proofs
 
+import ./apartments { ApartmentUse, is_use_of, use_of }
 import ./bases {
   are_meters_set_aside, area_failed, area_of, estimated_percent_of, failed_meters_percent_of,
   heating_basis_for, is_percent_of, is_too_much_estimated, is_water_basis_of, water_basis_for,
@@ -11,15 +12,12 @@ import ./building { Amount, Apartment, Building, CubicMeters, Room, Rules, Squar
 import ./households {
   are_households_of, are_shares_by_use, are_uses_of, household_statements, shares_add_up,
 }
-import ./meters {
-  MeterFailure, WaterSample, is_meter_failed, is_water_of, liters_measured, meter_failure_of,
-  sources_among, total_liters, water_sample_of,
-}
+import ./meters { is_meter_failed, is_water_of, liters_measured, sources_among, water_sample_of }
 import ./radiators {
-  RoomUsage, Survey, Units, Usage, Working, are_between, are_failures_between, failures_are_between,
+  RoomUsage, Survey, Units, Working, are_between, are_failures_between, failures_are_between,
   is_true_to_room, working_devices,
 }
-import ./settlement { Quantities, Settlement, Statement }
+import ./settlement { HouseholdStatement, Quantities, Settlement, Statement }
 import ./shares { Parts, are_parts_of, divide, is_proportion, parts_of }
 import ./stays { calendar_of }
 
@@ -172,16 +170,11 @@ pub fn settle(building: Building) -> Settlement {
 
   calendar = calendar_of(building)
   statements = List.filled_by(used.size, i => {
+    apartment = building.apartments[i]
     shares = Parts { fixed: fixed[i], hot_water: hot_water[i], heating: heating[i] }
-    var statement = statement_of(building.apartments[i], used[i], shares)
-    statement.households = household_statements(
-      building.apartments[i],
-      statement,
-      calendar,
-      hot_water_basis,
-      heating_basis,
-    )
-    statement
+    households =
+      household_statements(apartment, used[i], shares, calendar, hot_water_basis, heating_basis)
+    statement_of(apartment, used[i], shares, households)
   })
 
   // The totals were added up before there were statements. These steps keep their proof quick.
@@ -207,28 +200,12 @@ pub fn settle(building: Building) -> Settlement {
   }
 }
 
-// What an apartment used, before any money is divided.
-type ApartmentUse { quantities: Quantities, rooms: List<RoomUsage>, meter_failure: MeterFailure? }
-
-fn use_of(
+fn statement_of(
   apartment: Apartment,
-  survey: Survey,
-  water_sample: WaterSample?,
-  rules: Rules,
-) -> ApartmentUse {
-  claim is_use_of(result.quantities, result.rooms, apartment, rules, survey.devices)
-
-  rooms = apartment.rooms.map(room => survey.room_usage(room, rules))
-  quantities = Quantities {
-    floor_area: apartment.floor_area,
-    hot_water: CubicMeters.units(Int(total_liters(apartment, water_sample))),
-    units: Units.units(rooms.sum(room => room.radiators.sum(line => line.usage.units().units))),
-  }
-
-  ApartmentUse { quantities, rooms, meter_failure: meter_failure_of(apartment, water_sample) }
-}
-
-fn statement_of(apartment: Apartment, used: ApartmentUse, shares: Parts) -> Statement {
+  used: ApartmentUse,
+  shares: Parts,
+  take households: List<HouseholdStatement>,
+) -> Statement {
   total = shares.fixed + shares.hot_water + shares.heating
   advance_payments = Amount.units(Int(apartment.paid()))
   Statement {
@@ -240,6 +217,7 @@ fn statement_of(apartment: Apartment, used: ApartmentUse, shares: Parts) -> Stat
     balance: total - advance_payments,
     rooms: used.rooms,
     meter_failure: used.meter_failure,
+    households,
     no_access: apartment.no_access,
   }
 }

@@ -62,28 +62,6 @@ spec fn is_true_to_apartment(
     and statement.balance.units == statement.total.units - paid_for(apartment)
 }
 
-spec fn is_use_of(
-  quantities: Quantities,
-  rooms: [RoomUsage],
-  apartment: Apartment,
-  rules: Rules,
-  devices: [Working],
-) -> Bool {
-  quantities.floor_area == apartment.floor_area
-    and quantities.units.units
-      == rooms.sum(room => room.radiators.sum(line => billed_units(line.usage)))
-    and rooms.size == apartment.rooms.size
-    and every i, room in apartment.rooms { is_true_to_room(rooms[i], room, rules, devices) }
-}
-
-spec fn billed_units(usage: Usage) -> Int {
-  match usage {
-    :measured(measured) => measured.units.units
-    :estimated(estimate) => estimate.units.units
-    :unknown => 0
-  }
-}
-
 spec fn liters_marked(statement: Statement) -> Int {
   statement.meter_failure?.estimate?.hot_water.units else 0
 }

@@ -3,12 +3,14 @@
 part settlement_json
 
 import json { Json }
+import time { Date }
 import unicode
 import ./building { Amount, CubicMeters, Kroner, Name, Percent, Rules, SquareMeters }
-import ./households { HouseholdStatement }
 import ./meters { MeterFailure }
 import ./radiators { RoomUsage, Units }
 import ./shares { Parts }
+import ./stays { Portion }
+import ./stretches { MeterPart, RadiatorPart }
 
 // A new field must also go in `WrittenSettlement`, in settlement_json.stet, or it's never written.
 pub data Settlement {
@@ -48,6 +50,23 @@ pub data Statement {
   no_access: Bool = false,                    // to read its devices
 }
 
+// One household's part of its apartment's statement, after a move.
+pub data HouseholdStatement {
+  name: Name,
+  first_day: Date,
+  last_day: Date,
+  days: Portion,           // of the whole period
+  degree_days: Portion,    // the same, but in days if the period has no degree days
+  hot_water: CubicMeters,  // its parts of `meters`, added up
+  units: Units,            // its parts of `radiators`, added up
+  shares: Parts,
+  total: Amount,
+  advance_payments: Amount,
+  balance: Kroner,  // what's left to pay, or a refund if it's negative
+  meters: List<MeterPart>,
+  radiators: List<RadiatorPart>,
+}
+
 // Finds an apartment's statement, ignoring case and spaces around the name.
 pub fn Settlement.statement_for(self, apartment: Str) -> read Statement? {
   // A household is never handed a neighbor's statement, and can always find its own.
@@ -80,4 +99,16 @@ pub fn Statement.has_estimate(self) -> Bool {
   }
 
   @rooms.any(room => room.radiators.any(line => line.usage is :estimated(_)))
+}
+
+pub fn HouseholdStatement.has_water_estimate(self) -> Bool {
+  claim result == any part in @meters { part.basis is :estimated(_) }
+
+  @meters.any(part => part.basis is :estimated(_))
+}
+
+pub fn HouseholdStatement.has_heat_estimate(self) -> Bool {
+  claim result == any part in @radiators { part.basis is :estimated(_) }
+
+  @radiators.any(part => part.basis is :estimated(_))
 }

@@ -2,8 +2,7 @@
 
 import printf { replace_control_chars }
 import ./building { Kroner, Percent }
-import ./households { HouseholdStatement }
-import ./settlement { Settlement, Statement }
+import ./settlement { HouseholdStatement, Settlement, Statement }
 
 // Names come from the input, and mustn't be able to add a line to a statement.
 pub fn line(text: Str) -> Text { replace_control_chars(text) + "\n" }
