@@ -19,7 +19,8 @@ import ./src/stays
 import ./src/stretches
 import ./src/summary
 
-// Builds every household's statement, or fails with the building's problem.
+// Builds every apartment's statement, or fails with the building's problem. Where people moved, the
+// statement holds one for each household.
 pub fn settle(building: Building) -> Settlement fails Problem {
   // So all that's proved in src/settle.stet holds for callers too.
   claim fails == (building.problem() is not none)
@@ -43,7 +44,8 @@ pub fn household_text(
   report.household_text(settlement, statement, household)
 }
 
-// Returns the association's overview, which has a line for each household.
+// Returns the association's overview, which has a line for each apartment, or after a move for each
+// of its households.
 pub fn summary_text(settlement: Settlement) -> Text { summary.summary_text(settlement) }
 
 // What the association supplies.

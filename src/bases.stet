@@ -6,7 +6,7 @@ import ./meters { WaterSample, has_failed_meter, is_meter_failed, sources_among 
 import ./radiators { Units }
 import ./settlement { Basis, WaterBasis }
 
-// Returns how much of the building's radiator size has a failed device.
+// Returns how much of the building's radiator size has a device that failed or wasn't read.
 pub fn estimated_percent_of(building: Building) -> Percent {
   claim is_percent_of(result, watts_failed(building), watts_in(building))
   claim (result > building.rules.max_estimated_percent) == is_too_much_estimated(building)

@@ -320,7 +320,7 @@ fn Building.overflowing_total(self) -> Total? {
   if building_liters(@apartments) > most { return :hot_water }
   if advances > most { return :advance_payments }
 
-  // Any failed device may be estimated at the highest count.
+  // Any device without a count may be estimated at the highest count.
   if watts > most or watts * highest_count > most { return :radiators }
   none
 }

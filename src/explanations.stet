@@ -123,7 +123,7 @@ fn access_note(statement: Statement) -> Text {
   line("There was no access to read some of the apartment's devices, so those count as failed.")
 }
 
-// Explains what became of each of the household's failed devices.
+// Explains what became of each of the apartment's devices that failed or wasn't read.
 fn failure_notes(rooms: [RoomUsage]) -> Text {
   var notes = ""
   for room in rooms {
@@ -156,7 +156,7 @@ fn estimate_note(room: RoomUsage, radiator: RadiatorUsage, estimate: Estimate) -
   )
 }
 
-// Explains what became of the household's failed hot water meters.
+// Explains what became of the apartment's failed hot water meters.
 fn meter_note(failure: MeterFailure, floor_area: SquareMeters, whose: Str) -> Text {
   start = "A hot water meter failed. {whose} hot water is {failure.measured.text().with_commas()} m³ measured"
   estimate = failure.estimate else return line("{start}.")

@@ -114,7 +114,7 @@ pub fn split(cost: Int, weights: [Int]) -> List<Int> {
   shares
 }
 
-// Returns each household's fixed, hot water and heating shares, and its balance.
+// Returns each apartment's fixed, hot water and heating shares, and its balance.
 fn Model.expected(self) -> List<[Int; 4]> {
   apartments = @building.apartments
   rules = @building.rules

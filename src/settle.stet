@@ -1,4 +1,5 @@
-// The library's entry point. `settle` divides a building's bill among its households.
+// The library's entry point. `settle` divides a building's bill among its apartments, and
+// then each apartment's shares among any households that it lists.
 
 part settle_proofs
 
@@ -21,7 +22,7 @@ import ./settlement { HouseholdStatement, Quantities, Settlement, Statement }
 import ./shares { Parts, are_parts_of, divide, is_proportion, parts_of }
 import ./stays { calendar_of }
 
-// Builds every household's statement, or fails with the building's problem.
+// Builds every apartment's statement, or fails with the building's problem.
 pub fn settle(building: Building) -> Settlement {
   claim fails == (building.problem() is not none)
 
@@ -55,7 +56,7 @@ pub fn settle(building: Building) -> Settlement {
     }
   }
 
-  // Each household pays its proportion of each part.
+  // Each apartment pays its proportion of each part.
   claim if succeeds { are_parts_of(result.costs, building.bill, building.rules) }
   claim if succeeds { are_totals_of(result.totals, result.statements) }
   claim if succeeds {
@@ -104,7 +105,7 @@ pub fn settle(building: Building) -> Settlement {
     }
   }
 
-  // Nor is anything taken from what a household's meters measured, or added to it unmarked.
+  // Nor is anything taken from what an apartment's meters measured, or added to it unmarked.
   claim if succeeds {
     every i, apartment in building.apartments {
       result.statements[i].quantities.hot_water.units
@@ -182,7 +183,7 @@ pub fn settle(building: Building) -> Settlement {
   prove statements.map(statement => statement.quantities.hot_water.units) == volumes
   prove statements.map(statement => statement.quantities.units.units) == units
 
-  // Each part's shares add up to that part, and so the households' totals add up to the bill.
+  // Each part's shares add up to that part, and so the apartments' totals add up to the bill.
   proof totals_add_up(statements, fixed, hot_water, heating)
 
   Settlement {

@@ -30,7 +30,7 @@ pub proof fn failed_devices_are_billed_like_working_ones(
   }
 }
 
-// A failed meter isn't a bargain. Its household has at least as much hot water for each m² as
+// A failed meter isn't a bargain. Its apartment has at least as much hot water for each m² as
 // those whose meters work, to within half a liter.
 pub proof fn failed_meters_give_no_free_water(building: Building, index: Int) {
   spec sources = sources_among(building.apartments)

@@ -20,8 +20,8 @@ pub data Settlement {
   rules: Rules,
   costs: Parts,
   totals: Quantities,
-  estimated_percent: Percent,          // of the building's radiator size, rounded up
-  failed_meters_percent: Percent = 0,  // of its floor area, rounded up
+  estimated_percent: Percent,          // failed or unread, of the radiator size, rounded up
+  failed_meters_percent: Percent = 0,  // of the floor area, rounded up
   hot_water_basis: WaterBasis,
   heating_basis: Basis,
   statements: List<Statement>,  // in the order of the building's apartments
@@ -37,6 +37,7 @@ pub type Basis = readings | nothing_used | too_much_estimated
 // The same for hot water, which has one more reason.
 pub type WaterBasis = readings | nothing_used | too_much_estimated | nothing_to_estimate_from
 
+// One apartment's statement, for the whole period.
 pub data Statement {
   apartment: Name,
   quantities: Quantities,
@@ -69,7 +70,7 @@ pub data HouseholdStatement {
 
 // Finds an apartment's statement, ignoring case and spaces around the name.
 pub fn Settlement.statement_for(self, apartment: Str) -> read Statement? {
-  // A household is never handed a neighbor's statement, and can always find its own.
+  // It never finds another apartment's statement, and an apartment's own name always finds one.
   claim if result is some(found) {
     @statements.has(found) and unicode.name_key(found.apartment) == unicode.name_key(apartment)
   }

@@ -2,7 +2,7 @@
 
 import ./building { Amount, Kroner, Rules }
 
-// The three parts of a bill, or of one household's share of it.
+// The three parts of a bill, or of an apartment's or a household's share of it.
 pub data Parts { fixed: Amount, hot_water: Amount, heating: Amount }
 
 // Says that `share` is less than an øre from `weight / whole` of `cost`.

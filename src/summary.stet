@@ -9,7 +9,8 @@ import ./settlement { Settlement }
 import ./shares { Parts }
 import ./wording { heading, line, money, title_of }
 
-// Returns the association's overview, which has a line for each household.
+// Returns the association's overview, which has a line for each apartment, or after a move for each
+// of its households.
 pub fn summary_text(settlement: Settlement) -> Text {
   var rows: List<List<Text>> = [
     ["Apartment", "Fixed", "Hot water", "Heating", "Total", "Paid in advance", "Balance"],

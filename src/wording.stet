@@ -4,7 +4,7 @@ import printf { replace_control_chars }
 import ./building { Kroner, Percent }
 import ./settlement { HouseholdStatement, Settlement, Statement }
 
-// Names come from the input, and mustn't be able to add a line to a statement.
+// Names come from the input, and mustn't be able to add a line to a page or the summary.
 pub fn line(text: Str) -> Text { replace_control_chars(text) + "\n" }
 
 pub fn heading(title: Str, settlement: Settlement) -> Text {
