@@ -2,20 +2,20 @@
 // much of the building is estimated.
 
 import ./building { Building, CubicMeters, Percent, Rules }
-import ./meters { WaterSample, has_failed_meter, is_meter_failed, sources_among }
+import ./meters { WaterSample, has_failed_meter, sources_among, spec_has_failed_meter }
 import ./radiators { Units }
 import ./settlement { Basis, WaterBasis }
 
 // Returns how much of the building's radiator size has a device that failed or wasn't read.
 pub fn estimated_percent_of(building: Building) -> Percent {
-  claim is_percent_of(result, watts_failed(building), watts_in(building))
+  claim is_percent_of(result, spec_uncounted_watts(building), spec_watts(building))
   claim (result > building.rules.max_estimated_percent) == is_too_much_estimated(building)
 
   watts = building.watts()
-  failed = building.failed_watts()
-  prove watts == watts_in(building) and failed == watts_failed(building)
-  prove 0 <= failed <= watts
-  percent_of(failed, watts)
+  uncounted = building.uncounted_watts()
+  prove watts == spec_watts(building) and uncounted == spec_uncounted_watts(building)
+  prove 0 <= uncounted <= watts
+  percent_of(uncounted, watts)
 }
 
 // Returns how much of the building's floor area is in apartments with a failed meter.
@@ -60,7 +60,8 @@ pub fn heating_basis_for(units: Units, estimated_percent: Percent, rules: Rules)
 // The terms of the claims about that, here and in `settle`.
 
 pub spec fn is_too_much_estimated(building: Building) -> Bool {
-  watts_failed(building) * 100_00 > building.rules.max_estimated_percent.units * watts_in(building)
+  spec_uncounted_watts(building) * 100_00
+    > building.rules.max_estimated_percent.units * spec_watts(building)
 }
 
 pub spec fn is_water_basis_of(
@@ -93,20 +94,20 @@ pub spec fn area_of(building: Building) -> Int {
 }
 
 pub spec fn area_failed(building: Building) -> Int {
-  building.apartments.sum(apartment => if is_meter_failed(apartment) {
+  building.apartments.sum(apartment => if spec_has_failed_meter(apartment) {
     apartment.floor_area.units
   } else {
     0
   })
 }
 
-pub spec fn watts_in(building: Building) -> Int {
+pub spec fn spec_watts(building: Building) -> Int {
   building.apartments.sum(
     apartment => apartment.rooms.sum(room => room.radiators.sum(radiator => radiator.watts))
   )
 }
 
-pub spec fn watts_failed(building: Building) -> Int {
+pub spec fn spec_uncounted_watts(building: Building) -> Int {
   building.apartments.sum(
     apartment => apartment.rooms.sum(
       room => room.radiators.sum(radiator => if radiator.reading is some(:failed) | none {

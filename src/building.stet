@@ -4,7 +4,7 @@ import json { Json }
 import time { Date }
 import unicode
 import ./hundredths { Hundredths }
-import ./meters { building_liters, liters_billed, liters_measured }
+import ./meters { building_liters, liters_billed, spec_measured_liters }
 import ./moves { MoveMistake, PeriodMistake, are_moves_valid, move_problem }
 
 // What a figure with two decimal places measures.
@@ -305,10 +305,10 @@ fn Building.overflowing_total(self) -> Total? {
   }
 
   // Readings that are too large by themselves are too large with estimates.
-  prove water == @apartments.sum(apartment => liters_measured(apartment))
+  prove water == @apartments.sum(apartment => spec_measured_liters(apartment))
   proof sum_le(
     @apartments,
-    apartment => liters_measured(apartment),
+    apartment => spec_measured_liters(apartment),
     apartment => liters_billed(apartment, @apartments),
   )
 
@@ -335,7 +335,7 @@ internal fn Rules.discount_for(self, room: Room) -> Percent? {
 internal fn Building.watts(self) -> Int { @sum_radiators(radiator => radiator.watts) }
 
 // Returns the size of the radiators whose devices failed or weren't read.
-internal fn Building.failed_watts(self) -> Int {
+internal fn Building.uncounted_watts(self) -> Int {
   @sum_radiators(radiator => if radiator.count() is none { radiator.watts } else { 0 })
 }
 

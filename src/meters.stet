@@ -22,7 +22,7 @@ pub fn water_sample_of(apartments: [Apartment]) -> WaterSample? {
   for a, apartment in apartments {
     invariant count == sources_among(apartments[..a]).size
     invariant area == sources_among(apartments[..a]).sum(source => source.floor_area.units)
-    invariant liters == sources_among(apartments[..a]).sum(source => liters_measured(source))
+    invariant liters == sources_among(apartments[..a]).sum(source => spec_measured_liters(source))
 
     if apartment.hot_water_meters.is_empty() or has_failed_meter(apartment) { continue }
     count += 1
@@ -43,7 +43,7 @@ pub fn has_failed_meter(apartment: Apartment) -> Bool {
 }
 
 fn measured_liters(apartment: Apartment) -> Int {
-  claim result == liters_measured(apartment)
+  claim result == spec_measured_liters(apartment)
 
   apartment.hot_water_meters.sum(entry => entry.liters())
 }
@@ -94,11 +94,11 @@ pub fn meter_failure_of(apartment: Apartment, sample: WaterSample?) -> MeterFail
 
 // The terms of the claims about hot water.
 
-pub spec fn is_meter_failed(apartment: Apartment) -> Bool {
+pub spec fn spec_has_failed_meter(apartment: Apartment) -> Bool {
   any entry in apartment.hot_water_meters { entry is :failed }
 }
 
-pub spec fn liters_measured(apartment: Apartment) -> Int {
+pub spec fn spec_measured_liters(apartment: Apartment) -> Int {
   apartment.hot_water_meters.sum(entry => match entry {
     :working(meter) => meter.end.units - meter.start.units
     :failed => 0
@@ -108,7 +108,7 @@ pub spec fn liters_measured(apartment: Apartment) -> Int {
 // The apartments that an estimate is made from.
 pub spec fn sources_among(apartments: [Apartment]) -> [Apartment] {
   apartments.filter(
-    apartment => apartment.hot_water_meters.size > 0 and not is_meter_failed(apartment)
+    apartment => apartment.hot_water_meters.size > 0 and not spec_has_failed_meter(apartment)
   )
 }
 
@@ -116,10 +116,11 @@ pub spec fn sources_among(apartments: [Apartment]) -> [Apartment] {
 pub spec fn liters_billed(apartment: Apartment, apartments: [Apartment]) -> Int {
   sources = sources_among(apartments)
   area = sources.sum(source => source.floor_area.units)
-  measured = liters_measured(apartment)
-  if not is_meter_failed(apartment) or area <= 0 { return measured }
-  scaled = (2 * sources.sum(source => liters_measured(source)) * apartment.floor_area.units + area)
-    / (2 * area)
+  measured = spec_measured_liters(apartment)
+  if not spec_has_failed_meter(apartment) or area <= 0 { return measured }
+  scaled = (
+    2 * sources.sum(source => spec_measured_liters(source)) * apartment.floor_area.units + area
+  ) / (2 * area)
   measured + max(scaled - measured, 0)
 }
 
@@ -129,7 +130,7 @@ spec fn is_sample_of(sample: WaterSample?, apartments: [Apartment]) -> Bool {
   sources.size > 0
     and totals.apartments == sources.size
     and totals.floor_area.units == sources.sum(source => source.floor_area.units)
-    and totals.hot_water.units == sources.sum(source => liters_measured(source))
+    and totals.hot_water.units == sources.sum(source => spec_measured_liters(source))
 }
 
 // Says that an apartment has a failure exactly when one of its meters failed. That gives what was
@@ -141,9 +142,9 @@ pub spec fn is_water_of(
   apartments: [Apartment],
 ) -> Bool {
   hot_water.units == liters_billed(apartment, apartments)
-    and (failure is not none) == is_meter_failed(apartment)
+    and (failure is not none) == spec_has_failed_meter(apartment)
     and if failure is some(failed) {
-      failed.measured.units == liters_measured(apartment)
+      failed.measured.units == spec_measured_liters(apartment)
         and if failed.estimate is some(estimate) {
           is_sample_of(estimate.sample, apartments)
             and failed.measured.units + estimate.hot_water.units == hot_water.units

@@ -6,14 +6,16 @@ part settle_proofs
 import ./apartments { ApartmentUse, is_use_of, use_of }
 import ./bases {
   are_meters_set_aside, area_failed, area_of, estimated_percent_of, failed_meters_percent_of,
-  heating_basis_for, is_percent_of, is_too_much_estimated, is_water_basis_of, water_basis_for,
-  watts_failed, watts_in,
+  heating_basis_for, is_percent_of, is_too_much_estimated, is_water_basis_of, spec_uncounted_watts,
+  spec_watts, water_basis_for,
 }
 import ./building { Amount, Apartment, Building, CubicMeters, Room, Rules, SquareMeters, paid_for }
 import ./households {
   are_households_of, are_shares_by_use, are_uses_of, household_statements, shares_add_up,
 }
-import ./meters { is_meter_failed, is_water_of, liters_measured, sources_among, water_sample_of }
+import ./meters {
+  is_water_of, sources_among, spec_has_failed_meter, spec_measured_liters, water_sample_of,
+}
 import ./radiators {
   RoomUsage, Survey, Units, Working, are_between, are_failures_between, failures_are_between,
   is_true_to_room, working_devices,
@@ -79,7 +81,7 @@ pub fn settle(building: Building) -> Settlement {
 
   // The other figures that the pages print are the building's own.
   claim if succeeds {
-    is_percent_of(result.estimated_percent, watts_failed(building), watts_in(building))
+    is_percent_of(result.estimated_percent, spec_uncounted_watts(building), spec_watts(building))
   }
 
   claim if succeeds {
@@ -109,7 +111,7 @@ pub fn settle(building: Building) -> Settlement {
   claim if succeeds {
     every i, apartment in building.apartments {
       result.statements[i].quantities.hot_water.units
-          == liters_measured(apartment) + liters_marked(result.statements[i])
+          == spec_measured_liters(apartment) + liters_marked(result.statements[i])
         and liters_marked(result.statements[i]) >= 0
     }
   }

@@ -35,12 +35,12 @@ pub proof fn failed_devices_are_billed_like_working_ones(
 pub proof fn failed_meters_give_no_free_water(building: Building, index: Int) {
   spec sources = sources_among(building.apartments)
 
-  require 0 <= index < building.apartments.size, is_meter_failed(building.apartments[index])
+  require 0 <= index < building.apartments.size, spec_has_failed_meter(building.apartments[index])
 
   claim if settle(building) returns settlement {
     (2 * settlement.statements[index].quantities.hot_water.units + 1)
         * sources.sum(source => source.floor_area.units)
-      >= 2 * sources.sum(source => liters_measured(source))
+      >= 2 * sources.sum(source => spec_measured_liters(source))
         * building.apartments[index].floor_area.units
   }
 }
