@@ -167,6 +167,15 @@ pub Radiator is Json { null_is_none = false }
 // silently take its default.
 pub fn Building.from_json(source: [u8]) -> Building fails json.Error {
   building = json.decode_strict<Building>(source)
+  refuse_missing_fields(building, source)
+  building
+}
+
+// A reading is needed unless there was no access, and payments unless people moved. Both fields are
+// optional in their types, so the decoder lets them be left out. This refuses them in the decoder's
+// words, by their place in the file, and parses the source again because only its nodes know that
+// place. `Building.problem` refuses both too, for a building that wasn't read here.
+fn refuse_missing_fields(building: Building, source: [u8]) fails json.Error {
   written = json.parse(source)
   for a, apartment in building.apartments {
     (r, i) = apartment.missing_reading() else continue
@@ -180,8 +189,6 @@ pub fn Building.from_json(source: [u8]) -> Building fails json.Error {
       fail payments.error("is needed")
     }
   }
-
-  building
 }
 
 // Why a building can't be settled.
@@ -268,6 +275,8 @@ pub fn Building.problem(self) -> Problem? {
     else @overflowing_total().map(total => Problem.too_large(total))
 }
 
+// `from_json` refuses this first. But a building can also be written in code, or read inside a
+// caller's own JSON, and then there's no place in a file to give, so this names the device.
 fn Building.reading_problem(self) -> Problem? {
   claim (result is none) == every apartment in @apartments { has_needed_readings(apartment) }
 

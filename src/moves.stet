@@ -83,6 +83,7 @@ fn households_mistake(apartment: Apartment, building: Building) -> MoveMistake? 
   claim (result is none) == are_households_valid(apartment, building)
 
   households = apartment.households else {
+    // `Building.from_json` refuses this first, but not every building is read by that.
     return if apartment.advance_payments is none { :no_payments } else { none }
   }
 
