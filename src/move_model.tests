@@ -11,9 +11,9 @@ import ./helpers/drawn { Drawn }
 import ./helpers/drawn_moves { Moves }
 
 // Each household's days, and its degree days times 28 × 29 × 30 × 31.
-type Model { dates: List<List<Date>>, days: List<Int>, degree_days: List<Int> }
+type MoveModel { dates: List<List<Date>>, days: List<Int>, degree_days: List<Int> }
 
-fn Model.new(building: Building, apartment: Apartment) -> Model {
+fn MoveModel.new(building: Building, apartment: Apartment) -> MoveModel {
   (some(first), some(last), some(months), some(households)) = (
     building.first_day,
     building.last_day,
@@ -29,7 +29,7 @@ fn Model.new(building: Building, apartment: Apartment) -> Model {
       / time.days_in_month(day.year, day.month)
   }
 
-  Model { days: dates.map(own => own.size), dates, degree_days }
+  MoveModel { days: dates.map(own => own.size), dates, degree_days }
 }
 
 fn shares_of(amount: Int, weights: [Int]) -> List<Int> {
@@ -39,7 +39,7 @@ fn shares_of(amount: Int, weights: [Int]) -> List<Int> {
 // One household's thousandths of a m³ or of a unit, and whether they're an estimate.
 type Part = (Int, Bool)
 
-fn Model.by_time(self, amount: Int, who: [Int], is_heat: Bool) -> List<Int> {
+fn MoveModel.by_time(self, amount: Int, who: [Int], is_heat: Bool) -> List<Int> {
   degree_days = who.map(i => @degree_days[i])
   shares_of(
     amount,
@@ -47,14 +47,14 @@ fn Model.by_time(self, amount: Int, who: [Int], is_heat: Bool) -> List<Int> {
   )
 }
 
-fn Model.everyone(self) -> List<Int> { List.filled_by(@days.size, i => i) }
+fn MoveModel.everyone(self) -> List<Int> { List.filled_by(@days.size, i => i) }
 
-fn Model.shared(self, amount: Int, is_heat: Bool) -> List<Part> {
+fn MoveModel.shared(self, amount: Int, is_heat: Bool) -> List<Part> {
   @by_time(amount, @everyone(), is_heat).map(own => (own, true))
 }
 
 // A household is in the stretch whose number is how many readings were made up to its own move.
-fn Model.stretched(self, amounts: [Int], at_moves: [Int?], is_heat: Bool) -> List<Part> {
+fn MoveModel.stretched(self, amounts: [Int], at_moves: [Int?], is_heat: Bool) -> List<Part> {
   var parts = List<Part>()
   for stretch, amount in amounts {
     who = @everyone()
@@ -70,7 +70,7 @@ fn rises(start: Int, at_moves: [Int?], end: Int) -> List<Int> {
   List.filled_by(read.size - 1, i => read[i + 1] - read[i])
 }
 
-fn Model.water(self, apartment: Apartment, statement: Statement) -> List<List<Part>> {
+fn MoveModel.water(self, apartment: Apartment, statement: Statement) -> List<List<Part>> {
   var rows = List<List<Part>>()
   for entry in apartment.hot_water_meters {
     :working(meter) = entry else continue
@@ -90,7 +90,7 @@ fn Model.water(self, apartment: Apartment, statement: Statement) -> List<List<Pa
   rows
 }
 
-fn Model.heat(self, apartment: Apartment, statement: Statement) -> List<List<Part>> {
+fn MoveModel.heat(self, apartment: Apartment, statement: Statement) -> List<List<Part>> {
   lines = statement.rooms.flat_map(room => room.radiators)
   var rows = List<List<Part>>()
   for i, radiator in apartment.rooms.flat_map(room => room.radiators) {
@@ -119,7 +119,7 @@ fn expect_to_match_model(building: Building) {
     expect statement.households.map(own => own.name) == households.map(listed => listed.name)
     if households.is_empty() { continue }
 
-    model = Model(building, apartment)
+    model = MoveModel(building, apartment)
     (water, heat) = (model.water(apartment, statement), model.heat(apartment, statement))
     liters = model.everyone().map(i => water.sum(row => row[i].0))
     units = model.everyone().map(i => heat.sum(row => row[i].0))

@@ -13,8 +13,8 @@ type WallDiscount = Percent where it <= 33.33
 type RadiatorSize = Int where 1 <= it <= 3000
 
 // A device has no count if it failed. Where there was no access, it may be left without a reading.
-type Device { watts: RadiatorSize, count: u16?, is_unread: Bool }
-type Space { kind: Kind, walls: Walls, devices: List<Device> }
+type DrawnDevice { watts: RadiatorSize, count: u16?, is_unread: Bool }
+type Space { kind: Kind, walls: Walls, devices: List<DrawnDevice> }
 type Die = Int where 1 <= it <= 6
 
 // A meter failed if it rolled a 6, so that most buildings have others to estimate it from.
