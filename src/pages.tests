@@ -1,5 +1,6 @@
 // Reads the printed pages of drawn buildings as a household would, and checks them against what
-// the association supplied. The proofs end before a page is laid out.
+// the association supplied. The proofs end before a page is laid out. It works out for itself what
+// a page should say, so its helpers mustn't be merged with the library's or the model's.
 
 import json
 import ./building { Amount, Apartment, AtMove, Building, Radiator, Room }
