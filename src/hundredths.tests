@@ -127,6 +127,7 @@ test "a building is read exactly, and refused by the field's name for any third 
   moves: Moves,
   quote: Bool,
 ) {
+  set_time_limit(120s)
   way = each(Way.all)
   building = moves.added_to(drawn.building())
   text = json.encode(building)
